@@ -1,0 +1,194 @@
+// The arrangements of groups on sites, and which of them are distinct.
+//
+// An arrangement is the group at each site. Read as digits, those give it a number. Of the
+// arrangements that the symmetry relates, the one with the lowest number is kept, and stands for
+// them all. That can be told from the arrangement alone, so no memory of the others is needed.
+part proofs/arrangements
+
+import ./symmetry { Symmetry, fits, swapped }
+
+pub type Arrangements {
+  pub readonly symmetry: Symmetry,
+  pub readonly group_count: Int,
+  pub readonly full_count: Int,
+}
+  claim @group_count >= 1 and @full_count == @group_count.power(@symmetry.site_count)
+
+// An arrangement that's kept, and how many it stands for, including itself.
+pub data Distinct { groups: List<Int>, stands_for: Int }
+
+// Returns none if the full count doesn't fit in an Int.
+pub fn Arrangements.of(take site_symmetry: Symmetry, group_count: Int) -> Arrangements? {
+  require group_count >= 1
+  claim if result is some(made) {
+    made.group_count == group_count and identical(made.symmetry, old site_symmetry)
+  }
+
+  full_count = try group_count.checked_pow(site_symmetry.site_count)
+  Arrangements { symmetry: site_symmetry, group_count, full_count }
+}
+
+pub spec fn Arrangements.has(self, groups: [Int]) -> Bool {
+  fits(groups, @symmetry.site_count, @group_count)
+}
+
+pub spec fn Arrangements.relates(self, from: [Int], to: [Int]) -> Bool {
+  any swap in @symmetry.swaps { swapped(from, swap) == to }
+}
+
+spec fn value_of(digits: [Int], base: Int) -> Int {
+  last = digits.last() else return 0
+  value_of(digits[..digits.size - 1], base) * base + last
+}
+
+spec fn digits_of(value: Int, size: Int, base: Int) -> [Int] {
+  decreases size
+  claim if size >= 0 and base >= 1 and value >= 0 { fits(result, size, base) }
+
+  if size <= 0 or base < 1 { [] } else { digits_of(value / base, size - 1, base) + [value % base] }
+}
+
+spec fn Arrangements.numbered(self, number: Int) -> [Int] {
+  digits_of(number, @symmetry.site_count, @group_count)
+}
+
+// The numbers of the arrangements that the swaps turn this one into, with repeats.
+spec fn Arrangements.images(self, number: Int) -> [Int] {
+  @symmetry.swaps.map(swap => value_of(swapped(@numbered(number), swap), @group_count))
+}
+
+spec fn Arrangements.keeps(self, number: Int) -> Bool {
+  every image in @images(number) { number <= image }
+}
+
+// How many arrangements this one stands for, which is 0 if it isn't kept.
+spec fn Arrangements.weight(self, number: Int) -> Int {
+  if not @keeps(number) { return 0 }
+  range_list(0, @full_count).count(other => @images(number).has(other))
+}
+
+fn digits(value: Int, size: Int, base: Int) -> List<Int> {
+  require value >= 0, size >= 0, base >= 1
+  claim result == digits_of(value, size, base)
+
+  var found = List.filled(size, 0), rest = value
+  for at in reverse 0..size {
+    invariant rest >= 0 and found.size == size
+    invariant digits_of(rest, at, base) + found[at..] == digits_of(value, size, base)
+
+    found[at] = rest % base
+    rest /= base
+  }
+
+  found
+}
+
+fn number_after_swap(groups: [Int], swap: [Int], base: Int) -> Int {
+  claim result == value_of(swapped(groups, swap), base)
+
+  var number = 0
+  for site, source in swap {
+    invariant number == value_of(swapped(groups, swap)[..site], base)
+
+    number = number * base + groups[source]
+  }
+
+  number
+}
+
+// Returns the arrangement with this number, or none if it's a duplicate of an earlier one.
+fn Arrangements.kept(self, number: Int) -> Distinct? {
+  require 0 <= number < @full_count
+  claim (result is not none) == @keeps(number)
+  claim if result is some(found) {
+    found.groups == @numbered(number) and found.stands_for == @weight(number)
+  }
+
+  groups = digits(number, @symmetry.site_count, @group_count)
+  var images = Set<Int>()
+  for at, swap in @symmetry.swaps {
+    invariant every image in images { @images(number).has(image) }
+    invariant every done in 0..at {
+      images.has(@images(number)[done]) and number <= @images(number)[done]
+    }
+
+    image = number_after_swap(groups, swap, @group_count)
+    prove image == @images(number)[at]
+    if image < number { return none }
+    images.add(image)
+  }
+
+  proof images_are_in_range(self, number)
+  proof members_are_counted(images.keys(), @images(number), @full_count)
+  Distinct { groups, stands_for: images.size }
+}
+
+// Returns the distinct arrangements whose numbers are in `from..to`, in order.
+pub fn Arrangements.distinct(self, from: Int, to: Int) -> List<Distinct> {
+  require 0 <= from <= to <= @full_count
+  claim @are_listed(result, from, to)
+  claim result.sum(each => each.stands_for) == range_list(from, to).sum(number => @weight(number))
+
+  var found = List<Distinct>()
+  for number in from..to {
+    invariant @are_listed(found, from, number)
+    invariant found.sum(each => each.stands_for)
+      == range_list(from, number).sum(done => @weight(done))
+
+    proof number_reads_back(number, @symmetry.site_count, @group_count)
+    if @kept(number) is some(arrangement) { found.push(arrangement) }
+  }
+
+  found
+}
+
+spec fn Arrangements.number_of(self, arrangement: Distinct) -> Int {
+  value_of(arrangement.groups, @group_count)
+}
+
+// Whether the list has just the arrangements in `from..to` that are kept, in order.
+spec fn Arrangements.are_listed(self, list: [Distinct], from: Int, to: Int) -> Bool {
+  (every each in list {
+    @has(each.groups)
+      and from <= @number_of(each) < to
+      and @keeps(@number_of(each))
+      and each.stands_for == @weight(@number_of(each))
+  })
+    and (every j in 0..list.size {
+      every i in 0..j { @number_of(list[i]) < @number_of(list[j]) }
+    })
+    and every number in from..to {
+      if @keeps(number) {
+        any each in list { @number_of(each) == number }
+      }
+    }
+}
+
+// No two outputs are related by a symmetry.
+pub proof fn no_duplicates(all: Arrangements, i: Int, j: Int) {
+  spec outputs = all.distinct(0, all.full_count)
+  claim if 0 <= i < outputs.size and 0 <= j < outputs.size and i != j {
+    not all.relates(outputs[i].groups, outputs[j].groups)
+  }
+
+  if 0 <= i < outputs.size and 0 <= j < outputs.size {
+    kept_are_unrelated(all, outputs[i].groups, outputs[j].groups)
+  }
+}
+
+// Every arrangement is related to an output.
+pub proof fn none_is_missing(all: Arrangements, groups: [Int]) {
+  require all.has(groups)
+  claim any output in all.distinct(0, all.full_count) { all.relates(groups, output.groups) }
+
+  list_covers(all, all.distinct(0, all.full_count), groups)
+}
+
+// The numbers that the outputs stand for add up to the full count.
+pub proof fn counts_add_up(all: Arrangements) {
+  claim all.distinct(0, all.full_count).sum(each => each.stands_for)
+    == all.group_count.power(all.symmetry.site_count)
+
+  weights_count_lowest(all, all.full_count)
+  every_lowest_is_in_range(all)
+}
