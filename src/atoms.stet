@@ -1,5 +1,6 @@
 // Elements, and atoms in space. All lengths are in angstroms.
 import vectors
+import ./mistakes { Mistake }
 
 pub type Point = vectors.Vec3<F64>
 
@@ -7,6 +8,8 @@ pub type Point = vectors.Vec3<F64>
 pub type Element = Int where 1 <= it <= 118
 
 pub data Atom { element: Element, position: Point }
+
+pub spec fn elements(atoms: [Atom]) -> [Int] { atoms.map(atom => Int(atom.element)) }
 
 const periodic_table = """
   H He
@@ -99,6 +102,15 @@ pub fn Atom.is_bonded_to(self, other: Atom) -> Bool {
 
 // No bond is this short, so atoms that are any closer come from a mistake in the input.
 pub const overlap_distance = 0.5
+
+pub fn refuse_overlap(atoms: [Atom]) {
+  for index, atom in atoms {
+    if atoms[..index].find_where(other => atom.distance(other) < overlap_distance)
+        is some(earlier) {
+      fail Mistake("{label(atoms, earlier)} and {label(atoms, index)} are on top of each other")
+    }
+  }
+}
 
 // An atom's name, as a viewer shows it: "C1" is the first atom, if that's a carbon.
 pub fn label(atoms: [Atom], index: Int) -> Text { "{symbol(atoms[index].element)}{index + 1}" }
