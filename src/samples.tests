@@ -14,3 +14,20 @@ pub fn signed_volume(four: [Atom]) -> F64 {
   arms = four.map(each => each.position - four[0].position)
   arms[1].cross(arms[2]).dot(arms[3])
 }
+
+// A whole family file, of 13 lines.
+pub const water = """
+  skeleton
+    O  0     0  0
+    H  0.75  0  0.6
+    H -0.75  0  0.6
+  site a replaces 2
+  site b replaces 3
+  swap (a b)
+  group H
+    X 0 0 0
+    H 0 0 0.96
+  group Cl
+    X 0 0 0
+    Cl 0 0 1.7
+  """

@@ -1,0 +1,138 @@
+// A family of molecules, as its file describes it.
+import ./arrangements { Arrangements }
+import ./atoms { Atom }
+import ./groups { Group }
+import ./mistakes { Mistake }
+import ./sites { Site }
+import ./statements { Statement }
+import ./symmetry { Swap, Symmetry }
+
+pub data DeclaredSwap { line: Int, swap: Swap }
+
+pub type Family {
+  pub readonly skeleton: List<Atom> = [],
+  pub readonly charge: Int = 0,
+  pub readonly sites: List<Site> = [],
+  pub readonly swaps: List<DeclaredSwap> = [],
+  pub readonly groups: List<Group> = [],
+}
+
+pub fn parse(text: Str) -> Family {
+  var family = Family {}
+
+  // Statements may come in any order, but sites need the skeleton, and swaps need every site.
+  for statement in statements.parse(text).sorted_by(each => Int(each.keyword)) {
+    family.add(statement) catch mistake { fail mistake.on_line(statement.line) }
+  }
+
+  if family.sites.is_empty() { fail Mistake("there's no `site` line") }
+  if family.groups.is_empty() { fail Mistake("there's no `group` line") }
+  family
+}
+
+pub fn Family.arrangements(self) -> Arrangements {
+  site_symmetry = Symmetry(@sites.size, @swaps.map(declared => declared.swap))
+  Arrangements.of(site_symmetry, @groups.size)
+    else fail Mistake("{@groups.size} groups on {@sites.size} sites are too many to count")
+}
+
+// A molecule is named by its groups, in the order of the sites.
+pub fn Family.molecule_name(self, chosen: [Int]) -> Text {
+  chosen.map(group => @groups[group].name).join("-")
+}
+
+fn Family.add(edit self, statement: Statement) {
+  match statement.keyword {
+    :skeleton => @set_skeleton(statement)
+    :site => @add_site(statement)
+    :swap => @swaps.push(DeclaredSwap { line: statement.line, swap: parse_swap(statement, @sites) })
+    :group => @add_group(statement)
+  }
+}
+
+fn Family.set_skeleton(edit self, statement: Statement) {
+  if not @skeleton.is_empty() { fail Mistake("there's already a skeleton") }
+  @charge = parse_charge(statement.words) else fail statement.misuse()
+  if statement.atoms.is_empty() { fail Mistake("the skeleton has no atoms") }
+  if not statement.markers.is_empty() { fail Mistake("only a group can have an X") }
+  atoms.refuse_overlap(statement.atoms)
+  @skeleton = statement.atoms
+}
+
+fn Family.add_site(edit self, statement: Statement) {
+  [name, "replaces", digits] = statement.words else fail statement.misuse()
+  number = digits.to_int() else fail statement.misuse()
+  if @skeleton.is_empty() { fail Mistake("there's no skeleton for this site to be on") }
+  if @sites.size == symmetry.max_sites {
+    fail Mistake("there can be at most {symmetry.max_sites} sites")
+  }
+
+  if name.has('(') or name.has(')') { fail Mistake("a site's name can't have parentheses") }
+  if not (1 <= number <= @skeleton.size) {
+    fail Mistake("the skeleton's atoms are numbered from 1 to {@skeleton.size}")
+  }
+
+  site = Site(name, @skeleton, number - 1)
+  for other in @sites {
+    if other.name == name { fail Mistake("there's already a site {name}") }
+    if other.replaced == site.replaced {
+      fail Mistake("site {other.name} already replaces atom {number}")
+    }
+
+    if other.replaced == site.anchor or other.anchor == site.replaced {
+      fail Mistake("sites {other.name} and {name} replace both ends of one bond")
+    }
+  }
+
+  @sites.push(site)
+}
+
+const name_characters = ascii_set_where(c => c is 'a'..='z' | 'A'..='Z' | '0'..='9' | '_')
+
+fn Family.add_group(edit self, statement: Statement) {
+  name = statement.words.first() else fail statement.misuse()
+  charge = parse_charge(statement.words[1..]) else fail statement.misuse()
+
+  // Names become file names, and some disks ignore their case.
+  if not name.bytes.all(byte => name_characters.has(byte)) {
+    fail Mistake("a group's name can only have A to Z, a to z, digits and _")
+  }
+
+  if @groups.first_where(other => other.name.equals_no_case_ascii(name)) is some(twin) {
+    fail Mistake("there's already a group {twin.name}")
+  }
+
+  [anchor] = statement.markers
+    else fail Mistake("group {name} needs one X line, for where the skeleton's atom would be")
+  @groups.push(Group(name, charge, anchor, statement.atoms))
+}
+
+fn parse_charge(words: [Text]) -> Int? {
+  match words {
+    [] => 0
+    ["charge", number] => Int(try i32.of(try number.to_int()))
+    else => none
+  }
+}
+
+// Reads cycles, as in "(1 4)(2 3)".
+fn parse_swap(statement: Statement, known: [Site]) -> Swap {
+  var swap = List.filled_by(known.size, site => Int(site)), moved = Set<Int>()
+  text = statement.words.join(" ")
+  cycles = text.strip_suffix(")") else fail statement.misuse()
+  for piece in cycles.split(')') {
+    names = piece.trim().strip_prefix("(") else fail statement.misuse()
+    var cycle = List<Int>()
+    for name in names.words() {
+      site = known.find_where(each => each.name == name) else fail Mistake("there's no site {name}")
+      if moved.has(site) { fail Mistake("site {name} is in this swap twice") }
+      moved.add(site)
+      cycle.push(site)
+    }
+
+    if cycle.is_empty() { fail statement.misuse() }
+    for at, site in cycle { swap[cycle[(at + 1) % cycle.size]] = site }
+  }
+
+  swap
+}
