@@ -7,6 +7,8 @@ part proofs/arrangements
 
 import ./symmetry { Symmetry, fits, swapped }
 
+const batch_size = 1024
+
 pub type Arrangements {
   pub readonly symmetry: Symmetry,
   pub readonly group_count: Int,
@@ -140,6 +142,17 @@ pub fn Arrangements.distinct(self, from: Int, to: Int) -> List<Distinct> {
   }
 
   found
+}
+
+// Passes on all the distinct arrangements in order, a few at a time, so that any family fits in
+// memory.
+pub fn Arrangements.each_batch<E>(self, handle: fn([Distinct]) fails E) {
+  var from = 0
+  while from < @full_count {
+    to = from + min(batch_size, @full_count - from)
+    handle(@distinct(from, to))
+    from = to
+  }
 }
 
 spec fn Arrangements.number_of(self, arrangement: Distinct) -> Int {

@@ -68,3 +68,10 @@ test "matches crossing off by hand" (
   for edit swap in declared { rng.shuffle(edit swap) }
   expect outputs(site_count, declared, group_count) == by_hand(site_count, declared, group_count)
 }
+
+test "the batches join up into the whole list" {
+  all = Arrangements.of(Symmetry(6, [[1, 0, 2, 3, 4, 5]]), each(1, 4, 5)) else panic("it's small")
+  var joined = List<Distinct>()
+  all.each_batch(batch => joined.extend(batch))
+  expect joined == all.distinct(0, all.full_count)
+}
