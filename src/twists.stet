@@ -1,0 +1,180 @@
+// Chooses a twist for each group, so that the molecule's tightest spot has the most room.
+import ./symmetry { SiteCount, max_sites }
+
+pub const max_twists = 36  // The spec asks for a few, and this is one every 10 degrees.
+
+// Room is a distance as a percentage of the shortest that's allowed. More than this is no better,
+// so a group that isn't crowded keeps its first twist.
+pub const ample = 120
+
+pub type Room = u8 where it <= ample
+pub type TwistCount = Int where 1 <= it <= max_twists
+pub type Twist = Int where 0 <= it < max_twists
+pub type SiteIndex = Int where 0 <= it < max_sites
+
+// A twist for each site.
+pub type Choice = [Twist; max_sites]
+
+pub data Rooms {
+  site_count: SiteCount,
+  twist_counts: [TwistCount; max_sites] = [1; max_sites],
+  // The room between two twisted groups, as `between[site][earlier][twist][earlier_twist]`. A group
+  // that's paired with itself has its room against the skeleton.
+  between: [[[[Room; max_twists]; max_twists]; max_sites]; max_sites] =
+    [[[[ample; max_twists]; max_twists]; max_sites]; max_sites],
+}
+
+fn Rooms.room(self, choice: Choice, site: SiteIndex, earlier: SiteIndex) -> Room {
+  @between[site][earlier][choice[site]][choice[earlier]]
+}
+
+// Whether the first `size` sites have real twists, that leave at least this much room everywhere.
+pub spec fn Rooms.leaves(self, choice: Choice, size: Int, wanted: Int) -> Bool {
+  size <= max_sites and every site in 0..size {
+    choice[site] < @twist_counts[site] and every earlier in 0..site + 1 {
+      @between[site][earlier][choice[site]][choice[earlier]] >= wanted
+    }
+  }
+}
+
+pub fn Rooms.roomiest(self) -> Choice {
+  claim @leaves(result, @site_count, 0)
+
+  // No other combination of twists leaves more room.
+  claim every other: Choice {
+    every wanted: Room {
+      if @leaves(other, @site_count, wanted) { @leaves(result, @site_count, wanted) }
+    }
+  }
+
+  var best: Choice = [0; max_sites], possible = 0, impossible = ample + 1
+  while impossible - possible > 1 {
+    invariant 0 <= possible < impossible <= ample + 1 and @leaves(best, @site_count, possible)
+    invariant impossible > ample
+      or every other: Choice { not @leaves(other, @site_count, impossible) }
+
+    wanted = (possible + impossible) / 2
+    match @search(best, 0, wanted) {
+      :found(choice) => {
+        best = choice
+        possible = wanted
+      }
+      :blocked(_) => impossible = wanted
+    }
+  }
+
+  // One tight spot is no reason to leave the other groups as tight.
+  for site in 0..@site_count {
+    invariant @leaves(best, @site_count, possible)
+
+    best = @eased(best, site)
+  }
+
+  best
+}
+
+type Sites = [Bool; max_sites]
+
+// A search that's blocked says which of the earlier sites' twists are to blame.
+type Search = found(Choice) | blocked(Sites)
+
+spec fn agree(a: Choice, b: Choice, blamed: Sites, size: Int) -> Bool {
+  every site in 0..max_sites {
+    if site < size and blamed[site] { a[site] == b[site] }
+  }
+}
+
+// Tries to twist this site and the later ones. It backs up straight to a site that's to blame
+// (conflict-directed backjumping), so one hopeless pair doesn't cost every twist of the others.
+fn Rooms.search(self, start: Choice, site: Int, wanted: Int) -> Search {
+  proved require 0 <= site <= @site_count and @leaves(start, site, wanted)
+  claim if result is :found(choice) { @leaves(choice, @site_count, wanted) }
+  claim if result is :blocked(culprits) {
+    every other: Choice {
+      if agree(other, start, culprits, site) { not @leaves(other, @site_count, wanted) }
+    }
+  }
+
+  if site == @site_count { return :found(start) }
+  var blamed: Sites = [false; max_sites]
+  for twist in 0..@twist_counts[site] {
+    invariant every other: Choice {
+      if agree(other, start, blamed, site) and other[site] < twist {
+        not @leaves(other, @site_count, wanted)
+      }
+    }
+
+    var choice = start
+    choice[site] = twist
+    if @obstacle(choice, site, wanted) is some(earlier) {
+      blamed[earlier] = true
+      continue
+    }
+
+    outcome = @search(choice, site + 1, wanted)
+    :blocked(culprits) = outcome else return outcome
+    if not culprits[site] { return outcome }
+    blamed = union(blamed, culprits)
+  }
+
+  :blocked(blamed)
+}
+
+fn union(a: Sites, b: Sites) -> Sites {
+  claim every site in 0..max_sites { result[site] == (a[site] or b[site]) }
+
+  var both = a
+  for site in 0..max_sites { both[site] = a[site] or b[site] }
+  both
+}
+
+// Finds what crowds this site's group: an earlier site, or the site itself for the skeleton.
+fn Rooms.obstacle(self, choice: Choice, site: SiteIndex, wanted: Int) -> SiteIndex? {
+  claim if result is some(found) { found <= site and @room(choice, site, found) < wanted }
+  claim if result is none {
+    every earlier in 0..site + 1 { @room(choice, site, earlier) >= wanted }
+  }
+
+  if @room(choice, site, site) < wanted { return site }
+  for earlier in 0..site {
+    if @room(choice, site, earlier) < wanted { return earlier }
+  }
+
+  none
+}
+
+// Gives one site the first twist that has the most room, with the others as they are.
+fn Rooms.eased(self, start: Choice, site: SiteIndex) -> Choice {
+  proved require site < @site_count
+  claim every wanted: Int {
+    if @leaves(start, @site_count, wanted) { @leaves(result, @site_count, wanted) }
+  }
+
+  var best = start
+  for twist in reverse 0..@twist_counts[site] {
+    invariant every wanted: Int {
+      if @leaves(start, @site_count, wanted) { @leaves(best, @site_count, wanted) }
+    }
+
+    var choice = best
+    choice[site] = twist
+    if @room_around(choice, site) >= @room_around(best, site) { best = choice }
+  }
+
+  best
+}
+
+fn Rooms.room_around(self, choice: Choice, site: SiteIndex) -> Room {
+  claim every other in 0..@site_count {
+    result <= @room(choice, max(site, other), min(site, other))
+  }
+
+  claim any other in 0..@site_count { result == @room(choice, max(site, other), min(site, other)) }
+
+  var least = @room(choice, site, 0)
+  for other in 1..@site_count {
+    least = min(least, @room(choice, max(site, other), min(site, other)))
+  }
+
+  least
+}
