@@ -1,0 +1,85 @@
+// When two atoms of a molecule are too close.
+import ./atoms { Atom }
+import ./twists { Room, SiteIndex }
+
+// The shortest distance that's allowed, as a fraction of two atoms' van der Waals radii together.
+pub type Clearance = F64 where 0.0 < it <= 1.0
+
+// Two atoms that are bonded to the same atom sit closer by nature, so they need less clearance.
+const shared_anchor_factor = 0.75
+
+// An atom, and its place in a molecule. A set of sites has a bit for each.
+pub data Member {
+  atom: Atom,
+  site: SiteIndex?,   // none for an atom of the skeleton
+  anchor_of: u8 = 0,  // the sites whose groups are attached to it
+  beside: u8 = 0,     // the sites whose anchors it's bonded to
+}
+
+// Two members that are too close, by their positions in the molecule.
+pub data Clash { first: Int, second: Int, distance: F64, limit: F64 }
+
+fn Member.holds(self, other: Member) -> Bool {
+  other.site is some(site) and (@anchor_of >> site) & 1 == 1
+}
+
+// Returns none for a distance that the family file itself gives: one within the skeleton, or within
+// a group and its anchor.
+pub fn limit(a: Member, b: Member, clearance: Clearance) -> F64? {
+  if a.site == b.site or a.holds(b) or b.holds(a) { return none }
+  full = clearance * (a.atom.radius() + b.atom.radius())
+  if a.beside & b.beside == 0 { full } else { shared_anchor_factor * full }
+}
+
+pub spec fn are_too_close(a: Member, b: Member, clearance: Clearance) -> Bool {
+  limit(a, b, clearance) is some(shortest) and not (a.atom.distance(b.atom) >= shortest)
+}
+
+pub spec fn is_clear(members: [Member], clearance: Clearance) -> Bool {
+  every second in 0..members.size {
+    every first in 0..second {
+      not are_too_close(members[first], members[second], clearance)
+    }
+  }
+}
+
+pub spec fn Clash.is_in(self, members: [Member], clearance: Clearance) -> Bool {
+  0 <= @first < @second < members.size
+    and are_too_close(members[@first], members[@second], clearance)
+}
+
+// Finds the pair that's furthest inside its limit.
+pub fn worst_clash(members: [Member], clearance: Clearance) -> Clash? {
+  claim if result is some(clash) {
+    clash.is_in(members, clearance)
+  } else {
+    is_clear(members, clearance)
+  }
+
+  var worst: Clash? = none
+  for second in 0..members.size {
+    for first in 0..second {
+      shortest = limit(members[first], members[second], clearance) else continue
+      distance = members[first].atom.distance(members[second].atom)
+      if distance >= shortest { continue }
+      if worst is some(known) and known.distance / known.limit <= distance / shortest { continue }
+      worst = Clash { first, second, distance, limit: shortest }
+    }
+  }
+
+  worst
+}
+
+// The room at the tightest spot between two parts of a molecule. It's rounded down, so it's below
+// 100 just when some pair is too close.
+pub fn room(part: [Member], other: [Member], clearance: Clearance) -> Room {
+  var least = F64.infinity()
+  for a in part {
+    for b in other {
+      shortest = limit(a, b, clearance) else continue
+      least = min(least, a.atom.distance(b.atom) / shortest)
+    }
+  }
+
+  Room((100.0 * least).floor().to_int_clamped(0, twists.ample))
+}

@@ -1,0 +1,32 @@
+import ./samples { atom }
+
+fn hydrogen(x: F64, site: SiteIndex?) -> Member { Member { atom: atom("H", x, 0, 0), site } }
+
+test "a pair at its limit is allowed, and one just inside isn't" {
+  (here, at_limit, inside) = (hydrogen(0, none), hydrogen(1.2, 0), hydrogen(1.1999999999999997, 0))
+  expect worst_clash([here, at_limit], 0.5) is none and room([here], [at_limit], 0.5) == 100
+  expect worst_clash([here, inside], 0.5) is not none and room([here], [inside], 0.5) == 99
+  expect room([here], [hydrogen(50, 0)], 0.5) == twists.ample
+}
+
+test "the worst pair goes by the atoms' sizes" {
+  iodines = [
+    Member { atom: atom("I", 10, 0, 0), site: 2 },
+    Member { atom: atom("I", 11.5, 0, 0), site: 3 },
+  ]
+  expect worst_clash([hydrogen(0, 0), hydrogen(1, 1), iodines[0], iodines[1]], 0.5)
+    == Clash { first: 2, second: 3, distance: 1.5, limit: 1.98 }
+}
+
+test "an anchor may be close only to its own group" {
+  anchor = Member { ..hydrogen(0, none), anchor_of: 0b10 }
+  expect limit(anchor, hydrogen(1, 1), 0.5) is none and limit(hydrogen(1, 1), anchor, 0.5) is none
+  expect limit(anchor, hydrogen(1, 0), 0.5) == 1.2
+}
+
+test "atoms on one anchor may be closer, but not on top of each other" {
+  here = Member { ..hydrogen(0, 0), beside: 0b11 }
+  expect worst_clash([here, Member { ..hydrogen(1, 1), beside: 0b11 }], 0.5) is none
+  expect worst_clash([here, Member { ..hydrogen(0.8, 1), beside: 0b11 }], 0.5) is not none
+  expect worst_clash([here, Member { ..hydrogen(1, 2), beside: 0b100 }], 0.5) is not none
+}
