@@ -1,11 +1,13 @@
 // A family of molecules, as its file describes it.
 import ./arrangements { Arrangements }
 import ./atoms { Atom }
+import ./crowding { Clearance }
 import ./groups { Group }
 import ./mistakes { Mistake }
 import ./sites { Site }
 import ./statements { Statement }
 import ./symmetry { Swap, Symmetry }
+import ./twists { TwistCount }
 
 pub data DeclaredSwap { line: Int, swap: Swap }
 
@@ -15,6 +17,8 @@ pub type Family {
   pub readonly sites: List<Site> = [],
   pub readonly swaps: List<DeclaredSwap> = [],
   pub readonly groups: List<Group> = [],
+  pub readonly twist_count: TwistCount = 12,
+  pub readonly clearance: Clearance = 0.65,
 }
 
 pub fn parse(text: Str) -> Family {
@@ -47,11 +51,12 @@ fn Family.add(edit self, statement: Statement) {
     :site => @add_site(statement)
     :swap => @swaps.push(DeclaredSwap { line: statement.line, swap: parse_swap(statement, @sites) })
     :group => @add_group(statement)
+    :twists => @twist_count = parse_twist_count(statement)
+    :clearance => @clearance = parse_clearance(statement)
   }
 }
 
 fn Family.set_skeleton(edit self, statement: Statement) {
-  if not @skeleton.is_empty() { fail Mistake("there's already a skeleton") }
   @charge = parse_charge(statement.words) else fail statement.misuse()
   if statement.atoms.is_empty() { fail Mistake("the skeleton has no atoms") }
   if not statement.markers.is_empty() { fail Mistake("only a group can have an X") }
@@ -113,6 +118,19 @@ fn parse_charge(words: [Text]) -> Int? {
     ["charge", number] => Int(try i32.of(try number.to_int()))
     else => none
   }
+}
+
+fn parse_twist_count(statement: Statement) -> TwistCount {
+  [word] = statement.words else fail statement.misuse()
+  count = word.to_int() else fail statement.misuse()
+  TwistCount.of(count) else fail Mistake("there can be from 1 to {twists.max_twists} twists")
+}
+
+fn parse_clearance(statement: Statement) -> Clearance {
+  [word] = statement.words else fail statement.misuse()
+  Clearance.of(statements.decimal(word)) else fail Mistake(
+    "the clearance is a fraction of the van der Waals radii, above 0 and at most 1"
+  )
 }
 
 // Reads cycles, as in "(1 4)(2 3)".

@@ -56,7 +56,7 @@ test "mistakes in the skeleton and its sites" {
   expect complaint("") == "0: there's no `site` line"
   expect complaint("site a replaces 1") == "1: there's no skeleton for this site to be on"
   expect complaint("skeleton\nX 0 0 0\nC 0 0 1") == "1: only a group can have an X"
-  expect complaint_about("skeleton") == "14: there's already a skeleton"
+  expect complaint_about("skeleton") == "14: `skeleton` is already on line 1"
   expect complaint_about("site c 2") == "14: expected `site NAME replaces ATOM_NUMBER`"
   expect complaint_about("site c replaces {each(0, 4)}")
     == "14: the skeleton's atoms are numbered from 1 to 3"
@@ -82,6 +82,15 @@ test "mistakes in groups" {
   expect complaint_about("group F\nX 0 0 0") == "14: group F has no atoms"
   expect complaint_about("group F\nF 0 0 1")
     == "14: group F needs one X line, for where the skeleton's atom would be"
+}
+
+test "the twists and the clearance can be set, once each" {
+  family = parse("{water}\ntwists 36\nclearance 0.7")
+  expect family.twist_count == 36 and family.clearance == 0.7
+  expect complaint_about("twists 6\ntwists 6") == "15: `twists` is already on line 14"
+  expect complaint_about("twists {each(0, 37)}") == "14: there can be from 1 to 36 twists"
+  expect complaint_about("clearance {each(0.0, 1.5)}")
+    .starts_with("14: the clearance is a fraction")
 }
 
 test "a damaged file is read or refused, and never crashes" (position: u16, new_byte: u8?) {

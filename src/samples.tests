@@ -31,3 +31,5 @@ pub const water = """
     X 0 0 0
     Cl 0 0 1.7
   """
+
+pub const anthraquinone: Str = embed "../examples/anthraquinone.family"

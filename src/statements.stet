@@ -6,11 +6,13 @@ import ./mistakes { Mistake }
 // Further out than this, a float would lose some of the decimal places that are written.
 const max_coordinate = 1e8
 
-pub table Keyword | has_atoms: Bool | usage: Str {
-  skeleton        | true            | "skeleton [charge NUMBER]"
-  site            | false           | "site NAME replaces ATOM_NUMBER"
-  swap            | false           | "swap (SITE SITE ...) ..."
-  group           | true            | "group NAME [charge NUMBER]"
+pub table Keyword | has_atoms: Bool | repeats: Bool | usage: Str {
+  skeleton        | true            | false         | "skeleton [charge NUMBER]"
+  site            | false           | true          | "site NAME replaces ATOM_NUMBER"
+  swap            | false           | true          | "swap (SITE SITE ...) ..."
+  group           | true            | true          | "group NAME [charge NUMBER]"
+  twists          | false           | false         | "twists COUNT"
+  clearance       | false           | false         | "clearance FRACTION"
 }
 
 pub data Statement {
@@ -37,6 +39,10 @@ pub fn parse(text: Str) -> List<Statement> {
 
 fn add_line(edit found: List<Statement>, line: Int, words: [Text]) {
   if Keyword.from_name(words[0]) is some(keyword) {
+    if not keyword.repeats and found.first_where(each => each.keyword == keyword) is some(first) {
+      fail Mistake("`{keyword.name}` is already on line {first.line}")
+    }
+
     found.push(Statement { line, keyword, words: words[1..] })
     return
   }

@@ -1,0 +1,141 @@
+// Builds a family's molecules: the skeleton with a group on each site, twisted to avoid crowding.
+import ./atoms { Atom, elements }
+import ./crowding { Clash, Member }
+import ./families { Family }
+import ./groups { Group }
+import ./sites { Site }
+import ./twists { Room, Rooms, SiteIndex }
+
+pub data Molecule {
+  members: List<Member>,  // the skeleton's that remain, and then each site's group
+  twist_degrees: List<F64>,
+  charge: Int,
+  clash: Clash?,
+}
+
+pub fn Molecule.atoms(self) -> List<Atom> { @members.map(member => member.atom) }
+
+// The lowest that the number of electrons allows.
+pub fn Molecule.multiplicity(self) -> Int {
+  electrons = @members.sum(member => Int(member.atom.element)) - @charge
+  1 + electrons.floor_mod(2)
+}
+
+// A group on a site, at one twist.
+data Pose { degrees: F64, members: List<Member> }
+
+pub spec fn elements_of(members: [Member]) -> [Int] {
+  members.map(member => Int(member.atom.element))
+}
+
+// The elements of those of the skeleton's first `size` atoms that no site replaces.
+pub spec fn remaining_elements(family: Family, size: Int) -> [Int] {
+  decreases size
+
+  atom = family.skeleton.get(size - 1) else return []
+  earlier = remaining_elements(family, size - 1)
+  if any site in family.sites { site.replaced == size - 1 } {
+    earlier
+  } else {
+    earlier + [Int(atom.element)]
+  }
+}
+
+pub spec fn expected_elements(family: Family, chosen: [Int]) -> [Int] {
+  last = chosen.last() else return remaining_elements(family, family.skeleton.size)
+  group = family.groups.get(last) else return []
+  expected_elements(family, chosen[..chosen.size - 1]) + elements(group.atoms)
+}
+
+// `chosen` has the group for each site.
+pub fn build(family: Family, chosen: [Int]) -> Molecule {
+  require chosen.size == family.sites.size
+  claim elements_of(result.members) == expected_elements(family, chosen)
+  claim if result.clash is some(clash) {
+    clash.is_in(result.members, family.clearance)
+  } else {
+    crowding.is_clear(result.members, family.clearance)
+  }
+
+  var members = remaining_skeleton(family), twist_degrees = List<F64>()
+  options = List.filled_by(chosen.size, site => poses(family, site, family.groups[chosen[site]]))
+  choice = measure(family, members, options).roomiest()
+  for site in 0..chosen.size {
+    invariant elements_of(members) == expected_elements(family, chosen[..site])
+
+    pose = options[site][choice[site]]
+    members.extend(pose.members)
+    twist_degrees.push(pose.degrees)
+  }
+
+  charge = family.charge + chosen.sum(group => family.groups[group].charge)
+  clash = crowding.worst_clash(members, family.clearance)
+  Molecule { members, twist_degrees, charge, clash }
+}
+
+fn sites_where(family: Family, is_wanted: fn(Site) -> Bool) -> u8 {
+  var bits: u8 = 0
+  for index, site in family.sites {
+    if is_wanted(site) { bits |= u8(1) << index }
+  }
+
+  bits
+}
+
+fn remaining_skeleton(family: Family) -> List<Member> {
+  claim elements_of(result) == remaining_elements(family, family.skeleton.size)
+
+  var members = List<Member>()
+  for index, atom in family.skeleton {
+    invariant elements_of(members) == remaining_elements(family, index)
+
+    if family.sites.any(site => site.replaced == index) { continue }
+    anchor_of = sites_where(family, site => site.anchor == index)
+    beside = sites_where(family, site => atom.is_bonded_to(family.skeleton[site.anchor]))
+    members.push(Member { atom, site: none, anchor_of, beside })
+  }
+
+  members
+}
+
+fn poses(family: Family, site: SiteIndex, group: Group) -> List<Pose> {
+  claim every pose in result { elements_of(pose.members) == elements(group.atoms) }
+
+  count = if group.is_linear() { 1 } else { family.twist_count }
+  twist_angles(count).map(degrees => Pose(family, site, group, degrees))
+}
+
+fn Pose.new(family: Family, site: SiteIndex, group: Group, degrees: F64) -> Pose {
+  claim elements_of(result.members) == elements(group.atoms)
+
+  var members = group.placed(family.sites[site].bond, degrees).map(atom => Member { atom, site })
+  members[group.root].beside =
+    sites_where(family, other => other.anchor == family.sites[site].anchor)
+  Pose { degrees, members }
+}
+
+// Even steps around the bond. The flattest come first, since a flat group stays conjugated.
+fn twist_angles(count: Int) -> List<F64> {
+  var steps = List.filled_by(count, step => Int(step))
+  steps.sort_by(step => min(2 * step % count, count - 2 * step % count))
+  steps.map(step => 360.0 * F64(step) / F64(count))
+}
+
+fn measure(family: Family, skeleton: [Member], options: [List<Pose>]) -> Rooms {
+  var rooms = Rooms { site_count: options.size }
+  for site, own_poses in options {
+    rooms.twist_counts[site] = own_poses.size
+    for twist, pose in own_poses {
+      rooms.between[site][site][twist][twist] =
+        crowding.room(pose.members, skeleton, family.clearance)
+      for earlier in 0..site {
+        for earlier_twist, other in options[earlier] {
+          rooms.between[site][earlier][twist][earlier_twist] =
+            crowding.room(pose.members, other.members, family.clearance)
+        }
+      }
+    }
+  }
+
+  rooms
+}

@@ -1,0 +1,52 @@
+import ./samples { anthraquinone, water }
+
+const hydroxyl = 1
+const nitro = 2
+
+expect twist_angles(1) == [0.0]
+expect twist_angles(8) == [0.0, 180.0, 45.0, 135.0, 225.0, 315.0, 90.0, 270.0]
+
+test "each group takes its site's direction, and its own bond length" {
+  molecule = build(families.parse(water), [0, 1])
+  expect molecule.atoms().map(atom => atom.line()) == [
+    "O      0.000000     0.000000     0.000000",
+    "H      0.749634     0.000000     0.599707",
+    "Cl    -1.327477     0.000000     1.061982",
+  ]
+  expect molecule.clash is none
+}
+
+test "charges add up, and an odd electron makes a doublet" {
+  family = families.parse(
+    water.replace("skeleton", "skeleton charge 1").replace("group Cl", "group Cl charge -1")
+  )
+  built = [[0, 0], [0, 1], [1, 1]].map(chosen => build(family, chosen))
+  expect built.map(each => (each.charge, each.multiplicity())) == [(1, 2), (0, 1), (-1, 2)]
+}
+
+test "a group with room lies in the ring's plane" {
+  molecule = build(families.parse(anthraquinone), [0, nitro, 0, 0, 0, hydroxyl, 0, 0])
+  expect molecule.atoms().all(atom => samples.is_near(atom.position.z, 0))
+  expect atoms.formula(molecule.atoms()) == "C14H7NO5" and molecule.clash is none
+}
+
+test "a nitro group beside the carbonyl has to twist out of the plane" {
+  chosen = [nitro, 0, 0, 0, 0, 0, 0, 0]
+  twisted = build(families.parse(anthraquinone), chosen)
+
+  // At 60 degrees the oxygens would be allowed, but with less than ample room.
+  expect twisted.twist_degrees[0] == 90.0 and twisted.clash is none
+
+  flat = build(families.parse("{anthraquinone}\ntwists 1"), chosen)
+  clash = flat.clash else panic("the two oxygens are too close")
+  expect [clash.first, clash.second].map(at => atoms.label(flat.atoms(), at)) == ["O11", "O18"]
+}
+
+test "two groups on one atom make room for each other" {
+  hooks = "{water}\ngroup hook\nX 0 0 0\nO 0 0 1.4\nH 0.1 0 2.3\nH -1.4 0 1.1"
+  expect build(families.parse(hooks), [2, 2]).clash is none
+
+  // With no twist, the tips of the two hooks meet.
+  clash = build(families.parse("{hooks}\ntwists 1"), [2, 2]).clash
+  expect clash is some(Clash { first: 3, second: 6, .. })
+}
