@@ -15,6 +15,8 @@ pub data Molecule {
 
 pub fn Molecule.atoms(self) -> List<Atom> { @members.map(member => member.atom) }
 
+pub fn Molecule.formula(self) -> Text { atoms.formula(@atoms()) }
+
 // The lowest that the number of electrons allows.
 pub fn Molecule.multiplicity(self) -> Int {
   electrons = @members.sum(member => Int(member.atom.element)) - @charge

@@ -27,7 +27,7 @@ test "charges add up, and an odd electron makes a doublet" {
 test "a group with room lies in the ring's plane" {
   molecule = build(families.parse(anthraquinone), [0, nitro, 0, 0, 0, hydroxyl, 0, 0])
   expect molecule.atoms().all(atom => samples.is_near(atom.position.z, 0))
-  expect atoms.formula(molecule.atoms()) == "C14H7NO5" and molecule.clash is none
+  expect molecule.formula() == "C14H7NO5" and molecule.clash is none
 }
 
 test "a nitro group beside the carbonyl has to twist out of the plane" {
