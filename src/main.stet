@@ -5,12 +5,21 @@ import system
 import ./arrangements { Arrangements }
 import ./families { Family }
 import ./mistakes { Mistake }
+import ./saving
+import ./templates
 
 // Attaches groups to a molecular skeleton in every distinct way.
 type Command =
   | list(family: cli.File)  // print the distinct arrangements, and how many each stands for
+  | write(family: cli.File, WriteOptions)  // write a calculation input for each, and a catalog
+
+data WriteOptions {
+  template: cli.File,  // a calculation input, with blanks such as {{coordinates}}
+  out: cli.File,       // the folder to create
+}
 
 Command is cli.Cli
+WriteOptions is cli.Cli { template as "-t --template FILE", out as "-o --out FOLDER" }
 
 // The ways that a run can fail. Each one holds the message for the user.
 type Failure = bad_input(Text) | read_failed(Text) | write_failed(Text)
@@ -44,12 +53,40 @@ fn list(family_file: cli.File) {
     fail Failure.write_failed("the list is incomplete: {e.unquoted()}")
   }
 
-  io.print_error("{distinct} distinct of {all.full_count} arrangements")
+  io.print_error(count_line(distinct, all))
+}
+
+fn write(family_file: cli.File, options: WriteOptions) {
+  (family, all) = read_family(family_file)
+  source = read_file(options.template)
+  template = templates.parse(source) catch mistake { fail mistake_in(options.template, mistake) }
+  extension = input_extension("{options.template}")
+  tally = saving.save_family(options.out.path(), family, all, template, extension) catch e {
+    if e.code == "exists" {
+      fail Failure.write_failed("{options.out} already exists; name a new or empty folder")
+    }
+
+    fail Failure.write_failed("can't write {options.out}: {e.operator_message()}")
+  }
+
+  Console.print(count_line(tally.written + tally.set_aside, all))
+  Console.print("{tally.written} written, {tally.set_aside} set aside as too crowded")
+}
+
+fn count_line(distinct: Int, all: Arrangements) -> Text {
+  "{distinct} distinct of {all.full_count} arrangements"
+}
+
+// The inputs are named like their template.
+fn input_extension(template_path: Str) -> Text {
+  (_, some(extension)) = template_path.cut_last('.') else return "inp"
+  if extension.is_empty() or extension.has('/') { "inp" } else { extension }
 }
 
 fn run(command: Command) {
   match command {
     :list(family) => list(family)
+    :write(family, options) => write(family, options)
   }
 }
 

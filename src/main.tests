@@ -1,9 +1,18 @@
 // These tests run the real main on a simulated machine.
-import server/scenarios { CommandResult, run_command, start_command, write_file }
+import server/scenarios {
+  CommandResult, check_all_or_nothing, check_concurrent, run_command, start_command, write_file,
+}
 import ./samples
 
+const template = `{{charge}} {{multiplicity}}` + "\n" + `{{coordinates}}` + "\n"
+
 fn with_tool(scene: fn()) {
-  scenarios.run(main, autostart: false, files: [("water", samples.water)], scene)
+  scenarios.run(
+    main,
+    autostart: false,
+    files: [("water", samples.water), ("job.gjf", template)],
+    scene,
+  )
 }
 
 test "lists the distinct arrangements" with scenarios {
@@ -38,5 +47,79 @@ test "a reader that goes away ends the tool with 141" with scenarios {
     process = start_command("list water")
     process.close_output()
     expect process.wait_for_exit(1m) == 141
+  })
+}
+
+expect ["a.b.com", "../orca", "job", "job."].map(input_extension) == ["com", "inp", "inp", "inp"]
+
+test "writes inputs and a catalog, and sets a crowded molecule aside" with scenarios {
+  with_tool(() => {
+    write_file("bulky", samples.water.replace("Cl", "Cs"))
+    expect run_command("write bulky -t job.gjf -o out") == CommandResult {
+      stdout: "3 distinct of 4 arrangements\n1 written, 2 set aside as too crowded\n",
+    }
+
+    expect scenarios.read_file("out/catalog.csv") == """
+      name,site_a,site_b,stands_for,formula,charge,multiplicity,twists,file,too_close
+      H-H,H,H,1,H2O,0,1,0 0,inputs/H-H.gjf,
+      H-Cs,H,Cs,2,CsHO,0,1,0 0,set-aside/H-Cs.xyz,H2 (site a) and Cs3 (site b) are 2.128 A apart but need 2.257
+      Cs-Cs,Cs,Cs,1,Cs2O,0,1,0 0,set-aside/Cs-Cs.xyz,Cs2 (site a) and Cs3 (site b) are 2.655 A apart but need 3.344
+
+      """
+    expect scenarios.read_file("out/inputs/H-H.gjf") == """
+      0 1
+      O      0.000000     0.000000     0.000000
+      H      0.749634     0.000000     0.599707
+      H     -0.749634     0.000000     0.599707
+
+      """
+    expect scenarios.read_file("out/set-aside/H-Cs.xyz") == """
+      3
+      H-Cs: H2 (site a) and Cs3 (site b) are 2.128 A apart but need 2.257
+      O      0.000000     0.000000     0.000000
+      H      0.749634     0.000000     0.599707
+      Cs    -1.327477     0.000000     1.061982
+
+      """
+    expect scenarios.read_file("out/inputs/H-Cs.gjf") is none
+  })
+}
+
+test "earlier results are left alone" with scenarios {
+  with_tool(() => {
+    expect run_command("write water -t job.gjf -o out").exit_code == 0
+    write_file("out/inputs/H-H.gjf", "edited by hand")
+    expect run_command("write water -t job.gjf -o out") == CommandResult {
+      exit_code: 3,
+      stderr: "molfam: out already exists; name a new or empty folder\n",
+    }
+
+    expect scenarios.read_file("out/inputs/H-H.gjf") == "edited by hand"
+    expect run_command("write water -t job.gjf -o water").exit_code == 3
+    expect scenarios.read_file("water") == samples.water
+  })
+}
+
+test "a mistake in the template writes nothing" with scenarios {
+  with_tool(() => {
+    expect run_command("write water -t water -o out") == CommandResult {
+      exit_code: 1,
+      stderr: `molfam: water: there's no {{coordinates}} line` + "\n",
+    }
+
+    expect scenarios.read_file("out/catalog.csv") is none
+  })
+}
+
+test "whatever fails, the folder is whole or absent" with scenarios {
+  with_tool(() => check_all_or_nothing("write water -t job.gjf -o out"))
+}
+
+test "two runs at once never mix their families" with scenarios {
+  with_tool(() => {
+    write_file("other", samples.water.replace("Cl", "Br"))
+    check_concurrent("write water -t job.gjf -o out", "write other -t job.gjf -o out", busy: [
+      "busy",
+    ])
   })
 }
