@@ -91,6 +91,8 @@ fn listed_radius(wanted: Str) -> F64? {
   none
 }
 
+pub fn Atom.is_hydrogen(self) -> Bool { @element == 1 }
+
 pub fn Atom.radius(self) -> F64 { radii[@element - 1] }
 
 pub fn Atom.distance(self, other: Atom) -> F64 { (@position - other.position).length() }

@@ -5,8 +5,8 @@ import ./twists { Room, SiteIndex }
 // The shortest distance that's allowed, as a fraction of two atoms' van der Waals radii together.
 pub type Clearance = F64 where 0.0 < it <= 1.0
 
-// Two atoms that are bonded to the same atom sit closer by nature, so they need less clearance.
-const shared_anchor_factor = 0.75
+// Atoms that share an anchor or a hydrogen bond sit closer by nature, so they need less clearance.
+const close_contact_factor = 0.75
 
 // An atom, and its place in a molecule. A set of sites has a bit for each.
 pub data Member {
@@ -14,6 +14,7 @@ pub data Member {
   site: SiteIndex?,   // none for an atom of the skeleton
   anchor_of: u8 = 0,  // the sites whose groups are attached to it
   beside: u8 = 0,     // the sites whose anchors it's bonded to
+  is_polar_hydrogen: Bool = false,
 }
 
 // Two members that are too close, by their positions in the molecule.
@@ -23,12 +24,25 @@ fn Member.holds(self, other: Member) -> Bool {
   other.site is some(site) and (@anchor_of >> site) & 1 == 1
 }
 
+fn is_nitrogen_or_oxygen(atom: Atom) -> Bool { atom.element is 7 | 8 }
+
+// Whether this atom, of a skeleton or a group, is a hydrogen that can make a hydrogen bond.
+pub fn is_polar_hydrogen(atom: Atom, part: [Atom]) -> Bool {
+  atom.is_hydrogen()
+    and part.any(other => is_nitrogen_or_oxygen(other) and atom.is_bonded_to(other))
+}
+
+fn Member.donates_to(self, other: Member) -> Bool {
+  @is_polar_hydrogen and is_nitrogen_or_oxygen(other.atom)
+}
+
 // Returns none for a distance that the family file itself gives: one within the skeleton, or within
 // a group and its anchor.
 pub fn limit(a: Member, b: Member, clearance: Clearance) -> F64? {
   if a.site == b.site or a.holds(b) or b.holds(a) { return none }
   full = clearance * (a.atom.radius() + b.atom.radius())
-  if a.beside & b.beside == 0 { full } else { shared_anchor_factor * full }
+  is_close_contact = a.beside & b.beside != 0 or a.donates_to(b) or b.donates_to(a)
+  if is_close_contact { close_contact_factor * full } else { full }
 }
 
 pub spec fn are_too_close(a: Member, b: Member, clearance: Clearance) -> Bool {

@@ -94,7 +94,8 @@ fn remaining_skeleton(family: Family) -> List<Member> {
     if family.sites.any(site => site.replaced == index) { continue }
     anchor_of = sites_where(family, site => site.anchor == index)
     beside = sites_where(family, site => atom.is_bonded_to(family.skeleton[site.anchor]))
-    members.push(Member { atom, site: none, anchor_of, beside })
+    is_polar_hydrogen = crowding.is_polar_hydrogen(atom, family.skeleton)
+    members.push(Member { atom, site: none, anchor_of, beside, is_polar_hydrogen })
   }
 
   members
@@ -110,7 +111,13 @@ fn poses(family: Family, site: SiteIndex, group: Group) -> List<Pose> {
 fn Pose.new(family: Family, site: SiteIndex, group: Group, degrees: F64) -> Pose {
   claim elements_of(result.members) == elements(group.atoms)
 
-  var members = group.placed(family.sites[site].bond, degrees).map(atom => Member { atom, site })
+  placed = group.placed(family.sites[site].bond, degrees)
+  var members = placed.map(atom => Member {
+    atom,
+    site,
+    is_polar_hydrogen: crowding.is_polar_hydrogen(atom, placed),
+  })
+
   members[group.root].beside =
     sites_where(family, other => other.anchor == family.sites[site].anchor)
   Pose { degrees, members }

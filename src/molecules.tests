@@ -50,3 +50,13 @@ test "two groups on one atom make room for each other" {
   clash = build(families.parse("{hooks}\ntwists 1"), [2, 2]).clash
   expect clash is some(Clash { first: 3, second: 6, .. })
 }
+
+test "a hydrogen bond isn't crowding, so alizarin and 1-aminoanthraquinone stay flat" {
+  family =
+    families.parse("{anthraquinone}\ngroup NH2\nX 0 0 0\nN 0 0 1.36\nH 0.87 0 1.86\nH -0.87 0 1.86")
+  amino = 3
+  molecule =
+    build(family, each([hydroxyl, hydroxyl, 0, 0, 0, 0, 0, 0], [amino, 0, 0, 0, 0, 0, 0, 0]))
+  expect molecule.clash is none
+    and molecule.atoms().all(atom => samples.is_near(atom.position.z, 0))
+}

@@ -20,7 +20,7 @@ pub fn Site.new(name: Str, skeleton: [Atom], replaced: Int) -> Site {
   )
 
   // A hydrogen's second neighbor is only a short hydrogen bond.
-  if bonded.size > 1 and atoms.symbol(skeleton[replaced].element) != "H" {
+  if bonded.size > 1 and not skeleton[replaced].is_hydrogen() {
     fail Mistake(
       "{label(skeleton, replaced)} has {bonded.size} bonds; a site replaces an atom with one, such as a hydrogen"
     )
