@@ -7,6 +7,7 @@ import ./families { Family }
 import ./mistakes { Mistake }
 import ./saving
 import ./templates
+import ./warnings
 
 // Attaches groups to a molecular skeleton in every distinct way.
 type Command =
@@ -28,9 +29,15 @@ fn read_file(file: cli.File) -> List<u8> {
   io.read(file.path()) catch e { fail Failure.read_failed("{e.unquoted()}") }
 }
 
-fn mistake_in(file: cli.File, mistake: Mistake) -> Failure {
+fn describe(file: cli.File, mistake: Mistake) -> Text {
   line = if mistake.line is some(number) { ":{number}" } else { "" }
-  :bad_input("{file}{line}: {mistake.message}")
+  "{file}{line}: {mistake.message}"
+}
+
+fn mistake_in(file: cli.File, mistake: Mistake) -> Failure { :bad_input(describe(file, mistake)) }
+
+fn warn(file: cli.File, doubts: [Mistake]) {
+  for doubt in doubts { io.print_error("molfam: warning: {describe(file, doubt)}") }
 }
 
 fn read_family(file: cli.File) -> (Family, Arrangements) {
@@ -38,6 +45,7 @@ fn read_family(file: cli.File) -> (Family, Arrangements) {
   text = read_file(file).utf8_lossy()
   family = families.parse(text) catch mistake { fail mistake_in(file, mistake) }
   all = family.arrangements() catch mistake { fail mistake_in(file, mistake) }
+  warn(file, warnings.about_swaps(family))
   (family, all)
 }
 
@@ -60,6 +68,8 @@ fn write(family_file: cli.File, options: WriteOptions) {
   (family, all) = read_family(family_file)
   source = read_file(options.template)
   template = templates.parse(source) catch mistake { fail mistake_in(options.template, mistake) }
+  warn(options.template, warnings.about_template(family, template))
+
   extension = input_extension("{options.template}")
   tally = saving.save_family(options.out.path(), family, all, template, extension) catch e {
     if e.code == "exists" {

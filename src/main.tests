@@ -123,3 +123,25 @@ test "two runs at once never mix their families" with scenarios {
     ])
   })
 }
+
+test "a doubtful swap is obeyed, with a warning" with scenarios {
+  with_tool(() => {
+    write_file("bent", samples.water.replace("H  0.75", "F  1.25"))
+    expect run_command("list bent") == CommandResult {
+      stdout: "H-H\t1\nH-Cl\t2\nCl-Cl\t1\n",
+      stderr: "molfam: warning: bent:7: this swap isn't a symmetry of the skeleton's coordinates, "
+        + "so it may hide isomers\n3 distinct of 4 arrangements\n",
+    }
+  })
+}
+
+test "charges that a template would drop get a warning" with scenarios {
+  with_tool(() => {
+    write_file("ions", samples.water.replace("group Cl", "group Cl charge -1"))
+    write_file("neutral", template.replace(`{{charge}}`, "0"))
+    expect run_command("write ions -t job.gjf -o a").stderr == ""
+    expect run_command("write ions -t neutral -o b").stderr
+      .starts_with("molfam: warning: neutral: the family has charges")
+    expect scenarios.read_file("a/catalog.csv")?.contains("\nH-Cl,H,Cl,2,ClHO,-1,2,") == true
+  })
+}

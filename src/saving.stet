@@ -25,7 +25,8 @@ pub fn save_family(
     allow_empty_target: true,
   }
 
-  var tally = Tally {}, catalog = csv.Writer.for_people(',', line_ending: :lf)
+  // No cell can start a spreadsheet formula, and rows without quotes suit awk and cut.
+  var tally = Tally {}, catalog = csv.Writer.for_programs(',', line_ending: :lf)
   catalog.write_row(outputs.catalog_header(family))
   file_trees.save_tree_with(folder, options, (edit tree) => {
     all.each_batch(batch => {

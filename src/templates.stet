@@ -51,6 +51,8 @@ fn parse_blank(word: Str) -> Blank {
   Blank.from_name(word) else fail Mistake("{opening}{word}{closing} isn't one of: {known}")
 }
 
+pub fn Template.has_charge(self) -> Bool { @pieces.has(:blank(:charge)) }
+
 pub fn Template.fill(self, name: Str, molecule: Molecule) -> List<u8> {
   var filled = List<u8>()
   for piece in @pieces {
