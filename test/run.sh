@@ -1,5 +1,5 @@
 #!/bin/sh
-# Runs the built program, $PROGRAM, on the README's example. It starts in an empty folder.
+# Runs the built program, $PROGRAM, on the example and a large family. It starts in an empty folder.
 set -eu
 
 examples=$(dirname "$0")/../examples
@@ -8,3 +8,21 @@ examples=$(dirname "$0")/../examples
 "$PROGRAM" list "$examples/anthraquinone.family" > list 2> summary
 echo '1701 distinct of 6561 arrangements' | diff - summary
 test "$(awk '{ sum += $2 } END { print NR, sum }' list)" = '1701 6561'
+
+"$PROGRAM" write "$examples/anthraquinone.family" -t "$examples/gaussian.gjf" -o dyes > summary
+grep -qx '1701 written, 0 set aside as too crowded' summary
+
+# A large family: five groups on all eight sites, written to a folder that exists but is empty.
+cat "$examples/anthraquinone.family" - > large.family <<END
+group F
+  X 0 0 0
+  F 0 0 1.35
+group I
+  X 0 0 0
+  I 0 0 2.10
+END
+mkdir large
+"$PROGRAM" write large.family -t "$examples/gaussian.gjf" -o large > summary
+grep -qx '98125 distinct of 390625 arrangements' summary
+test "$(awk -F, 'NR > 1 { sum += $10 } END { print NR - 1, sum }' large/catalog.csv)" = '98125 390625'
+test "$(ls large/inputs | wc -l)" -eq 98125
