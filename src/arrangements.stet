@@ -75,7 +75,6 @@ fn digits(value: Int, size: Int, base: Int) -> List<Int> {
 
   var found = List.filled(size, 0), rest = value
   for at in reverse 0..size {
-    invariant rest >= 0 and found.size == size
     invariant digits_of(rest, at, base) + found[at..] == digits_of(value, size, base)
 
     found[at] = rest % base
@@ -89,11 +88,7 @@ fn number_after_swap(groups: [Int], swap: [Int], base: Int) -> Int {
   claim result == value_of(swapped(groups, swap), base)
 
   var number = 0
-  for site, source in swap {
-    invariant number == value_of(swapped(groups, swap)[..site], base)
-
-    number = number * base + groups[source]
-  }
+  for source in swap { number = number * base + groups[source] }
 
   number
 }
@@ -109,7 +104,6 @@ fn Arrangements.kept(self, number: Int) -> Distinct? {
   groups = digits(number, @symmetry.site_count, @group_count)
   var images = Set<Int>()
   for at, swap in @symmetry.swaps {
-    invariant every image in images { @images(number).has(image) }
     invariant every done in 0..at {
       images.has(@images(number)[done]) and number <= @images(number)[done]
     }

@@ -89,8 +89,6 @@ fn remaining_skeleton(family: Family) -> List<Member> {
 
   var members = List<Member>()
   for index, atom in family.skeleton {
-    invariant elements_of(members) == remaining_elements(family, index)
-
     if family.sites.any(site => site.replaced == index) { continue }
     anchor_of = sites_where(family, site => site.anchor == index)
     beside = sites_where(family, site => atom.is_bonded_to(family.skeleton[site.anchor]))

@@ -100,8 +100,9 @@ fn combinations(steps: [Swap], site_count: SiteCount) -> List<Swap> {
 
   var swaps: List<Swap> = [identity(site_count)], seen = Set.of(swaps), done: Size = 0
   while done < swaps.size {
-    invariant done <= swaps.size and are_made_from(swaps, steps, site_count)
     invariant every swap in seen { includes(swaps, swap) }
+
+    // Every step has been tried on the swaps that are done.
     invariant every at in 0..done {
       every step in steps { includes(swaps, swapped(step, swaps[at])) }
     }
@@ -109,10 +110,6 @@ fn combinations(steps: [Swap], site_count: SiteCount) -> List<Swap> {
     for tried, step in steps {
       invariant done < swaps.size and are_made_from(swaps, steps, site_count)
       invariant every swap in seen { includes(swaps, swap) }
-      invariant every at in 0..done {
-        every other in steps { includes(swaps, swapped(other, swaps[at])) }
-      }
-
       invariant every at in 0..tried { includes(swaps, swapped(steps[at], swaps[done])) }
 
       next = combine(step, swaps[done])

@@ -64,11 +64,7 @@ pub fn Rooms.roomiest(self) -> Choice {
   }
 
   // One tight spot is no reason to leave the other groups as tight.
-  for site in 0..@site_count {
-    invariant @leaves(best, @site_count, possible)
-
-    best = @eased(best, site)
-  }
+  for site in 0..@site_count { best = @eased(best, site) }
 
   best
 }
@@ -152,10 +148,6 @@ fn Rooms.eased(self, start: Choice, site: SiteIndex) -> Choice {
 
   var best = start
   for twist in reverse 0..@twist_counts[site] {
-    invariant every wanted: Int {
-      if @leaves(start, @site_count, wanted) { @leaves(best, @site_count, wanted) }
-    }
-
     var choice = best
     choice[site] = twist
     if @room_around(choice, site) >= @room_around(best, site) { best = choice }

@@ -15,11 +15,7 @@ proof fn digits_read_back(items: [Int], base: Int) {
   claim 0 <= value_of(items, base) < base.power(items.size)
   claim digits_of(value_of(items, base), items.size, base) == items
 
-  if items.last() is some(last) {
-    digits_read_back(items[..items.size - 1], base)
-    prove value_of(items, base) / base == value_of(items[..items.size - 1], base)
-    prove value_of(items, base) % base == last
-  }
+  if items.size > 0 { digits_read_back(items[..items.size - 1], base) }
 }
 
 proof fn distinct_members_are_counted(members: [Int], limit: Int) {
@@ -48,7 +44,6 @@ proof fn members_are_counted(members: [Int], repeated: [Int], limit: Int) {
   claim range_list(0, limit).count(number => repeated.has(number)) == members.size
 
   distinct_members_are_counted(members, limit)
-  count_same(range_list(0, limit), number => members.has(number), number => repeated.has(number))
 }
 
 proof fn relation_is_symmetric(all: Arrangements, a: [Int], b: [Int]) {
@@ -72,7 +67,6 @@ proof fn relation_is_transitive(all: Arrangements, a: [Int], b: [Int], c: [Int])
   if swaps.first_where(swap => swapped(a, swap) == b) is some(first) {
     if swaps.first_where(swap => swapped(b, swap) == c) is some(second) {
       symmetry.swaps_combine(a, first, second)
-      prove symmetry.includes(swaps, swapped(first, second))
     }
   }
 }
@@ -119,12 +113,10 @@ proof fn lowest_is_kept(all: Arrangements, number: Int) {
 
   lowest = all.lowest(number)
   images_are_in_range(all, number)
-  images_are_in_range(all, lowest)
   images_are_the_related(all, number, lowest)
   prove every image in all.images(lowest) { lowest <= image } by {
     images_are_the_related(all, lowest, image)
     relation_is_transitive(all, all.numbered(number), all.numbered(lowest), all.numbered(image))
-    images_are_the_related(all, number, image)
   }
 }
 
@@ -195,16 +187,6 @@ proof fn weight_counts_lowest(all: Arrangements, number: Int) {
     (all.lowest(other) == number) == (all.keeps(number) and all.images(number).has(other))
   } by {
     stands_for_its_own(all, number, other)
-  }
-
-  if all.keeps(number) {
-    count_same(
-      numbers,
-      other => all.lowest(other) == number,
-      other => all.images(number).has(other),
-    )
-  } else {
-    count_range(numbers, other => all.lowest(other) == number)
   }
 }
 

@@ -54,8 +54,6 @@ proof fn combination_fits(swaps: [Swap], steps: [Swap], site_count: Int, at: Int
   prove every parent in 0..at { fits(swaps[parent], site_count, site_count) } by {
     combination_fits(swaps, steps, site_count, parent)
   }
-
-  prove at == 0 or has_parent(swaps, steps, at)
 }
 
 // By induction on how the swap at `at` was made: following it by any swap gives another, and every
@@ -73,9 +71,8 @@ proof fn combination_combines(
   claim includes(swaps, swapped(swaps[at], other))
 
   if at == 0 {
-    identity_moves_nothing(other)
+    identity_moves_nothing(other)  // The induction starts at the identity.
   } else {
-    prove has_parent(swaps, steps, at)
     prove every parent in 0..at {
       every step in steps {
         includes(swaps, swapped(swapped(step, swaps[parent]), other))
@@ -102,10 +99,6 @@ proof fn step_can_be_undone(
   claim leads_to(swaps, swapped(step, rest), goal)
 
   swaps_combine(step, undo, goal)
-  identity_moves_nothing(goal)
-  if swaps.first_where(swap => swapped(rest, swap) == swapped(undo, goal)) is some(last) {
-    swaps_combine(step, rest, last)
-  }
 }
 
 proof fn combination_leads_anywhere(
@@ -121,9 +114,8 @@ proof fn combination_leads_anywhere(
   claim leads_to(swaps, swaps[at], goal)
 
   if at == 0 {
-    identity_moves_nothing(goal)
+    identity_moves_nothing(goal)  // The induction starts at the identity.
   } else {
-    prove has_parent(swaps, steps, at)
     prove every parent in 0..at {
       every step in steps { leads_to(swaps, swapped(step, swaps[parent]), goal) }
     } by {
@@ -155,8 +147,5 @@ proof fn combinations_are_closed(swaps: [Swap], steps: [Swap], site_count: Int) 
     combination_leads_anywhere(swaps, steps, site_count, at, range_list(0, site_count))
   }
 
-  prove every step in steps { includes(swaps, step) } by {
-    identity_moves_nothing(step)
-    prove includes(swaps, swapped(step, swaps[0]))
-  }
+  prove every step in steps { includes(swaps, step) } by { identity_moves_nothing(step) }
 }
