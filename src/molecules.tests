@@ -60,3 +60,19 @@ test "a hydrogen bond isn't crowding, so alizarin and 1-aminoanthraquinone stay 
   expect molecule.clash is none
     and molecule.atoms().all(atom => samples.is_near(atom.position.z, 0))
 }
+
+// The example's skeleton and groups, with only these sites, in this order.
+fn anthraquinone_with(sites: [Int]) -> Text {
+  lines =
+    anthraquinone.lines().filter(line => not ["site", "swap"].any(word => line.starts_with(word)))
+  lines.join("\n") + sites.map(site => "\nsite {site} replaces {10 + site}").join("")
+}
+
+fn Molecule.is_flat(self) -> Bool {
+  @twist_degrees.all(degrees => degrees == 0.0 or degrees == 180.0)
+}
+
+test "alizarin is flat, whichever of its sites is listed first" {
+  family = families.parse(anthraquinone_with(each([7, 8], [8, 7])))
+  expect build(family, [hydroxyl, hydroxyl]).is_flat()
+}
