@@ -1,4 +1,6 @@
+import random
 import ./samples { anthraquinone, water }
+import ./twist_model
 
 const hydroxyl = 1
 const nitro = 2
@@ -75,4 +77,70 @@ fn Molecule.is_flat(self) -> Bool {
 test "alizarin is flat, whichever of its sites is listed first" {
   family = families.parse(anthraquinone_with(each([7, 8], [8, 7])))
   expect build(family, [hydroxyl, hydroxyl]).is_flat()
+}
+
+// 4-Aminopyridinium. Sites 1 to 6 go around it, from one side of the ring's NH to the other, and
+// sites 3 and 4 are on the amino group.
+fn aminopyridinium_with(sites: [Int]) -> Text {
+  skeleton = """
+    skeleton charge 1
+      H  1.24  2.15 0
+      H -1.24  2.15 0
+      H -3.26  0.87 0
+      H -3.26 -0.87 0
+      H -1.24 -2.15 0
+      H  1.24 -2.15 0
+      N  1.40  0    0
+      H  2.41  0    0
+      C  0.70  1.21 0
+      C -0.70  1.21 0
+      C -1.40  0    0
+      C -0.70 -1.21 0
+      C  0.70 -1.21 0
+      N -2.76  0    0
+    """
+  (_, some(groups)) = anthraquinone.cut_text("\ngroup") else panic("the example has groups")
+  "{skeleton}\ngroup{groups}" + sites.map(site => "\nsite {site} replaces {site}").join("")
+}
+
+const more_groups = """
+  group NH2
+    X  0    0 0
+    N  0    0 1.36
+    H  0.87 0 1.86
+    H -0.87 0 1.86
+  group CHO
+    X  0    0 0
+    C  0    0 1.48
+    O  1.02 0 2.14
+    H -1.00 0 1.95
+  group COOH
+    X  0    0 0
+    C  0    0 1.48
+    O  1.02 0 2.14
+    O -1.23 0 2.04
+    H -1.10 0 3.00
+  """
+
+// Two to four neighboring sites in any order, with few enough twists to try every combination.
+fn random_family(edit rng: random.Rng) -> Family {
+  is_dye = rng.below(2) == 0
+  first = rng.below(8)
+  var sites = List.filled_by(2 + rng.below(3), at => 1 + (first + at) % if is_dye { 8 } else { 6 })
+  rng.shuffle(edit sites)
+  text = if is_dye { anthraquinone_with(sites) } else { aminopyridinium_with(sites) }
+  twist_count = [[12, 12, 7], [6, 4, 3], [4, 4, 2]][sites.size - 2][rng.below(3)]
+  clearance = [0.5, 0.6, 0.65, 0.65, 0.72, 0.8][rng.below(6)]
+  families.parse("{text}\n{more_groups}\ntwists {twist_count}\nclearance {clearance}")
+}
+
+test "no combination of twists beats the chosen one, or saves a molecule that's set aside" {
+  var rng = random.new(each(0..400))
+  family = random_family(edit rng)
+  chosen = family.sites.map(_ => rng.below(family.groups.size))
+  molecule = build(family, chosen)
+  verdict = twist_model.judge(family, molecule.members, molecule.twist_degrees)
+  others = twist_model.judge_all(family, chosen, molecule)
+  expect verdict.rank() == others.map(other => other.rank()).max()
+  expect (molecule.clash is none) == others.any(other => other.room >= 100)
 }

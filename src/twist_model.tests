@@ -1,0 +1,54 @@
+// README.md's rule for twists, the slow way: every combination is built and measured whole. It
+// shares only the placing of a group and each pair's limit with the program.
+import ./crowding { Member }
+import ./families { Family }
+import ./molecules { Molecule }
+
+// `room` is a percentage, up to 120.
+pub data Verdict { room: Int, flat_groups: Int }
+
+// Higher is better. Without 20% to spare, only the room counts.
+pub fn Verdict.rank(self) -> List<Int> {
+  if @room < 120 { [@room] } else { [@room, @flat_groups] }
+}
+
+pub fn judge(family: Family, members: [Member], twist_degrees: [F64]) -> Verdict {
+  var room = 120
+  for index, a in members {
+    for b in members[..index] {
+      limit = crowding.limit(a, b, family.clearance) else continue
+      percent = (100.0 * (a.atom.distance(b.atom) / limit)).floor().to_int()
+        else panic("a distance is finite")
+      room = min(room, percent)
+    }
+  }
+
+  Verdict { room, flat_groups: twist_degrees.count(is_flat) }
+}
+
+fn is_flat(degrees: F64) -> Bool { degrees == 0.0 or degrees == 180.0 }
+
+// The verdicts on this molecule at every combination of twists.
+pub fn judge_all(family: Family, chosen: [Int], molecule: Molecule) -> List<Verdict> {
+  combinations(family, chosen).map(twist_degrees => {
+    var atoms = molecule.members.filter(member => member.site is none).map(member => member.atom)
+    for site, group in chosen {
+      atoms += family.groups[group].placed(family.sites[site].bond, twist_degrees[site])
+    }
+
+    members = List.filled_by(atoms.size, at => Member { ..molecule.members[at], atom: atoms[at] })
+    judge(family, members, twist_degrees)
+  })
+}
+
+fn combinations(family: Family, chosen: [Int]) -> List<List<F64>> {
+  var all: List<List<F64>> = [[]]
+  for group in chosen {
+    count = if family.groups[group].is_linear() { 1 } else { family.twist_count }
+    all = all.flat_map(
+      start => List.filled_by(count, step => start + [360.0 * F64(step) / F64(count)])
+    )
+  }
+
+  all
+}
