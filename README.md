@@ -56,9 +56,14 @@ radii. The limit is a quarter less for two atoms bonded to the same site's atom,
 and a hydrogen on N or O. Distances within the skeleton, or within a group and the atom that it's
 attached to, are yours, and only have to be 0.5 Å.
 
-A flat group stays in the ring's plane if it has 20% to spare. Otherwise the groups take the twists
-that leave the most room at the tightest spot. No bond bends and no energy is computed, so these are
-starting geometries, and may not be the best conformers.
+## Twists
+
+A group is flat if its twist is 0 or 180. If any combination of twists leaves 20% to spare
+everywhere, beyond each pair's limit, the molecule gets one of those with the most flat groups.
+Otherwise the groups take the twists that leave the most room at the tightest spot.
+
+This is a rule of thumb, which doesn't promise the lowest conformer. No bond bends and no energy is
+computed, so these are starting geometries.
 
 ## What's proved, and what's only tested
 

@@ -3,6 +3,7 @@ import ./atoms { Atom, elements }
 import ./crowding { Clash, Member }
 import ./families { Family }
 import ./groups { Group }
+import ./preferences { Preferences }
 import ./sites { Site }
 import ./twists { Room, Rooms, SiteIndex }
 
@@ -25,6 +26,8 @@ pub fn Molecule.multiplicity(self) -> Int {
 
 // A group on a site, at one twist.
 data Pose { degrees: F64, members: List<Member> }
+
+fn Pose.is_flat(self) -> Bool { @degrees == 0.0 or @degrees == 180.0 }
 
 pub spec fn elements_of(members: [Member]) -> [Int] {
   members.map(member => Int(member.atom.element))
@@ -61,7 +64,7 @@ pub fn build(family: Family, chosen: [Int]) -> Molecule {
 
   var members = remaining_skeleton(family), twist_degrees = List<F64>()
   options = List.filled_by(chosen.size, site => poses(family, site, family.groups[chosen[site]]))
-  choice = measure(family, members, options).roomiest()
+  choice = preferences_among(options).choose(measure(family, members, options))
   for site in 0..chosen.size {
     invariant elements_of(members) == expected_elements(family, chosen[..site])
 
@@ -121,7 +124,7 @@ fn Pose.new(family: Family, site: SiteIndex, group: Group, degrees: F64) -> Pose
   Pose { degrees, members }
 }
 
-// Even steps around the bond. The flattest come first, since a flat group stays conjugated.
+// Even steps around the bond. The flattest come first, which Preferences relies on.
 fn twist_angles(count: Int) -> List<F64> {
   var steps = List.filled_by(count, step => Int(step))
   steps.sort_by(step => min(2 * step % count, count - 2 * step % count))
@@ -145,4 +148,13 @@ fn measure(family: Family, skeleton: [Member], options: [List<Pose>]) -> Rooms {
   }
 
   rooms
+}
+
+fn preferences_among(options: [List<Pose>]) -> Preferences {
+  var found = Preferences {}
+  for site, own_poses in options {
+    found.flat_counts[site] = own_poses.count(pose => pose.is_flat())
+  }
+
+  found
 }

@@ -1,10 +1,9 @@
-// Chooses a twist for each group, so that the molecule's tightest spot has the most room.
+// Searches for a twist for each group, such that the molecule's tightest spot has room.
 import ./symmetry { SiteCount, max_sites }
 
 pub const max_twists = 36  // The spec asks for a few, and this is one every 10 degrees.
 
-// Room is a distance as a percentage of the shortest that's allowed. More than this is no better,
-// so a group that isn't crowded keeps its first twist.
+// Room is a distance as a percentage of the shortest that's allowed. More than this is no better.
 pub const ample = 120
 
 pub type Room = u8 where it <= ample
@@ -14,6 +13,18 @@ pub type SiteIndex = Int where 0 <= it < max_sites
 
 // A twist for each site.
 pub type Choice = [Twist; max_sites]
+
+// The twists that are still in question, as `allowed[site][twist]`.
+pub type Allowed = [[Bool; max_twists]; max_sites]
+
+const all_twists: Allowed = [[true; max_twists]; max_sites]
+
+// Whether the first `size` sites have twists that are allowed.
+pub spec fn is_within(choice: Choice, allowed: Allowed, size: Int) -> Bool {
+  every site in 0..max_sites {
+    if site < size { allowed[site][choice[site]] }
+  }
+}
 
 pub data Rooms {
   site_count: SiteCount,
@@ -37,6 +48,20 @@ pub spec fn Rooms.leaves(self, choice: Choice, size: Int, wanted: Int) -> Bool {
   }
 }
 
+// Finds the first choice of allowed twists that leaves this much room everywhere.
+pub fn Rooms.first_leaving(self, allowed: Allowed, wanted: Int) -> Choice? {
+  claim if result is some(choice) {
+    is_within(choice, allowed, @site_count) and @leaves(choice, @site_count, wanted)
+  } else {
+    every other: Choice {
+      if is_within(other, allowed, @site_count) { not @leaves(other, @site_count, wanted) }
+    }
+  }
+
+  :found(choice) = @search(allowed, [0; max_sites], 0, wanted) else return none
+  choice
+}
+
 pub fn Rooms.roomiest(self) -> Choice {
   claim @leaves(result, @site_count, 0)
 
@@ -54,12 +79,11 @@ pub fn Rooms.roomiest(self) -> Choice {
       or every other: Choice { not @leaves(other, @site_count, impossible) }
 
     wanted = (possible + impossible) / 2
-    match @search(best, 0, wanted) {
-      :found(choice) => {
-        best = choice
-        possible = wanted
-      }
-      :blocked(_) => impossible = wanted
+    if @first_leaving(all_twists, wanted) is some(choice) {
+      best = choice
+      possible = wanted
+    } else {
+      impossible = wanted
     }
   }
 
@@ -82,12 +106,18 @@ spec fn agree(a: Choice, b: Choice, blamed: Sites, size: Int) -> Bool {
 
 // Tries to twist this site and the later ones. It backs up straight to a site that's to blame
 // (conflict-directed backjumping), so one hopeless pair doesn't cost every twist of the others.
-fn Rooms.search(self, start: Choice, site: Int, wanted: Int) -> Search {
-  proved require 0 <= site <= @site_count and @leaves(start, site, wanted)
-  claim if result is :found(choice) { @leaves(choice, @site_count, wanted) }
+fn Rooms.search(self, allowed: Allowed, start: Choice, site: Int, wanted: Int) -> Search {
+  proved require 0 <= site <= @site_count
+  proved require is_within(start, allowed, site) and @leaves(start, site, wanted)
+  claim if result is :found(choice) {
+    is_within(choice, allowed, @site_count) and @leaves(choice, @site_count, wanted)
+  }
+
   claim if result is :blocked(culprits) {
     every other: Choice {
-      if agree(other, start, culprits, site) { not @leaves(other, @site_count, wanted) }
+      if is_within(other, allowed, @site_count) and agree(other, start, culprits, site) {
+        not @leaves(other, @site_count, wanted)
+      }
     }
   }
 
@@ -95,11 +125,14 @@ fn Rooms.search(self, start: Choice, site: Int, wanted: Int) -> Search {
   var blamed: Sites = [false; max_sites]
   for twist in 0..@twist_counts[site] {
     invariant every other: Choice {
-      if agree(other, start, blamed, site) and other[site] < twist {
+      if is_within(other, allowed, @site_count)
+          and agree(other, start, blamed, site)
+          and other[site] < twist {
         not @leaves(other, @site_count, wanted)
       }
     }
 
+    if not allowed[site][twist] { continue }
     var choice = start
     choice[site] = twist
     if @obstacle(choice, site, wanted) is some(earlier) {
@@ -107,7 +140,7 @@ fn Rooms.search(self, start: Choice, site: Int, wanted: Int) -> Search {
       continue
     }
 
-    outcome = @search(choice, site + 1, wanted)
+    outcome = @search(allowed, choice, site + 1, wanted)
     :blocked(culprits) = outcome else return outcome
     if not culprits[site] { return outcome }
     blamed = union(blamed, culprits)
@@ -169,4 +202,61 @@ fn Rooms.room_around(self, choice: Choice, site: SiteIndex) -> Room {
   }
 
   least
+}
+
+// The twists that may be part of a choice with ample room, or none if it's plain that none is.
+pub fn Rooms.promising(self) -> Allowed? {
+  var allowed = all_twists
+  for site in 0..@site_count {
+    for twist in 0..max_twists {
+      allowed[site][twist] =
+        twist < @twist_counts[site] and @between[site][site][twist][twist] >= ample
+    }
+  }
+
+  for site in 0..@site_count {
+    if not @narrow_around(edit allowed, site) { return none }
+  }
+
+  allowed
+}
+
+// Rules out the twists that have ample room with none of this site's, and whatever follows from
+// that (arc consistency). Returns false if that leaves a site with no twist.
+pub fn Rooms.narrow_around(self, edit allowed: Allowed, changed: SiteIndex) -> Bool {
+  if not allowed[changed].has(true) { return false }
+  for site in 0..@site_count {
+    if site == changed { continue }
+    var has_changed = false
+    for twist in 0..@twist_counts[site] {
+      if allowed[site][twist] and not @has_partner(allowed, site, twist, changed) {
+        allowed[site][twist] = false
+        has_changed = true
+      }
+    }
+
+    if has_changed and not @narrow_around(edit allowed, site) { return false }
+  }
+
+  true
+}
+
+fn Rooms.has_partner(
+  self,
+  allowed: Allowed,
+  site: SiteIndex,
+  twist: Twist,
+  other: SiteIndex,
+) -> Bool {
+  for partner in 0..@twist_counts[other] {
+    room = if other < site {
+      @between[site][other][twist][partner]
+    } else {
+      @between[other][site][partner][twist]
+    }
+
+    if allowed[other][partner] and room >= ample { return true }
+  }
+
+  false
 }
