@@ -79,6 +79,11 @@ test "alizarin is flat, whichever of its sites is listed first" {
   expect build(family, [hydroxyl, hydroxyl]).is_flat()
 }
 
+fn with_example_groups(skeleton: Str) -> Text {
+  (_, some(groups)) = anthraquinone.cut_text("\ngroup") else panic("the example has groups")
+  "{skeleton}\ngroup{groups}"
+}
+
 // 4-Aminopyridinium. Sites 1 to 6 go around it, from one side of the ring's NH to the other, and
 // sites 3 and 4 are on the amino group.
 fn aminopyridinium_with(sites: [Int]) -> Text {
@@ -99,8 +104,7 @@ fn aminopyridinium_with(sites: [Int]) -> Text {
       C  0.70 -1.21 0
       N -2.76  0    0
     """
-  (_, some(groups)) = anthraquinone.cut_text("\ngroup") else panic("the example has groups")
-  "{skeleton}\ngroup{groups}" + sites.map(site => "\nsite {site} replaces {site}").join("")
+  with_example_groups(skeleton) + sites.map(site => "\nsite {site} replaces {site}").join("")
 }
 
 const more_groups = """
@@ -143,4 +147,48 @@ test "no combination of twists beats the chosen one, or saves a molecule that's 
   others = twist_model.judge_all(family, chosen, molecule)
   expect verdict.rank() == others.map(other => other.rank()).max()
   expect (molecule.clash is none) == others.any(other => other.room >= 100)
+}
+
+fn twists_of(text: Str, chosen: [Int]) -> Text {
+  build(families.parse(text), chosen).twist_degrees.map(degrees => "{degrees}").join(" ")
+}
+
+test "a hydroxyl beside a carbonyl lies flat and points at it" {
+  expect twists_of(anthraquinone, [0, 0, 0, 0, 0, 0, 0, hydroxyl]) == "0 0 0 0 0 0 0 0"
+  expect twists_of(anthraquinone, [0, 0, 0, 0, 0, 0, hydroxyl, hydroxyl]) == "0 0 0 0 0 0 0 0"
+  expect twists_of(anthraquinone_with(each([7, 8], [8, 7])), [hydroxyl, hydroxyl]) == "0 0"
+  expect twists_of(anthraquinone_with([1, 2, 3, 4]), [hydroxyl; 4]) is "0 0 0 0" | "0 0 180 0"
+    | "0 180 0 0" | "0 180 180 0"
+}
+
+test "a hydroxyl points at a neighboring group's oxygen" {
+  benzene = with_example_groups("""
+    skeleton
+      C  1.3950  0.0000 0
+      C  0.6975  1.2081 0
+      C -0.6975  1.2081 0
+      C -1.3950  0.0000 0
+      C -0.6975 -1.2081 0
+      C  0.6975 -1.2081 0
+      H  2.4800  0.0000 0
+      H  1.2400  2.1477 0
+      H -1.2400  2.1477 0
+      H -2.4800  0.0000 0
+      H -1.2400 -2.1477 0
+      H  1.2400 -2.1477 0
+    site a replaces 7
+    site b replaces 8
+    """)
+  expect twists_of(benzene, [hydroxyl, hydroxyl]) is "0 180" | "180 0"
+  expect twists_of(benzene, [hydroxyl, nitro]) is "180 0" | "180 180"
+}
+
+test "a hydrogen bond never brings atoms too close" {
+  one_twist = families.parse("{anthraquinone_with([1])}\ntwists 1")
+  bonded = build(one_twist, [hydroxyl])
+  expect bonded.twist_degrees == [0.0] and bonded.clash is none
+  expect build(one_twist, [nitro]).clash is not none
+
+  strict = build(families.parse("{anthraquinone_with([1])}\nclearance 0.8"), [hydroxyl])
+  expect strict.twist_degrees != [0.0] and strict.clash is none
 }
