@@ -5,25 +5,47 @@ import ./families { Family }
 import ./molecules { Molecule }
 
 // `room` is a percentage, up to 120.
-pub data Verdict { room: Int, flat_groups: Int }
+pub data Verdict { room: Int, flat_groups: Int, bonded: Int, bonded_to_skeleton: Int }
 
 // Higher is better. Without 20% to spare, only the room counts.
 pub fn Verdict.rank(self) -> List<Int> {
-  if @room < 120 { [@room] } else { [@room, @flat_groups] }
+  if @room < 120 { [@room] } else { [@room, @flat_groups, @bonded, @bonded_to_skeleton] }
 }
 
 pub fn judge(family: Family, members: [Member], twist_degrees: [F64]) -> Verdict {
-  var room = 120
-  for index, a in members {
-    for b in members[..index] {
-      limit = crowding.limit(a, b, family.clearance) else continue
-      percent = (100.0 * (a.atom.distance(b.atom) / limit)).floor().to_int()
-        else panic("a distance is finite")
-      room = min(room, percent)
+  var room = 120, bonded = Set<Int>(), bonded_to_skeleton = Set<Int>()
+  is_polar = members.map(member => member.is_polar_hydrogen)
+  may_bond = members.map(member => member.site is not some(site) or is_flat(twist_degrees[site]))
+  for a, first in members {
+    for b, second in members {
+      limit = crowding.limit(first, second, family.clearance) else continue
+      distance = first.atom.distance(second.atom)
+      needs_no_spare =
+        (is_polar[a] and second.atom.element != 1) or (is_polar[b] and first.atom.element != 1)
+      if distance < limit or not needs_no_spare {
+        room = min(
+          room,
+          (100.0 * (distance / limit)).floor().to_int() else panic("a distance is finite"),
+        )
+      }
+
+      if is_polar[a]
+          and second.atom.element is 7 | 8
+          and distance <= 2.5
+          and may_bond[a]
+          and may_bond[b] {
+        bonded.add(a)
+        if second.site is none { bonded_to_skeleton.add(a) }
+      }
     }
   }
 
-  Verdict { room, flat_groups: twist_degrees.count(is_flat) }
+  Verdict {
+    room,
+    flat_groups: twist_degrees.count(is_flat),
+    bonded: bonded.size,
+    bonded_to_skeleton: bonded_to_skeleton.size,
+  }
 }
 
 fn is_flat(degrees: F64) -> Bool { degrees == 0.0 or degrees == 180.0 }
