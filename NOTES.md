@@ -19,6 +19,9 @@
 5. No calculation input has atoms that are too close. Such a molecule is set aside with the pair
    named, but only if no combination of the twists makes room.
 6. A run never damages earlier results, and never leaves half a family that looks whole.
+7. When a molecule can have 20% to spare, no such combination of twists beats the chosen one by
+   README.md's three counts, whatever the order of the sites.
+8. Neither flatness nor a hydrogen bond ever breaks rule 5.
 
 ## Other rules
 - Every group is tried at every site.
@@ -30,7 +33,7 @@
 - A group is bonded by its atom nearest to X, which has to be 0.5 to 3.5 Å away. That length is the
   same at every site.
 - At a twist of 0, the group's first atom off the bond's line is opposite the first neighbor of the
-  site's atom. A linear group isn't twisted.
+  site's atom. A linear group isn't twisted, so it counts as flat.
 - Elements outside the main groups, or past radium, have a van der Waals radius of 2 Å.
 - A group's name has only ASCII letters, digits and `_`, and names can't differ only by case.
 - A template with no extension gives `.inp` files. Its line endings and encoding are kept.

@@ -54,13 +54,27 @@ Any text, with `{{coordinates}}` on a line of its own. It can also have `{{name}
 Two atoms are too close if they're nearer than `clearance` times the sum of their van der Waals
 radii. The limit is a quarter less for two atoms bonded to the same site's atom, and between N or O
 and a hydrogen on N or O. Distances within the skeleton, or within a group and the atom that it's
-attached to, are yours, and only have to be 0.5 Å.
+attached to, are yours: they have no such limit, and only have to be 0.5 Å.
 
 ## Twists
 
-A group is flat if its twist is 0 or 180. If any combination of twists leaves 20% to spare
-everywhere, beyond each pair's limit, the molecule gets one of those with the most flat groups.
-Otherwise the groups take the twists that leave the most room at the tightest spot.
+Groups are twisted to leave 20% to spare beyond each pair's limit. A *polar* hydrogen, which is one
+on N or O, needs that only against another hydrogen. Against any other atom, it counts as having the
+full 20% if it's at or beyond the limit.
+
+If any combination of twists leaves 20% to spare everywhere, the molecule gets one of those, going
+by these in order:
+
+1. The most flat groups. A group is flat if its twist is 0 or 180.
+2. The most hydrogens in a hydrogen bond.
+3. The most groups' hydrogens in a hydrogen bond to the skeleton.
+
+A polar hydrogen is in a hydrogen bond if an N or O is at most 2.5 Å from it, each of the two is in
+the skeleton or in a flat group, and the pair has a limit. It counts once, however many partners it
+has. Any remaining tie is settled the same way on every run.
+
+If no combination leaves 20%, the groups take the twists that leave the most room at the tightest
+spot.
 
 This is a rule of thumb, which doesn't promise the lowest conformer. No bond bends and no energy is
 computed, so these are starting geometries.

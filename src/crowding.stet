@@ -1,4 +1,4 @@
-// When two atoms of a molecule are too close.
+// When two atoms of a molecule are too close, and when they're in a hydrogen bond.
 import ./atoms { Atom }
 import ./twists { Room, SiteIndex }
 
@@ -7,6 +7,8 @@ pub type Clearance = F64 where 0.0 < it <= 1.0
 
 // Atoms that share an anchor or a hydrogen bond sit closer by nature, so they need less clearance.
 const close_contact_factor = 0.75
+
+const longest_hydrogen_bond = 2.5
 
 // An atom, and its place in a molecule. A set of sites has a bit for each.
 pub data Member {
@@ -43,6 +45,12 @@ pub fn limit(a: Member, b: Member, clearance: Clearance) -> F64? {
   full = clearance * (a.atom.radius() + b.atom.radius())
   is_close_contact = a.beside & b.beside != 0 or a.donates_to(b) or b.donates_to(a)
   if is_close_contact { close_contact_factor * full } else { full }
+}
+
+pub fn is_hydrogen_bond(donor: Member, acceptor: Member, clearance: Clearance) -> Bool {
+  donor.donates_to(acceptor)
+    and donor.atom.distance(acceptor.atom) <= longest_hydrogen_bond
+    and limit(donor, acceptor, clearance) is not none
 }
 
 pub spec fn are_too_close(a: Member, b: Member, clearance: Clearance) -> Bool {
@@ -84,6 +92,12 @@ pub fn worst_clash(members: [Member], clearance: Clearance) -> Clash? {
   worst
 }
 
+// A polar hydrogen needs it only against another hydrogen.
+fn needs_room_to_spare(a: Member, b: Member) -> Bool {
+  not (a.is_polar_hydrogen or b.is_polar_hydrogen)
+    or (a.atom.is_hydrogen() and b.atom.is_hydrogen())
+}
+
 // The room at the tightest spot between two parts of a molecule. It's rounded down, so it's below
 // 100 just when some pair is too close.
 pub fn room(part: [Member], other: [Member], clearance: Clearance) -> Room {
@@ -91,7 +105,9 @@ pub fn room(part: [Member], other: [Member], clearance: Clearance) -> Room {
   for a in part {
     for b in other {
       shortest = limit(a, b, clearance) else continue
-      least = min(least, a.atom.distance(b.atom) / shortest)
+      distance = a.atom.distance(b.atom)
+      if not needs_room_to_spare(a, b) and distance >= shortest { continue }
+      least = min(least, distance / shortest)
     }
   }
 

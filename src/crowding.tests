@@ -40,3 +40,36 @@ test "only a hydrogen on N or O may come closer, and only to N or O" {
   expect worst_clash([donor, Member { atom: atom("O", 1.6, 0, 0), site: none }], 0.65) is none
   expect worst_clash([donor, Member { atom: atom("C", 1.6, 0, 0), site: none }], 0.65) is not none
 }
+
+test "a polar hydrogen needs room to spare only against another hydrogen" {
+  donor = Member { ..hydrogen(0, 0), is_polar_hydrogen: true }
+  other = Member { atom: atom(each("C", "O", "Cl"), 0, 0, 0), site: none }
+  shortest = limit(donor, other, 0.65) else panic("the pair has a limit")
+  at_limit = Member {
+    ..other,
+    atom: Atom { ..other.atom, position: hydrogen(shortest, none).atom.position },
+  }
+
+  expect room([donor], [at_limit], 0.65) == twists.ample
+    and room([at_limit], [donor], 0.65) == twists.ample
+  expect room([donor], [at_limit], 0.6501) == 99
+  expect room([donor], [Member { ..hydrogen(1.2, 1), is_polar_hydrogen: each(true, false) }], 0.5)
+    == 100
+}
+
+test "a hydrogen bond is to N or O, up to 2.5 Å away, in a pair that has a limit" {
+  donor = Member { ..hydrogen(0, 0), is_polar_hydrogen: true }
+  acceptor = Member { atom: atom(each("N", "O"), 2.5, 0, 0), site: none }
+  expect is_hydrogen_bond(donor, acceptor, 0.65)
+  expect not is_hydrogen_bond(hydrogen(0, 0), acceptor, 0.65)
+  expect not is_hydrogen_bond(
+    donor,
+    each(
+      Member { ..acceptor, atom: atom("O", 2.501, 0, 0) },
+      Member { ..acceptor, atom: atom("F", 2, 0, 0) },
+      Member { ..acceptor, site: 0 },
+      Member { ..acceptor, anchor_of: 1 },
+    ),
+    0.65,
+  )
+}

@@ -3,7 +3,7 @@ import ./atoms { Atom, elements }
 import ./crowding { Clash, Member }
 import ./families { Family }
 import ./groups { Group }
-import ./preferences { Preferences }
+import ./preferences { Bond, FlatCount, Part, Preferences }
 import ./sites { Site }
 import ./twists { Room, Rooms, SiteIndex }
 
@@ -64,7 +64,7 @@ pub fn build(family: Family, chosen: [Int]) -> Molecule {
 
   var members = remaining_skeleton(family), twist_degrees = List<F64>()
   options = List.filled_by(chosen.size, site => poses(family, site, family.groups[chosen[site]]))
-  choice = preferences_among(options).choose(measure(family, members, options))
+  choice = preferences_among(family, members, options).choose(measure(family, members, options))
   for site in 0..chosen.size {
     invariant elements_of(members) == expected_elements(family, chosen[..site])
 
@@ -150,11 +150,27 @@ fn measure(family: Family, skeleton: [Member], options: [List<Pose>]) -> Rooms {
   rooms
 }
 
-fn preferences_among(options: [List<Pose>]) -> Preferences {
-  var found = Preferences {}
-  for site, own_poses in options {
-    found.flat_counts[site] = own_poses.count(pose => pose.is_flat())
+fn preferences_among(family: Family, skeleton: [Member], options: [List<Pose>]) -> Preferences {
+  flat_counts = options.map(own_poses => FlatCount(own_poses.count(pose => pose.is_flat())))
+  var parts: List<(Part, [Member])> = [(:skeleton, skeleton)]
+  for site, count in flat_counts {
+    for twist in 0..count {
+      parts.push((:flat_group(site, twist), options[site][twist].members[..]))
+    }
   }
 
-  found
+  // A group's hydrogen is the same one at either flat twist, so it's known by its site and index.
+  var bonds = Map<(SiteIndex?, Int), List<Bond>>()
+  for (donor, members) in parts {
+    for index, member in members {
+      if not member.is_polar_hydrogen { continue }
+      for (acceptor, others) in parts {
+        if others.any(other => crowding.is_hydrogen_bond(member, other, family.clearance)) {
+          bonds.get_or_insert((member.site, index), []).push(Bond { donor, acceptor })
+        }
+      }
+    }
+  }
+
+  Preferences { flat_counts, hydrogens: bonds.values() }
 }

@@ -1,7 +1,9 @@
 import ./symmetry { SiteCount }
 import ./twists { TwistCount }
 
-const two_flat = Preferences { flat_counts: [2; max_sites] }
+fn choose(rooms: Rooms, hydrogens: List<List<Bond>> = []) -> Choice {
+  Preferences { flat_counts: List.filled(rooms.site_count, FlatCount(2)), hydrogens }.choose(rooms)
+}
 
 fn open_rooms(site_count: SiteCount, twist_count: TwistCount) -> Rooms {
   var rooms = Rooms { site_count }
@@ -15,13 +17,13 @@ test "one group turns, if that lets two others lie flat" {
     for flat in 0..2 { rooms.between[site][0][flat][..2].fill(119) }
   }
 
-  expect two_flat.choose(rooms)[..3] == [2, 0, 0]
+  expect choose(rooms)[..3] == [2, 0, 0]
 }
 
 test "without ample room, flatness doesn't count" {
   var rooms = open_rooms(1, 3)
   for twist, room in [118, 118, 119] { rooms.between[0][0][twist][twist] = u8(room) }
-  expect two_flat.choose(rooms)[0] == 2
+  expect choose(rooms)[0] == 2
 }
 
 test "a chain of groups that can't end flat is given up without trying every way to turn it" {
@@ -32,5 +34,29 @@ test "a chain of groups that can't end flat is given up without trying every way
     for site in 1..8 { rooms.between[site][site - 1][flat][2..].fill(119) }
   }
 
-  expect two_flat.choose(rooms) == [2; 8]
+  expect choose(rooms) == [2; 8]
+}
+
+fn bond(donor: Part, acceptor: Part) -> Bond { Bond { donor, acceptor } }
+
+test "a flat group counts for more than two hydrogen bonds" {
+  var rooms = open_rooms(2, 3)
+  for flat in 0..2 { rooms.between[1][0][flat][0] = 119 }
+  to_skeleton = bond(:flat_group(0, 0), :skeleton)
+  expect choose(rooms, [[to_skeleton], [to_skeleton]])[..2] == [1, 0]
+}
+
+test "more hydrogens in a bond come first, and then those bonded to the skeleton" {
+  from_skeleton = bond(:skeleton, :flat_group(0, 0))
+  to_skeleton = bond(:flat_group(0, 1), :skeleton)
+  expect choose(open_rooms(1, 2), [[from_skeleton], [from_skeleton], [to_skeleton]])[0] == 0
+  expect choose(open_rooms(1, 2), [[from_skeleton], [to_skeleton]])[0] == 1
+}
+
+test "a hydrogen with two partners counts once" {
+  forked = [bond(:skeleton, :flat_group(0, 0)), bond(:skeleton, :flat_group(1, 0))]
+  expect choose(open_rooms(2, 2), [
+    [forked[0], forked[1]],
+    [bond(:flat_group(1, 1), :flat_group(0, 0))],
+  ])[..2] == [0, 1]
 }

@@ -12,6 +12,13 @@ test "$(awk '{ sum += $2 } END { print NR, sum }' list)" = '1701 6561'
 "$PROGRAM" write "$examples/anthraquinone.family" -t "$examples/gaussian.gjf" -o dyes > summary
 grep -qx '1701 written, 0 set aside as too crowded' summary
 
+# All 2,268 hydroxyls beside a carbonyl, at sites 1, 4, 5 and 8, point at it.
+test "$(awk -F, 'NR > 1 {
+  split($14, twists, " ")
+  for (site = 1; site <= 8; site++)
+    if (site % 4 < 2 && $(site + 1) == "OH") { all++; pointing += twists[site] == "0" }
+} END { print all, pointing }' dyes/catalog.csv)" = '2268 2268'
+
 # A large family: five groups on all eight sites, written to a folder that exists but is empty.
 cat "$examples/anthraquinone.family" - > large.family <<END
 group F
