@@ -2,6 +2,7 @@ import random
 import ./samples { anthraquinone, water }
 import ./twist_model
 
+const hydrogen = 0
 const hydroxyl = 1
 const nitro = 2
 
@@ -191,4 +192,15 @@ test "a hydrogen bond never brings atoms too close" {
 
   strict = build(families.parse("{anthraquinone_with([1])}\nclearance 0.8"), [hydroxyl])
   expect strict.twist_degrees != [0.0] and strict.clash is none
+}
+
+test "a hydrogen on the skeleton's N makes its bond, even if it's at a site" {
+  expect twists_of(aminopyridinium_with([2]), [nitro]) is "0" | "180"
+  expect twists_of(aminopyridinium_with([2, 3]), [nitro, hydrogen]) is "0 0" | "180 0"
+}
+
+test "a hydrogen that's attached to a site's N has the full limit" {
+  family = families.parse("{aminopyridinium_with([2, 3])}\ntwists 1\nclearance 0.7")
+  clash = build(family, [nitro, hydrogen]).clash else panic("the H is too close to an O")
+  expect samples.is_near(clash.limit, 0.7 * (1.2 + 1.52))
 }
