@@ -14,7 +14,7 @@ pub fn Verdict.rank(self) -> List<Int> {
 
 pub fn judge(family: Family, members: [Member], twist_degrees: [F64]) -> Verdict {
   var room = 120, bonded = Set<Int>(), bonded_to_skeleton = Set<Int>()
-  is_polar = members.map(member => member.is_polar_hydrogen)
+  is_polar = members.map(member => is_on_nitrogen_or_oxygen(family, members, member))
   may_bond = members.map(member => member.site is not some(site) or is_flat(twist_degrees[site]))
   for a, first in members {
     for b, second in members {
@@ -46,6 +46,15 @@ pub fn judge(family: Family, members: [Member], twist_degrees: [F64]) -> Verdict
     bonded: bonded.size,
     bonded_to_skeleton: bonded_to_skeleton.size,
   }
+}
+
+// Whether this is a hydrogen whose nearest atom, in its own part or at its anchor, is N or O.
+fn is_on_nitrogen_or_oxygen(family: Family, members: [Member], member: Member) -> Bool {
+  if member.atom.element != 1 { return false }
+  var around =
+    members.filter(other => other.site == member.site and other != member).map(other => other.atom)
+  if member.site is some(site) { around.push(family.skeleton[family.sites[site].anchor]) }
+  around.min_by(atom => atom.distance(member.atom))?.element is some(7 | 8)
 }
 
 fn is_flat(degrees: F64) -> Bool { degrees == 0.0 or degrees == 180.0 }
