@@ -1,12 +1,10 @@
 # Notes
 
 ## Open questions about the spec
-- **How close is too close?** The spec gives no distance. We use 0.65 of the sum of the two atoms'
-  van der Waals radii, and a family file can set another fraction.
-- **What if a declared swap isn't a symmetry of the coordinates?** It may be a typing mistake, or a
-  ring that turns freely. We obey the swap, and warn.
-- **What about a chiral group under a mirror?** A swap moves groups and never changes their hand.
-  So with chiral groups, declare only the rotations, or diastereomers count as duplicates.
+- **Should a group H on a site's N or O get the shorter limit of a hydrogen bond?** It's a polar
+  hydrogen for choosing twists, but has the full limit against N and O, unlike the same hydrogen
+  left in the skeleton. We kept that, since the owner asked that no limit change. Shortening it
+  would save some molecules that are set aside.
 
 ## Rules that must always hold
 1. We never get the same molecule twice: no two outputs are related by the declared swaps, alone or

@@ -53,8 +53,9 @@ Any text, with `{{coordinates}}` on a line of its own. It can also have `{{name}
 
 Two atoms are too close if they're nearer than `clearance` times the sum of their van der Waals
 radii. The limit is a quarter less for two atoms bonded to the same site's atom, and between N or O
-and a hydrogen on N or O. Distances within the skeleton, or within a group and the atom that it's
-attached to, are yours: they have no such limit, and only have to be 0.5 Å.
+and a hydrogen on N or O, unless that hydrogen is a group that's attached straight to the skeleton.
+Distances within the skeleton, or within a group and the atom that it's attached to, are yours: they
+have no such limit, and only have to be 0.5 Å.
 
 ## Twists
 

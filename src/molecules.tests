@@ -195,12 +195,14 @@ test "a hydrogen bond never brings atoms too close" {
 }
 
 test "a hydrogen on the skeleton's N makes its bond, even if it's at a site" {
-  expect twists_of(aminopyridinium_with([2]), [nitro]) is "0" | "180"
-  expect twists_of(aminopyridinium_with([2, 3]), [nitro, hydrogen]) is "0 0" | "180 0"
+  // The flat nitro group's O is 1.63 Å from the hydrogen, whose full limit here is 1.58 Å.
+  clearance = "\nclearance 0.58"
+  expect twists_of(aminopyridinium_with([2]) + clearance, [nitro]) is "0" | "180"
+  expect twists_of(aminopyridinium_with([2, 3]) + clearance, [nitro, hydrogen]) is "0 0" | "180 0"
 }
 
 test "a hydrogen that's attached to a site's N has the full limit" {
-  family = families.parse("{aminopyridinium_with([2, 3])}\ntwists 1\nclearance 0.7")
+  family = families.parse("{aminopyridinium_with([2, 3])}\ntwists 1")
   clash = build(family, [nitro, hydrogen]).clash else panic("the H is too close to an O")
-  expect samples.is_near(clash.limit, 0.7 * (1.2 + 1.52))
+  expect samples.is_near(clash.limit, 0.65 * (1.2 + 1.52)) and clash.distance.to_fixed(2) == "1.63"
 }
