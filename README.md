@@ -40,9 +40,13 @@ a file that can't be read, and 3 if the output can't be written.
       H 0.95 0 1.62
 
     twists 12             # optional: even steps around each bond, from 1 to 36
-    clearance 0.65        # optional: see below
+    clearance 0.65        # optional, and 0.65 if it's left out: see below
 
-Combinations of the swaps are found for you. One that doesn't fit the coordinates gets a warning.
+Combinations of the swaps are found for you. One that doesn't fit the coordinates is obeyed, with a
+warning.
+
+A swap never changes a group's hand. **If you have chiral groups, declare only rotations,** since a
+mirror would count diastereomers as duplicates.
 
 ## The template
 
