@@ -95,11 +95,16 @@ Proved for every family:
 - A molecule is marked as crowded just when some pair is inside its limit, and the pair that it
   names is one of those. Only the others are filled into the template.
 - Given the room that was measured for each twist, no combination leaves more at the tightest spot
-  than the chosen one does, in whole percents and up to the 20% to spare.
+  than the chosen one does, in whole percents and up to the 20% to spare. So neither flatness nor a
+  hydrogen bond is ever bought with room.
+- Given that room, and the flat twists and possible hydrogen bonds that were found, no combination
+  with 20% to spare beats the chosen one by the three counts.
 
 Only tested:
 - Reading the two files, and that the symmetry has nothing more than the combinations.
 - The geometry: turning a group, each pair's limit, and measuring distances and room.
+- Finding the flat twists and the hydrogen bonds, and that the three counts are the ones above. A
+  slow model tries every combination for 400 molecules, with up to four sites in any order.
 - Passing each arrangement on once, and writing it as text. A separate script rechecks every file
   of the example family.
 - That the folder appears whole or not at all, under crashes, disk faults and two runs at once.

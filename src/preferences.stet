@@ -1,6 +1,6 @@
 // Chooses among the combinations of twists that leave ample room, by a rule of thumb.
 import ./symmetry { max_sites }
-import ./twists { Allowed, Choice, Rooms, SiteIndex, ample, max_twists }
+import ./twists { Allowed, Choice, Room, Rooms, SiteIndex, Twist, ample, is_within, max_twists }
 
 // A group is flat at 0 degrees, and at 180 if that's one of its twists.
 const max_flat = 2
@@ -46,48 +46,168 @@ fn Preferences.tally(self, flats: Flats) -> Score {
   }
 }
 
+fn Preferences.is_flat(self, site: SiteIndex, twist: Twist) -> Bool {
+  site < @flat_counts.size and twist < @flat_counts[site]
+}
+
 fn Preferences.flats_where(self, is_taken: fn(SiteIndex, FlatTwist) -> Bool) -> Flats {
+  claim every site in 0..max_sites {
+    every twist in 0..max_flat {
+      result[site][twist] == (@is_flat(site, twist) and is_taken(site, twist))
+    }
+  }
+
   var flats: Flats = [[false; max_flat]; max_sites]
-  for site, count in @flat_counts {
-    for twist in 0..count { flats[site][twist] = is_taken(site, twist) }
+  for site in 0..max_sites {
+    for twist in 0..max_flat {
+      flats[site][twist] = @is_flat(site, twist) and is_taken(site, twist)
+    }
   }
 
   flats
 }
 
-fn Preferences.score(self, choice: Choice) -> Score {
-  @tally(@flats_where((site, twist) => choice[site] == twist))
+fn Preferences.chosen_flats(self, choice: Choice) -> Flats {
+  @flats_where((site, twist) => choice[site] == twist)
 }
 
-// No choice of allowed twists scores more.
+fn Preferences.score(self, choice: Choice) -> Score { @tally(@chosen_flats(choice)) }
+
+spec fn is_subset(some_flats: Flats, all: Flats) -> Bool {
+  every site in 0..max_sites {
+    every twist in 0..max_flat {
+      if some_flats[site][twist] { all[site][twist] }
+    }
+  }
+}
+
+proof fn more_flats_score_no_less(preferences: Preferences, fewer: Flats, more: Flats) {
+  require is_subset(fewer, more)
+  claim preferences.tally(fewer) <= preferences.tally(more)
+}
+
+// No choice of allowed twists scores more, and once every site is settled, each scores just this.
 fn Preferences.ceiling(self, allowed: Allowed) -> Score {
-  @tally(@flats_where((site, twist) => allowed[site][twist]))
+  claim every choice: Choice {
+    if is_within(choice, allowed, @flat_counts.size) { @score(choice) <= result }
+  }
+
+  claim if @is_settled(allowed, @flat_counts.size) {
+    every choice: Choice {
+      if is_within(choice, allowed, @flat_counts.size) { result <= @score(choice) }
+    }
+  }
+
+  flats = @flats_where((site, twist) => allowed[site][twist])
+  prove every choice: Choice {
+    if is_within(choice, allowed, @flat_counts.size) { @score(choice) <= @tally(flats) }
+  } by {
+    more_flats_score_no_less(self, @chosen_flats(choice), flats)
+  }
+
+  prove every choice: Choice {
+    if @is_settled(allowed, @flat_counts.size) and is_within(choice, allowed, @flat_counts.size) {
+      @tally(flats) <= @score(choice)
+    }
+  } by {
+    more_flats_score_no_less(self, flats, @chosen_flats(choice))
+  }
+
+  @tally(flats)
 }
 
 // If no choice has ample room, only the room counts.
 pub fn Preferences.choose(self, rooms: Rooms) -> Choice {
   require @flat_counts.size == rooms.site_count
+  claim rooms.leaves(result, rooms.site_count, 0)
+
+  // No preference ever costs room, so none crowds a molecule that other twists would save.
+  claim every other: Choice {
+    every wanted: Room {
+      if rooms.leaves(other, rooms.site_count, wanted) {
+        rooms.leaves(result, rooms.site_count, wanted)
+      }
+    }
+  }
+
+  // No combination with ample room scores more.
+  claim every other: Choice {
+    if rooms.leaves(other, rooms.site_count, ample) { @score(other) <= @score(result) }
+  }
 
   allowed = rooms.promising() else return rooms.roomiest()
   first = rooms.first_leaving(allowed, ample) else return rooms.roomiest()
   @improved(rooms, allowed, 0, first)
 }
 
+// How far a group is turned doesn't change the score. So each flat twist is a kind of its own, and
+// all the others are one more.
+fn Preferences.kind(self, site: SiteIndex, twist: Twist) -> Int { min(twist, @flat_counts[site]) }
+
+fn Preferences.only_kind(self, allowed: Allowed, site: SiteIndex, kind: Int) -> Allowed {
+  proved require site < @flat_counts.size
+  claim every other in 0..max_sites {
+    every twist in 0..max_twists {
+      result[other][twist]
+        == (allowed[other][twist] and (other != site or @kind(site, twist) == kind))
+    }
+  }
+
+  var narrowed = allowed
+  for twist in 0..max_twists {
+    if @kind(site, twist) != kind { narrowed[site][twist] = false }
+  }
+
+  narrowed
+}
+
+// Whether each of the first `size` sites allows only one kind of twist.
+spec fn Preferences.is_settled(self, allowed: Allowed, size: Int) -> Bool {
+  size <= @flat_counts.size and size <= max_sites and every site in 0..size {
+    every flat in 0..@flat_counts[site] {
+      every twist in 0..max_twists {
+        if allowed[site][flat] and allowed[site][twist] { twist == flat }
+      }
+    }
+  }
+}
+
 // Returns the best choice of allowed twists with ample room, or `known` if none beats it (branch
-// and bound). How far a group is turned doesn't change the score, so each site from this one on is
-// split just by kind: each flat twist is a kind, and all the others are one more.
+// and bound). It tries each kind of twist at this site and the later ones.
 fn Preferences.improved(self, rooms: Rooms, allowed: Allowed, site: Int, known: Choice) -> Choice {
+  proved require 0 <= site <= rooms.site_count and @flat_counts.size == rooms.site_count
+  proved require rooms.leaves(known, rooms.site_count, ample) and @is_settled(allowed, site)
+  claim rooms.leaves(result, rooms.site_count, ample) and @score(known) <= @score(result)
+  claim every other: Choice {
+    if rooms.admits(allowed, other) { @score(other) <= @score(result) }
+  }
+
   if @ceiling(allowed) <= @score(known) { return known }
   if site == rooms.site_count { return rooms.first_leaving(allowed, ample) else known }
 
   var best = known
-  for kind in 0..=@flat_counts[site] {
-    var narrowed = allowed
-    for twist in 0..max_twists {
-      if min(twist, @flat_counts[site]) != kind { narrowed[site][twist] = false }
+  for kind in 0..@flat_counts[site] + 1 {
+    invariant rooms.leaves(best, rooms.site_count, ample) and @score(known) <= @score(best)
+    invariant every other: Choice {
+      if rooms.admits(allowed, other) and @kind(site, other[site]) < kind {
+        @score(other) <= @score(best)
+      }
+    }
+
+    var narrowed = @only_kind(allowed, site, kind)
+    prove every other: Choice {
+      if rooms.admits(allowed, other) and @kind(site, other[site]) == kind {
+        rooms.admits(narrowed, other)
+      }
     }
 
     if rooms.narrow_around(edit narrowed, site) {
+      prove every other: Choice {
+        if rooms.admits(allowed, other) and @kind(site, other[site]) == kind {
+          rooms.admits(narrowed, other)
+        }
+      }
+
       best = @improved(rooms, narrowed, site + 1, best)
     }
   }

@@ -204,17 +204,46 @@ fn Rooms.room_around(self, choice: Choice, site: SiteIndex) -> Room {
   least
 }
 
+// Whether this choice has ample room, and only twists that are allowed.
+pub spec fn Rooms.admits(self, allowed: Allowed, choice: Choice) -> Bool {
+  is_within(choice, allowed, @site_count) and @leaves(choice, @site_count, ample)
+}
+
+// Whether `after` has only twists from `before`, and has lost no choice with ample room.
+pub spec fn Rooms.narrows(self, before: Allowed, after: Allowed) -> Bool {
+  (every site in 0..max_sites {
+    every twist in 0..max_twists {
+      if after[site][twist] { before[site][twist] }
+    }
+  })
+    and every choice: Choice {
+      if @admits(before, choice) { @admits(after, choice) }
+    }
+}
+
 // The twists that may be part of a choice with ample room, or none if it's plain that none is.
 pub fn Rooms.promising(self) -> Allowed? {
+  claim every choice: Choice {
+    if @leaves(choice, @site_count, ample) {
+      result is some(kept) and is_within(choice, kept, @site_count)
+    }
+  }
+
   var allowed = all_twists
   for site in 0..@site_count {
+    invariant @narrows(all_twists, allowed)
+
     for twist in 0..max_twists {
+      invariant @narrows(all_twists, allowed)
+
       allowed[site][twist] =
         twist < @twist_counts[site] and @between[site][site][twist][twist] >= ample
     }
   }
 
   for site in 0..@site_count {
+    invariant @narrows(all_twists, allowed)
+
     if not @narrow_around(edit allowed, site) { return none }
   }
 
@@ -224,11 +253,19 @@ pub fn Rooms.promising(self) -> Allowed? {
 // Rules out the twists that have ample room with none of this site's, and whatever follows from
 // that (arc consistency). Returns false if that leaves a site with no twist.
 pub fn Rooms.narrow_around(self, edit allowed: Allowed, changed: SiteIndex) -> Bool {
+  proved require changed < @site_count
+  claim @narrows(old allowed, allowed)
+  claim result or every choice: Choice { not @admits(old allowed, choice) }
+
   if not allowed[changed].has(true) { return false }
   for site in 0..@site_count {
+    invariant @narrows(old allowed, allowed)
+
     if site == changed { continue }
     var has_changed = false
     for twist in 0..@twist_counts[site] {
+      invariant @narrows(old allowed, allowed)
+
       if allowed[site][twist] and not @has_partner(allowed, site, twist, changed) {
         allowed[site][twist] = false
         has_changed = true
@@ -248,7 +285,16 @@ fn Rooms.has_partner(
   twist: Twist,
   other: SiteIndex,
 ) -> Bool {
+  proved require site < @site_count and other < @site_count and site != other
+  claim result or every choice: Choice {
+    if @admits(allowed, choice) { choice[site] != twist }
+  }
+
   for partner in 0..@twist_counts[other] {
+    invariant every choice: Choice {
+      if @admits(allowed, choice) and choice[site] == twist { choice[other] >= partner }
+    }
+
     room = if other < site {
       @between[site][other][twist][partner]
     } else {
