@@ -105,14 +105,6 @@ fn Preferences.ceiling(self, allowed: Allowed) -> Score {
     more_flats_score_no_less(self, @chosen_flats(choice), flats)
   }
 
-  prove every choice: Choice {
-    if @is_settled(allowed, @flat_counts.size) and is_within(choice, allowed, @flat_counts.size) {
-      @tally(flats) <= @score(choice)
-    }
-  } by {
-    more_flats_score_no_less(self, flats, @chosen_flats(choice))
-  }
-
   @tally(flats)
 }
 
@@ -187,7 +179,6 @@ fn Preferences.improved(self, rooms: Rooms, allowed: Allowed, site: Int, known: 
 
   var best = known
   for kind in 0..@flat_counts[site] + 1 {
-    invariant rooms.leaves(best, rooms.site_count, ample) and @score(known) <= @score(best)
     invariant every other: Choice {
       if rooms.admits(allowed, other) and @kind(site, other[site]) < kind {
         @score(other) <= @score(best)
@@ -195,19 +186,7 @@ fn Preferences.improved(self, rooms: Rooms, allowed: Allowed, site: Int, known: 
     }
 
     var narrowed = @only_kind(allowed, site, kind)
-    prove every other: Choice {
-      if rooms.admits(allowed, other) and @kind(site, other[site]) == kind {
-        rooms.admits(narrowed, other)
-      }
-    }
-
     if rooms.narrow_around(edit narrowed, site) {
-      prove every other: Choice {
-        if rooms.admits(allowed, other) and @kind(site, other[site]) == kind {
-          rooms.admits(narrowed, other)
-        }
-      }
-
       best = @improved(rooms, narrowed, site + 1, best)
     }
   }

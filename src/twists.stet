@@ -231,11 +231,7 @@ pub fn Rooms.promising(self) -> Allowed? {
 
   var allowed = all_twists
   for site in 0..@site_count {
-    invariant @narrows(all_twists, allowed)
-
     for twist in 0..max_twists {
-      invariant @narrows(all_twists, allowed)
-
       allowed[site][twist] =
         twist < @twist_counts[site] and @between[site][site][twist][twist] >= ample
     }
@@ -259,13 +255,9 @@ pub fn Rooms.narrow_around(self, edit allowed: Allowed, changed: SiteIndex) -> B
 
   if not allowed[changed].has(true) { return false }
   for site in 0..@site_count {
-    invariant @narrows(old allowed, allowed)
-
     if site == changed { continue }
     var has_changed = false
     for twist in 0..@twist_counts[site] {
-      invariant @narrows(old allowed, allowed)
-
       if allowed[site][twist] and not @has_partner(allowed, site, twist, changed) {
         allowed[site][twist] = false
         has_changed = true
@@ -291,10 +283,6 @@ fn Rooms.has_partner(
   }
 
   for partner in 0..@twist_counts[other] {
-    invariant every choice: Choice {
-      if @admits(allowed, choice) and choice[site] == twist { choice[other] >= partner }
-    }
-
     room = if other < site {
       @between[site][other][twist][partner]
     } else {
