@@ -129,7 +129,7 @@ pub fn Preferences.choose(self, rooms: Rooms) -> Choice {
 
   allowed = rooms.promising() else return rooms.roomiest()
   first = rooms.first_leaving(allowed, ample) else return rooms.roomiest()
-  @improved(rooms, allowed, 0, first)
+  @improved(rooms, allowed, 0, Scored { choice: first, score: @score(first) }).choice
 }
 
 // How far a group is turned doesn't change the score. So each flat twist is a kind of its own, and
@@ -137,7 +137,7 @@ pub fn Preferences.choose(self, rooms: Rooms) -> Choice {
 fn Preferences.kind(self, site: SiteIndex, twist: Twist) -> Int { min(twist, @flat_counts[site]) }
 
 fn Preferences.only_kind(self, allowed: Allowed, site: SiteIndex, kind: Int) -> Allowed {
-  proved require site < @flat_counts.size
+  proved require site < @flat_counts.size and 0 <= kind <= @flat_counts[site]
   claim every other in 0..max_sites {
     every twist in 0..max_twists {
       result[other][twist]
@@ -146,8 +146,11 @@ fn Preferences.only_kind(self, allowed: Allowed, site: SiteIndex, kind: Int) -> 
   }
 
   var narrowed = allowed
-  for twist in 0..max_twists {
-    if @kind(site, twist) != kind { narrowed[site][twist] = false }
+  if kind < @flat_counts[site] {
+    narrowed[site] = [false; max_twists]
+    narrowed[site][kind] = allowed[site][kind]
+  } else {
+    for flat in 0..kind { narrowed[site][flat] = false }
   }
 
   narrowed
@@ -164,24 +167,34 @@ spec fn Preferences.is_settled(self, allowed: Allowed, size: Int) -> Bool {
   }
 }
 
+data Scored { choice: Choice, score: Score }
+
+// Whether this choice has ample room, and its own score.
+spec fn Preferences.is_candidate(self, rooms: Rooms, scored: Scored) -> Bool {
+  rooms.leaves(scored.choice, rooms.site_count, ample) and scored.score == @score(scored.choice)
+}
+
 // Returns the best choice of allowed twists with ample room, or `known` if none beats it (branch
 // and bound). It tries each kind of twist at this site and the later ones.
-fn Preferences.improved(self, rooms: Rooms, allowed: Allowed, site: Int, known: Choice) -> Choice {
+fn Preferences.improved(self, rooms: Rooms, allowed: Allowed, site: Int, known: Scored) -> Scored {
   proved require 0 <= site <= rooms.site_count and @flat_counts.size == rooms.site_count
-  proved require rooms.leaves(known, rooms.site_count, ample) and @is_settled(allowed, site)
-  claim rooms.leaves(result, rooms.site_count, ample) and @score(known) <= @score(result)
+  proved require @is_candidate(rooms, known) and @is_settled(allowed, site)
+  claim @is_candidate(rooms, result) and known.score <= result.score
   claim every other: Choice {
-    if rooms.admits(allowed, other) { @score(other) <= @score(result) }
+    if rooms.admits(allowed, other) { @score(other) <= result.score }
   }
 
-  if @ceiling(allowed) <= @score(known) { return known }
-  if site == rooms.site_count { return rooms.first_leaving(allowed, ample) else known }
+  if @ceiling(allowed) <= known.score { return known }
+  if site == rooms.site_count {
+    choice = rooms.first_leaving(allowed, ample) else return known
+    return Scored { choice, score: @score(choice) }
+  }
 
   var best = known
   for kind in 0..@flat_counts[site] + 1 {
     invariant every other: Choice {
       if rooms.admits(allowed, other) and @kind(site, other[site]) < kind {
-        @score(other) <= @score(best)
+        @score(other) <= best.score
       }
     }
 
