@@ -206,3 +206,10 @@ test "a hydrogen that's attached to a site's N has the full limit" {
   clash = build(family, [nitro, hydrogen]).clash else panic("the H is too close to an O")
   expect samples.is_near(clash.limit, 0.65 * (1.2 + 1.52)) and clash.distance.to_fixed(2) == "1.63"
 }
+
+test "a hydrogen between two nitro groups is found once, with a bond to each flat twist" {
+  family = families.parse(aminopyridinium_with([1, 6]))
+  options = List.filled_by(2, site => poses(family, site, family.groups[nitro]))
+  found = preferences_among(family, remaining_skeleton(family), options)
+  expect found.hydrogens.map(bonds => bonds.size) == [4]
+}
