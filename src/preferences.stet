@@ -1,4 +1,6 @@
 // Chooses among the combinations of twists that leave ample room, by a rule of thumb.
+part proofs/preferences
+
 import ./symmetry { max_sites }
 import ./twists { Allowed, Choice, Room, Rooms, SiteIndex, Twist, ample, is_within, max_twists }
 
@@ -72,19 +74,6 @@ fn Preferences.chosen_flats(self, choice: Choice) -> Flats {
 }
 
 fn Preferences.score(self, choice: Choice) -> Score { @tally(@chosen_flats(choice)) }
-
-spec fn is_subset(some_flats: Flats, all: Flats) -> Bool {
-  every site in 0..max_sites {
-    every twist in 0..max_flat {
-      if some_flats[site][twist] { all[site][twist] }
-    }
-  }
-}
-
-proof fn more_flats_score_no_less(preferences: Preferences, fewer: Flats, more: Flats) {
-  require is_subset(fewer, more)
-  claim preferences.tally(fewer) <= preferences.tally(more)
-}
 
 // No choice of allowed twists scores more, and once every site is settled, each scores just this.
 fn Preferences.ceiling(self, allowed: Allowed) -> Score {
