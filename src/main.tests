@@ -145,3 +145,129 @@ test "charges that a template would drop get a warning" with scenarios {
     expect scenarios.read_file("a/catalog.csv")?.contains("\nH-Cl,H,Cl,2,ClHO,-1,2,") == true
   })
 }
+
+// Writes a family, and returns these columns of each molecule's row in the catalog.
+fn catalog_of(family: Str, columns: [Text]) -> List<Text> {
+  var rows = List<Text>()
+  with_tool(() => {
+    write_file("dyes", family)
+    expect run_command("write dyes -t job.gjf -o out").exit_code == 0
+    catalog = scenarios.read_file("out/catalog.csv") else panic("a catalog is written")
+    lines = catalog.lines().map(line => line.split(',').map(cell => "{cell}"))
+    places = columns.map(column => lines[0].find(column) else panic("there's such a column"))
+    rows = lines[1..].map(cells => "{places.map(at => cells[at]).join(" ").trim()}")
+  })
+
+  rows
+}
+
+fn outcomes(family: Str) -> List<Text> { catalog_of(family, ["file", "too_close"]) }
+
+fn hydrogen_group(length: F64) -> Text { "\ngroup H\nX 0 0 0\nH 0 0 {length}\n" }
+
+fn methyl_group(length: F64) -> Text {
+  """
+    group Me
+      X  0       0     {-length}
+      C  0       0     0
+      H  1.0243  0     0.3728
+      H -0.5121  0.887 0.3728
+      H -0.5121 -0.887 0.3728
+    """
+}
+
+test "quinizarin isn't set aside for its own hydrogen bonds" with scenarios {
+  expect catalog_of(samples.quinizarin + hydrogen_group(0.97) + methyl_group(1.42), ["file"])
+    == ["inputs/H-H.gjf", "set-aside/H-Me.xyz", "set-aside/Me-Me.xyz"]
+}
+
+test "1-aminoanthraquinone and Disperse Red 9 get their inputs" with scenarios {
+  family = samples.aminoanthraquinone + hydrogen_group(1.01) + methyl_group(1.45)
+  expect catalog_of(family, ["file"])
+    == ["inputs/H-H.gjf", "inputs/H-Me.gjf", "set-aside/Me-H.xyz", "set-aside/Me-Me.xyz"]
+}
+
+// The first water's hydrogen is a site, and `gap` from the second one's oxygen.
+fn two_waters(gap: F64) -> Text {
+  """
+    skeleton
+      O 0     0     0
+      H 0     0     0.97
+      H 0.94  0    -0.24
+      O 0     0     {0.97 + gap}
+      H 0     0.76  {1.56 + gap}
+      H 0    -0.76  {1.56 + gap}
+    site a replaces 2
+    clearance 0.8
+    """
+}
+
+test "a hydrogen that's put on a site's O needs a quarter less against O" with scenarios {
+  (gap, outcome) = each(
+    (1.64, "inputs/H.gjf"),
+    (1.62, "set-aside/H.xyz O3 (skeleton) and H6 (site a) are 1.620 A apart but need 1.632"),
+  )
+  expect outcomes(two_waters(gap) + hydrogen_group(0.97)) == [outcome]
+}
+
+test "a nitro group lies flat beside a hydrogen that's put on a site's N" with scenarios {
+  aniline = """
+    skeleton
+      C  1.3950  0.0000 0
+      C  0.6975  1.2081 0
+      C -0.6975  1.2081 0
+      C -1.3950  0.0000 0
+      C -0.6975 -1.2081 0
+      C  0.6975 -1.2081 0
+      H  1.2400  2.1477 0
+      H -1.2400  2.1477 0
+      H -2.4800  0.0000 0
+      H -1.2400 -2.1477 0
+      H  1.2400 -2.1477 0
+      N  2.7750  0.0000 0
+      H  3.2800 -0.8747 0
+      H  3.2800  0.8747 0
+    site ring replaces 7
+    site amino replaces 14
+    """
+  nitro = "group NO2\nX 0 0 0\nN 0 0 1.47\nO 1.0822 0 2.0333\nO -1.0822 0 2.0333\n"
+  family = aniline + hydrogen_group(1.01) + nitro
+  expect catalog_of(family + "twists 1", ["file"])
+    == ["inputs/H-H.gjf", "set-aside/H-NO2.xyz", "inputs/NO2-H.gjf", "set-aside/NO2-NO2.xyz"]
+  expect catalog_of(family, ["name", "twists"])[2] is "NO2-H 0 0" | "NO2-H 180 0"
+}
+
+test "a hydrogen that's put on a site's carbon has the full limit" with scenarios {
+  cyanide_and_water = """
+    skeleton
+      C  0    0  0
+      H  0    0  1.07
+      N  0    0 -1.16
+      O  0    0  2.72
+      H  0.76 0  3.31
+      H -0.76 0  3.31
+    site a replaces 2
+    """
+  expect outcomes(cyanide_and_water + hydrogen_group(1.07))
+    == ["set-aside/H.xyz O3 (skeleton) and H6 (site a) are 1.650 A apart but need 1.768"]
+}
+
+test "a hydrogen that's put on a site's O has the full limit against Cl" with scenarios {
+  water_and_chloride = """
+    skeleton
+      O  0    0  0
+      H  0    0  0.97
+      H  0.94 0 -0.24
+      Cl 0    0  2.77
+      H  1.28 0  2.90
+    site a replaces 2
+    """
+  expect outcomes(water_and_chloride + hydrogen_group(0.97))
+    == ["set-aside/H.xyz Cl3 (skeleton) and H5 (site a) are 1.800 A apart but need 1.918"]
+}
+
+test "the quarter comes off once, for a hydrogen and an O on the same site's N" with scenarios {
+  nitroxyl = "skeleton\nN 0 0 0\nO 1.21 0 0\nH -0.338 1.005 0\nsite a replaces 3\nclearance 0.95"
+  expect outcomes(nitroxyl + hydrogen_group(1.06))
+    == ["set-aside/H.xyz O2 (skeleton) and H3 (site a) are 1.845 A apart but need 1.938"]
+}

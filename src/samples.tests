@@ -33,3 +33,70 @@ pub const water = """
   """
 
 pub const anthraquinone: Str = embed "../examples/anthraquinone.family"
+
+// Quinizarin, with a site at the hydrogen of each hydroxyl. It has no groups yet.
+pub const quinizarin = """
+  skeleton
+    C    2.4850   1.3960   0.0000
+    C    3.6900   0.6990   0.0000
+    C    3.6900  -0.6990   0.0000
+    C    2.4850  -1.3960   0.0000
+    C   -2.4850  -1.3960   0.0000
+    C   -3.6900  -0.6990   0.0000
+    C   -3.6900   0.6990   0.0000
+    C   -2.4850   1.3960   0.0000
+    C    0.0000   1.4750   0.0000
+    C    0.0000  -1.4750   0.0000
+    O    0.0000   2.7000   0.0000
+    O    0.0000  -2.7000   0.0000
+    C    1.2750   0.7040   0.0000
+    C    1.2750  -0.7040   0.0000
+    C   -1.2750  -0.7040   0.0000
+    C   -1.2750   0.7040   0.0000
+    H    2.4650   2.4808   0.0000
+    H    4.6302   1.2405   0.0000
+    H    4.6302  -1.2405   0.0000
+    H    2.4650  -2.4808   0.0000
+    O   -2.4599  -2.7558   0.0000
+    H   -1.5370  -3.0546   0.0000
+    H   -4.6302  -1.2405   0.0000
+    H   -4.6302   1.2405   0.0000
+    O   -2.4599   2.7558   0.0000
+    H   -1.5370   3.0546   0.0000
+  site a replaces 22
+  site b replaces 26
+  swap (a b)
+  """
+
+// 1-Aminoanthraquinone, with both amino hydrogens as sites. The inner one faces a carbonyl.
+pub const aminoanthraquinone = """
+  skeleton
+    C    2.4850   1.3960   0.0000
+    C    3.6900   0.6990   0.0000
+    C    3.6900  -0.6990   0.0000
+    C    2.4850  -1.3960   0.0000
+    C   -2.4850  -1.3960   0.0000
+    C   -3.6900  -0.6990   0.0000
+    C   -3.6900   0.6990   0.0000
+    C   -2.4850   1.3960   0.0000
+    C    0.0000   1.4750   0.0000
+    C    0.0000  -1.4750   0.0000
+    C    1.2750   0.7040   0.0000
+    C    1.2750  -0.7040   0.0000
+    C   -1.2750  -0.7040   0.0000
+    C   -1.2750   0.7040   0.0000
+    O    0.0000   2.7000   0.0000
+    O    0.0000  -2.7000   0.0000
+    H    4.6310   1.2410   0.0000
+    H    4.6310  -1.2410   0.0000
+    H    2.4650  -2.4800   0.0000
+    H   -2.4650  -2.4800   0.0000
+    H   -4.6310  -1.2410   0.0000
+    H   -4.6310   1.2410   0.0000
+    H   -2.4650   2.4800   0.0000
+    N    2.4595   2.7758   0.0000
+    H    1.5757   3.2645   0.0000
+    H    3.3248   3.2968   0.0000
+  site inner replaces 25
+  site outer replaces 26
+  """
