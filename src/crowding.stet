@@ -44,9 +44,18 @@ fn Member.may_approach(self, other: Member) -> Bool {
   @donates_to(other) and not @is_polar_by_anchor
 }
 
+spec fn is_polar_against(hydrogen: Member, other: Member) -> Bool {
+  hydrogen.is_polar_hydrogen and other.atom.element is 7 | 8
+}
+
 // Returns none for a distance that the family file itself gives: one within the skeleton, or within
 // a group and its anchor.
 pub fn limit(a: Member, b: Member, clearance: Clearance) -> F64? {
+  // A polar hydrogen and an N or O get just one quarter off, however each came into the molecule.
+  claim if result is some(shortest) and (is_polar_against(a, b) or is_polar_against(b, a)) {
+    shortest == 0.75 * (clearance * (a.atom.radius() + b.atom.radius()))
+  }
+
   if a.site == b.site or a.holds(b) or b.holds(a) { return none }
   full = clearance * (a.atom.radius() + b.atom.radius())
   is_close_contact = a.beside & b.beside != 0 or a.may_approach(b) or b.may_approach(a)

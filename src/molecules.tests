@@ -139,15 +139,77 @@ fn random_family(edit rng: random.Rng) -> Family {
   families.parse("{text}\n{more_groups}\ntwists {twist_count}\nclearance {clearance}")
 }
 
-test "no combination of twists beats the chosen one, or saves a molecule that's set aside" {
-  var rng = random.new(each(0..400))
-  family = random_family(edit rng)
-  chosen = family.sites.map(_ => rng.below(family.groups.size))
+fn expect_as_modeled(family: Family, chosen: [Int]) {
   molecule = build(family, chosen)
+  for first, row in twist_model.limits(family, molecule.members) {
+    for second, limit in row {
+      expect crowding.limit(molecule.members[first], molecule.members[second], family.clearance)
+        == limit
+    }
+  }
+
   verdict = twist_model.judge(family, molecule.members, molecule.twist_degrees)
   others = twist_model.judge_all(family, chosen, molecule)
   expect verdict.rank() == others.map(other => other.rank()).max()
   expect (molecule.clash is none) == others.any(other => other.room >= 100)
+}
+
+test "no combination of twists beats the chosen one, or saves a molecule that's set aside" {
+  var rng = random.new(each(0..400))
+  family = random_family(edit rng)
+  expect_as_modeled(family, family.sites.map(_ => rng.below(family.groups.size)))
+}
+
+test "every pair of groups on a dye's N or O has the model's limits and twists" {
+  skeleton = each(samples.quinizarin, samples.aminoanthraquinone)
+  family = families.parse("{with_example_groups(skeleton)}\n{more_groups}\ntwists 6")
+  expect_as_modeled(family, [each(0..family.groups.size), each(0..family.groups.size)])
+}
+
+// The limit between the molecule's atoms that are at these two atoms' places.
+fn Molecule.limit_at(self, pair: (Atom, Atom)) -> F64? {
+  found = [pair.0, pair.1].map(
+    atom => @members.first_where(member => member.atom.distance(atom) < 0.001)
+      else panic("the molecule has this atom")
+  )
+  crowding.limit(found[0], found[1], 0.65)
+}
+
+test "a hydrogen on N or O has the same limits in a group, in the skeleton and on a site" {
+  (donor, length) = each(("OH", 0.97), ("NH2", 1.0034), ("COOH", 0.9688))
+  (site, neighbor) = each((1, 2), (2, 1), (2, 3))
+  groups = "\n{more_groups}\ngroup Cl\nX 0 0 0\nCl 0 0 1.74\ntwists 1"
+  family = families.parse(anthraquinone_with([site, neighbor]) + groups)
+  donor_group = family.groups.find_where(group => group.name == donor) else panic("it's a group")
+  other_group = each(0..family.groups.size)
+  in_group = build(family, [donor_group, other_group])
+
+  // The same molecule, with the donor in the skeleton, and any of its hydrogens as sites.
+  donor_atoms = in_group.members.filter(member => member.site == 0).map(member => member.atom)
+  hydrogens = donor_atoms.filter(atom => atom.is_hydrogen())
+  skeleton =
+    family.skeleton.filter(atom => atom != family.skeleton[family.sites[0].replaced]) + donor_atoms
+  replaced = [family.skeleton[family.sites[1].replaced]] + hydrogens.filter(_ => each(false, true))
+  var text = "skeleton\n{skeleton.map(atom => atom.line()).join("\n")}"
+  for index, atom in skeleton {
+    if replaced.has(atom) { text += "\nsite {index} replaces {index + 1}" }
+  }
+
+  text = "{with_example_groups(text)}{groups}\ngroup polar_H\nX 0 0 0\nH 0 0 {length}"
+  rebuilt =
+    build(families.parse(text), [other_group] + List.filled(replaced.size - 1, family.groups.size))
+
+  var compared = 0
+  for polar in hydrogens {
+    for other in in_group.atoms() {
+      expected = in_group.limit_at((polar, other)) else continue
+      actual = rebuilt.limit_at((polar, other)) else continue
+      expect actual == expected
+      compared += 1
+    }
+  }
+
+  expect compared > 0
 }
 
 fn twists_of(text: Str, chosen: [Int]) -> Text {

@@ -1,5 +1,6 @@
-// README.md's rule for twists, the slow way: every combination is built and measured whole. It
-// shares only the placing of a group and each pair's limit with the program.
+// README.md's rules for limits and twists, the slow way: every combination is built and measured
+// whole. It shares only the placing of a group, the radii and the test for a bond with the program.
+import ./atoms { Atom }
 import ./crowding { Member }
 import ./families { Family }
 import ./molecules { Molecule }
@@ -14,14 +15,14 @@ pub fn Verdict.rank(self) -> List<Int> {
 
 pub fn judge(family: Family, members: [Member], twist_degrees: [F64]) -> Verdict {
   var room = 120, bonded = Set<Int>(), bonded_to_skeleton = Set<Int>()
-  is_polar = members.map(member => is_on_nitrogen_or_oxygen(family, members, member))
+  roles = members.map(member => Role(family, members, member))
   may_bond = members.map(member => member.site is not some(site) or is_flat(twist_degrees[site]))
-  for a, first in members {
-    for b, second in members {
-      limit = crowding.limit(first, second, family.clearance) else continue
+  for a, first in roles {
+    for b, second in roles {
+      limit = limit_between(family, first, second) else continue
       distance = first.atom.distance(second.atom)
-      needs_no_spare =
-        (is_polar[a] and second.atom.element != 1) or (is_polar[b] and first.atom.element != 1)
+      needs_no_spare = (first.is_polar and second.atom.element != 1)
+        or (second.is_polar and first.atom.element != 1)
       if distance < limit or not needs_no_spare {
         room = min(
           room,
@@ -29,7 +30,7 @@ pub fn judge(family: Family, members: [Member], twist_degrees: [F64]) -> Verdict
         )
       }
 
-      if is_polar[a]
+      if first.is_polar
           and second.atom.element is 7 | 8
           and distance <= 2.5
           and may_bond[a]
@@ -46,6 +47,52 @@ pub fn judge(family: Family, members: [Member], twist_degrees: [F64]) -> Verdict
     bonded: bonded.size,
     bonded_to_skeleton: bonded_to_skeleton.size,
   }
+}
+
+// What an atom's limits depend on.
+data Role {
+  atom: Atom,
+  site: Int?,
+  anchor: Atom?,            // the atom that its group is attached to
+  bonded_sites: List<Int>,  // the sites whose atoms it's bonded to
+  is_polar: Bool,
+}
+
+fn Role.new(family: Family, members: [Member], member: Member) -> Role {
+  anchors = family.sites.map(site => family.skeleton[site.anchor])
+  var bonded_sites = List<Int>()
+  for site, anchor in anchors {
+    is_bonded = if member.site is some(own) {
+      group = members.filter(other => other.site == own)
+      anchors[own] == anchor and group.min_by(other => other.atom.distance(anchor)) == member
+    } else {
+      member.atom.is_bonded_to(anchor)
+    }
+
+    if is_bonded { bonded_sites.push(site) }
+  }
+
+  Role {
+    atom: member.atom,
+    site: member.site,
+    anchor: member.site.map(own => anchors[own]),
+    bonded_sites,
+    is_polar: is_on_nitrogen_or_oxygen(family, members, member),
+  }
+}
+
+fn limit_between(family: Family, a: Role, b: Role) -> F64? {
+  if a.site == b.site or a.anchor == b.atom or b.anchor == a.atom { return none }
+  is_quarter_less = a.bonded_sites.any(site => b.bonded_sites.has(site))
+    or (a.is_polar and b.atom.element is 7 | 8)
+    or (b.is_polar and a.atom.element is 7 | 8)
+  family.clearance * (a.atom.radius() + b.atom.radius()) * if is_quarter_less { 0.75 } else { 1.0 }
+}
+
+// Each pair's limit, as `limits[first][second]`.
+pub fn limits(family: Family, members: [Member]) -> List<List<F64?>> {
+  roles = members.map(member => Role(family, members, member))
+  roles.map(first => roles.map(second => limit_between(family, first, second)))
 }
 
 // Whether this is a hydrogen whose nearest atom, in its own part or at its anchor, is N or O.
