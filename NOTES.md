@@ -1,10 +1,15 @@
 # Notes
 
 ## Open questions about the spec
-- **Should a group H on a site's N or O get the shorter limit of a hydrogen bond?** It's a polar
-  hydrogen for choosing twists, but has the full limit against N and O, unlike the same hydrogen
-  left in the skeleton. We kept that, since the owner asked that no limit change. Shortening it
-  would save some molecules that are set aside.
+- **Should rule 9 also hold for the quarter that two atoms get for being on the same site's atom?**
+  Against N and O, rule 9 always holds. Against other elements, that quarter breaks it in two rare
+  cases. We kept both, since the owner asked that no other limit change.
+  - A skeleton's hydrogen counts as bonded to any site's atom that it's very near, as in a hydrogen
+    bond of under 1.63 Å to O. So it gets the quarter against the atom that's attached there, which
+    it doesn't on a site or in a group. We'd count only its nearest atom, which could set aside a
+    few more molecules.
+  - If one group puts two hydrogens on a site's N or O, only the one nearest to X gets the quarter
+    against that N's or O's other neighbors. We'd give it to both.
 
 ## Rules that must always hold
 1. We never get the same molecule twice: no two outputs are related by the declared swaps, alone or
@@ -20,6 +25,9 @@
 7. When a molecule can have 20% to spare, no such combination of twists beats the chosen one by
    README.md's three counts, whatever the order of the sites.
 8. Neither flatness nor a hydrogen bond ever breaks rule 5.
+9. Where a hydrogen on N or O has a limit against another atom, that limit is the same whether the
+   hydrogen stayed in the skeleton, came with its N or O in a group, or was put on a site. See the
+   open question.
 
 ## Other rules
 - Every group is tried at every site.
@@ -28,6 +36,8 @@
   pair is numbered as in that file, and is the pair that's furthest inside its limit.
 - Molecules that are set aside stay in the catalog, and count toward the full count.
 - A site replaces an atom with one bond. A hydrogen belongs to the nearest atom that it's bonded to.
+- A hydrogen is on N or O if it's under 1.65 Å from an N, or 1.632 Å from an O. For a skeleton's
+  hydrogen, that's any in the skeleton, and for a group's, any in the group, or its site's atom.
 - A group is bonded by its atom nearest to X, which has to be 0.5 to 3.5 Å away. That length is the
   same at every site.
 - At a twist of 0, the group's first atom off the bond's line is opposite the first neighbor of the

@@ -57,9 +57,10 @@ Any text, with `{{coordinates}}` on a line of its own. It can also have `{{name}
 
 Two atoms are too close if they're nearer than `clearance` times the sum of their van der Waals
 radii. The limit is a quarter less for two atoms bonded to the same site's atom, and between N or O
-and a hydrogen on N or O, unless that hydrogen is a group that's attached straight to the skeleton.
-Distances within the skeleton, or within a group and the atom that it's attached to, are yours: they
-have no such limit, and only have to be 0.5 Å.
+and a hydrogen on N or O, whether that hydrogen is in the skeleton, comes with its N or O in a
+group, or is put on a site. The quarter comes off only once. Distances within the skeleton, or
+within a group and the atom that it's attached to, are yours: they have no such limit, and only have
+to be 0.5 Å.
 
 ## Twists
 
@@ -94,6 +95,8 @@ Proved for every family:
   order.
 - A molecule is marked as crowded just when some pair is inside its limit, and the pair that it
   names is one of those. Only the others are filled into the template.
+- If a hydrogen was found to be on N or O, any limit that it has against N or O is just a quarter
+  less than the full one, wherever in the molecule the two are.
 - Given the room that was measured for each twist, no combination leaves more at the tightest spot
   than the chosen one does, in whole percents and up to the 20% to spare. So neither flatness nor a
   hydrogen bond is ever bought with room.
@@ -102,9 +105,13 @@ Proved for every family:
 
 Only tested:
 - Reading the two files, and that the symmetry has nothing more than the combinations.
-- The geometry: turning a group, each pair's limit, and measuring distances and room.
-- Finding the flat twists and the hydrogen bonds, and that the three counts are the ones above. A
-  slow model tries every combination for 400 molecules, with up to four sites in any order.
+- The geometry: turning a group, and measuring distances and room.
+- Finding the hydrogens on N or O, which pairs have a limit, and all the other limits. A slow
+  model works each one out again, and another test moves a hydrogen from a group to the skeleton
+  and to a site, and compares its limits.
+- Finding the flat twists and the hydrogen bonds, and that the three counts are the ones above. The
+  slow model tries every combination for 400 molecules, with up to four sites in any order, and for
+  72 more with sites on a dye's N or O.
 - Passing each arrangement on once, and writing it as text. A separate script rechecks every file
   of the example family.
 - That the folder appears whole or not at all, under crashes, disk faults and two runs at once.

@@ -17,7 +17,6 @@ pub data Member {
   anchor_of: u8 = 0,  // the sites whose groups are attached to it
   beside: u8 = 0,     // the sites whose anchors it's bonded to
   is_polar_hydrogen: Bool = false,
-  is_polar_by_anchor: Bool = false,  // its N or O is its site's anchor, and not in its own group
 }
 
 // Two members that are too close, by their positions in the molecule.
@@ -39,11 +38,6 @@ fn Member.donates_to(self, other: Member) -> Bool {
   @is_polar_hydrogen and is_nitrogen_or_oxygen(other.atom)
 }
 
-// NOTES.md has an open question about the exception.
-fn Member.may_approach(self, other: Member) -> Bool {
-  @donates_to(other) and not @is_polar_by_anchor
-}
-
 spec fn is_polar_against(hydrogen: Member, other: Member) -> Bool {
   hydrogen.is_polar_hydrogen and other.atom.element is 7 | 8
 }
@@ -58,7 +52,7 @@ pub fn limit(a: Member, b: Member, clearance: Clearance) -> F64? {
 
   if a.site == b.site or a.holds(b) or b.holds(a) { return none }
   full = clearance * (a.atom.radius() + b.atom.radius())
-  is_close_contact = a.beside & b.beside != 0 or a.may_approach(b) or b.may_approach(a)
+  is_close_contact = a.beside & b.beside != 0 or a.donates_to(b) or b.donates_to(a)
   if is_close_contact { close_contact_factor * full } else { full }
 }
 

@@ -115,14 +115,9 @@ fn Pose.new(family: Family, site: SiteIndex, group: Group, degrees: F64) -> Pose
   placed = group.placed(family.sites[site].bond, degrees)
   anchor = family.skeleton[family.sites[site].anchor]
   var members = placed.map(atom => {
-    is_polar_in_group = crowding.is_polar_hydrogen(atom, placed)
-    is_polar_by_anchor = not is_polar_in_group and crowding.is_polar_hydrogen(atom, [anchor])
-    Member {
-      atom,
-      site,
-      is_polar_hydrogen: is_polar_in_group or is_polar_by_anchor,
-      is_polar_by_anchor,
-    }
+    is_polar_hydrogen =
+      crowding.is_polar_hydrogen(atom, placed) or crowding.is_polar_hydrogen(atom, [anchor])
+    Member { atom, site, is_polar_hydrogen }
   })
 
   members[group.root].beside =

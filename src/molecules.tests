@@ -257,16 +257,23 @@ test "a hydrogen bond never brings atoms too close" {
 }
 
 test "a hydrogen on the skeleton's N makes its bond, even if it's at a site" {
-  // The flat nitro group's O is 1.63 Å from the hydrogen, whose full limit here is 1.58 Å.
-  clearance = "\nclearance 0.58"
+  // The flat nitro group's O is 1.63 Å from the hydrogen.
+  clearance = each("", "\nclearance 0.58")
   expect twists_of(aminopyridinium_with([2]) + clearance, [nitro]) is "0" | "180"
   expect twists_of(aminopyridinium_with([2, 3]) + clearance, [nitro, hydrogen]) is "0 0" | "180 0"
 }
 
-test "a hydrogen that's attached to a site's N has the full limit" {
-  family = families.parse("{aminopyridinium_with([2, 3])}\ntwists 1")
-  clash = build(family, [nitro, hydrogen]).clash else panic("the H is too close to an O")
-  expect samples.is_near(clash.limit, 0.65 * (1.2 + 1.52)) and clash.distance.to_fixed(2) == "1.63"
+test "a hydrogen that's attached to a site's N has the shorter limit" {
+  text = "{aminopyridinium_with([2, 3])}\ntwists 1"
+  molecule = build(families.parse(text), [nitro, hydrogen])
+  (oxygen, amino_hydrogen) = (molecule.members[13], molecule.members[15])
+  expect oxygen.atom.distance(amino_hydrogen.atom).to_fixed(2) == "1.63" and molecule.clash is none
+  expect crowding.limit(oxygen, amino_hydrogen, 0.65)?.to_fixed(3) == "1.326"
+
+  // Here the H is inside its limit too, but not as far inside as its N is.
+  strict = build(families.parse("{text}\nclearance 0.81"), [nitro, hydrogen])
+  clash = strict.clash else panic("the amino group is too close to an O")
+  expect [clash.first, clash.second].map(at => atoms.label(strict.atoms(), at)) == ["N12", "O14"]
 }
 
 test "a hydrogen between two nitro groups is found once, with a bond to each flat twist" {
