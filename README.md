@@ -88,9 +88,9 @@ computed, so these are starting geometries.
 ## What's proved, and what's only tested
 
 Proved for every family:
-- The symmetry has every declared swap and every combination of them. No two of the distinct
-  arrangements are related by it, every arrangement is related to one of them, and the numbers that
-  they stand for add up to groups ^ sites.
+- The symmetry has every declared swap and every combination of them, and no other swap.
+- No two of the distinct arrangements are related by it, every arrangement is related to one of
+  them, and the numbers that they stand for add up to groups ^ sites.
 - A built molecule has exactly the elements of the skeleton's remaining atoms and of its groups, in
   order.
 - A molecule is marked as crowded just when some pair is inside its limit, and the pair that it
@@ -104,7 +104,7 @@ Proved for every family:
   with 20% to spare beats the chosen one by the three counts.
 
 Only tested:
-- Reading the two files, and that the symmetry has nothing more than the combinations.
+- Reading the two files.
 - The geometry: turning a group, and measuring distances and room.
 - Finding the hydrogens on N or O, which pairs have a limit, and all the other limits. A slow
   model works each one out again, and another test moves a hydrogen from a group to the skeleton

@@ -35,6 +35,18 @@ pub fn parse(text: Str) -> Family {
 }
 
 pub fn Family.arrangements(self) -> Arrangements {
+  claim if succeeds {
+    result.group_count == @groups.size and result.symmetry.site_count == @sites.size
+  }
+
+  // The symmetry has the file's swaps and their combinations, and nothing else.
+  claim if succeeds {
+    (every declared in @swaps { symmetry.includes(result.symmetry.swaps, declared.swap) })
+      and every swap in result.symmetry.swaps {
+        symmetry.is_combination(swap, @swaps.map(declared => declared.swap), @sites.size)
+      }
+  }
+
   site_symmetry = Symmetry(@sites.size, @swaps.map(declared => declared.swap))
   Arrangements.of(site_symmetry, @groups.size)
     else fail Mistake("{@groups.size} groups on {@sites.size} sites are too many to count")

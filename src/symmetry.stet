@@ -1,5 +1,5 @@
 // The symmetry of a skeleton: all the ways to combine the site swaps that were declared.
-part proofs/symmetry
+part proofs/symmetry, proofs/combinations
 
 pub const max_sites = 8  // This limit comes from the spec.
 
@@ -37,6 +37,22 @@ pub spec fn includes(swaps: [Swap], wanted: [Int]) -> Bool {
 // Whether one of the swaps, after `first`, makes `goal`.
 pub spec fn leads_to(swaps: [Swap], first: [Int], goal: [Int]) -> Bool {
   any second in swaps { swapped(first, second) == goal }
+}
+
+pub spec data Series { swaps: List<List<Int>> }
+
+// The one swap that does what these do in a row.
+pub spec fn in_a_row(series: [List<Int>], site_count: Int) -> [Int] {
+  first = series.first() else return range_list(0, site_count)
+  swapped(first, in_a_row(series[1..], site_count))
+}
+
+// Whether some series of the declared swaps, with any repeats, makes this one.
+pub spec fn is_combination(swap: [Int], declared: [Swap], site_count: Int) -> Bool {
+  any series: Series {
+    (every step in series.swaps { includes(declared, step) })
+      and in_a_row(series.swaps, site_count) == swap
+  }
 }
 
 // Whether a swap names each site exactly once.
@@ -130,8 +146,15 @@ pub fn Symmetry.new(site_count: SiteCount, declared: [Swap]) -> Symmetry {
   claim result.site_count == site_count
   claim every swap in declared { includes(result.swaps, swap) }
 
+  // Any other swap would drop real molecules as duplicates.
+  claim every swap in result.swaps { is_combination(swap, declared, site_count) }
+
   steps = with_inverses(declared, site_count)
   swaps = combinations(steps, site_count)
   proof combinations_are_closed(swaps, steps, site_count)
+  prove every at in 0..swaps.size { is_combination(swaps[at], declared, site_count) } by {
+    needs_only_declared(swaps, steps, declared, site_count, at)
+  }
+
   Symmetry { site_count, swaps }
 }
