@@ -69,6 +69,19 @@ spec fn Arrangements.weight(self, number: Int) -> Int {
   range_list(0, @full_count).count(other => @images(number).has(other))
 }
 
+// The arrangements that are kept, of those whose numbers are in `from..to`.
+pub spec fn Arrangements.listed(self, from: Int, to: Int) -> [Distinct] {
+  decreases to - from
+
+  if to <= from or to <= 0 { return [] }
+  earlier = @listed(from, to - 1)
+  if not @keeps(to - 1) { return earlier }
+  earlier + [Distinct { groups: @numbered(to - 1), stands_for: @weight(to - 1) }]
+}
+
+// All that a command should give for this family.
+pub spec fn Arrangements.outputs(self) -> [Distinct] { @listed(0, @full_count) }
+
 fn digits(value: Int, size: Int, base: Int) -> List<Int> {
   require value >= 0, size >= 0, base >= 1
   claim result == digits_of(value, size, base)
@@ -122,32 +135,49 @@ fn Arrangements.kept(self, number: Int) -> Distinct? {
 // Returns the distinct arrangements whose numbers are in `from..to`, in order.
 pub fn Arrangements.distinct(self, from: Int, to: Int) -> List<Distinct> {
   require 0 <= from <= to <= @full_count
-  claim @are_listed(result, from, to)
-  claim result.sum(each => each.stands_for) == range_list(from, to).sum(number => @weight(number))
+  claim result == @listed(from, to)
 
   var found = List<Distinct>()
   for number in from..to {
-    invariant @are_listed(found, from, number)
-    invariant found.sum(each => each.stands_for)
-      == range_list(from, number).sum(done => @weight(done))
+    invariant found == @listed(from, number)
 
-    proof number_reads_back(number, @symmetry.site_count, @group_count)
     if @kept(number) is some(arrangement) { found.push(arrangement) }
   }
 
   found
 }
 
+// The number that a batch starts at.
+pub spec fn Arrangements.batch_start(self, index: Int) -> Int {
+  min(index * batch_size, @full_count)
+}
+
+pub spec fn Arrangements.batch(self, index: Int) -> [Distinct] {
+  @listed(@batch_start(index), @batch_start(index + 1))
+}
+
 // Passes on all the distinct arrangements in order, a few at a time, so that any family fits in
 // memory.
 pub fn Arrangements.each_batch<E>(self, handle: fn([Distinct]) fails E) {
-  var from = 0
-  while from < @full_count {
-    to = from + min(batch_size, @full_count - from)
-    handle(@distinct(from, to))
-    from = to
+  claim before pass_on(batch, _) { batch == @batch(pass_on.calls.size) }
+  claim if succeeds {
+    range_list(0, pass_on.calls.size).flat_map(index => @batch(index)) == @outputs()
   }
+
+  claim if succeeds { pass_on never failed }
+
+  for index in 0..@full_count.ceil_div(batch_size) {
+    invariant pass_on.calls.size == index
+
+    from = index * batch_size
+    pass_on(@distinct(from, from + min(batch_size, @full_count - from)), handle)
+  }
+
+  proof batches_join_up(self, @full_count.ceil_div(batch_size))
 }
+
+// A claim can't name a closure's calls, so they all go through here.
+fn pass_on<E>(batch: [Distinct], handle: fn([Distinct]) fails E) { handle(batch) }
 
 spec fn Arrangements.number_of(self, arrangement: Distinct) -> Int {
   value_of(arrangement.groups, @group_count)
@@ -173,11 +203,12 @@ spec fn Arrangements.are_listed(self, list: [Distinct], from: Int, to: Int) -> B
 
 // No two outputs are related by a symmetry.
 pub proof fn no_duplicates(all: Arrangements, i: Int, j: Int) {
-  spec outputs = all.distinct(0, all.full_count)
+  spec outputs = all.outputs()
   claim if 0 <= i < outputs.size and 0 <= j < outputs.size and i != j {
     not all.relates(outputs[i].groups, outputs[j].groups)
   }
 
+  listed_are_the_kept(all, all.full_count)
   if 0 <= i < outputs.size and 0 <= j < outputs.size {
     kept_are_unrelated(all, outputs[i].groups, outputs[j].groups)
   }
@@ -186,16 +217,17 @@ pub proof fn no_duplicates(all: Arrangements, i: Int, j: Int) {
 // Every arrangement is related to an output.
 pub proof fn none_is_missing(all: Arrangements, groups: [Int]) {
   require all.has(groups)
-  claim any output in all.distinct(0, all.full_count) { all.relates(groups, output.groups) }
+  claim any output in all.outputs() { all.relates(groups, output.groups) }
 
-  list_covers(all, all.distinct(0, all.full_count), groups)
+  listed_are_the_kept(all, all.full_count)
+  list_covers(all, all.outputs(), groups)
 }
 
 // The numbers that the outputs stand for add up to the full count.
 pub proof fn counts_add_up(all: Arrangements) {
-  claim all.distinct(0, all.full_count).sum(each => each.stands_for)
-    == all.group_count.power(all.symmetry.site_count)
+  claim all.outputs().sum(each => each.stands_for) == all.group_count.power(all.symmetry.site_count)
 
+  listed_are_the_kept(all, all.full_count)
   weights_count_lowest(all, all.full_count)
   every_lowest_is_in_range(all)
 }

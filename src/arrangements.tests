@@ -75,3 +75,16 @@ test "the batches join up into the whole list" {
   all.each_batch(batch => joined.extend(batch))
   expect joined == all.distinct(0, all.full_count)
 }
+
+type Enough {}
+
+test "the largest family starts at once, and a batch that fails is the last" {
+  all = Arrangements.of(Symmetry(8, []), 234) else panic("it fits")
+  var sizes = List<Int>()
+  expect all.each_batch(batch => {
+    sizes.push(batch.size)
+    if sizes.size == 2 { fail Enough {} }
+  }) fails Enough {}
+
+  expect sizes == [1024, 1024]
+}

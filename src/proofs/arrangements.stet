@@ -214,3 +214,36 @@ proof fn every_lowest_is_in_range(all: Arrangements) {
     lowest_is_kept(all, other)
   }
 }
+
+proof fn listed_are_the_kept(all: Arrangements, to: Int) {
+  require 0 <= to <= all.full_count
+  decreases to
+  claim all.are_listed(all.listed(0, to), 0, to)
+  claim all.listed(0, to).sum(each => each.stands_for)
+    == range_list(0, to).sum(number => all.weight(number))
+
+  if to > 0 {
+    listed_are_the_kept(all, to - 1)
+    number_reads_back(to - 1, all.symmetry.site_count, all.group_count)
+  }
+}
+
+pub proof fn lists_join_up(all: Arrangements, middle: Int, to: Int) {
+  require 0 <= middle <= to
+  decreases to
+  claim all.listed(0, middle) + all.listed(middle, to) == all.listed(0, to)
+
+  if middle < to { lists_join_up(all, middle, to - 1) }
+}
+
+proof fn batches_join_up(all: Arrangements, count: Int) {
+  require count >= 0
+  decreases count
+  claim range_list(0, count).flat_map(index => all.batch(index))
+    == all.listed(0, all.batch_start(count))
+
+  if count > 0 {
+    batches_join_up(all, count - 1)
+    lists_join_up(all, all.batch_start(count - 1), all.batch_start(count))
+  }
+}
