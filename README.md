@@ -91,6 +91,7 @@ Proved for every family:
 - The symmetry has every declared swap and every combination of them, and no other swap.
 - No two of the distinct arrangements are related by it, every arrangement is related to one of
   them, and the numbers that they stand for add up to groups ^ sites.
+- `list` prints just those arrangements, each once and in order, with its name and its count.
 - A built molecule has exactly the elements of the skeleton's remaining atoms and of its groups, in
   order.
 - A molecule is marked as crowded just when some pair is inside its limit, and the pair that it

@@ -70,7 +70,7 @@ spec fn Arrangements.weight(self, number: Int) -> Int {
 }
 
 // The arrangements that are kept, of those whose numbers are in `from..to`.
-pub spec fn Arrangements.listed(self, from: Int, to: Int) -> [Distinct] {
+spec fn Arrangements.listed(self, from: Int, to: Int) -> [Distinct] {
   decreases to - from
 
   if to <= from or to <= 0 { return [] }
@@ -133,7 +133,7 @@ fn Arrangements.kept(self, number: Int) -> Distinct? {
 }
 
 // Returns the distinct arrangements whose numbers are in `from..to`, in order.
-pub fn Arrangements.distinct(self, from: Int, to: Int) -> List<Distinct> {
+fn Arrangements.distinct(self, from: Int, to: Int) -> List<Distinct> {
   require 0 <= from <= to <= @full_count
   claim result == @listed(from, to)
 
@@ -147,37 +147,27 @@ pub fn Arrangements.distinct(self, from: Int, to: Int) -> List<Distinct> {
   found
 }
 
-// The number that a batch starts at.
-pub spec fn Arrangements.batch_start(self, index: Int) -> Int {
-  min(index * batch_size, @full_count)
+// The outputs that come before this batch.
+pub spec fn Arrangements.before_batch(self, index: Int) -> [Distinct] {
+  @listed(0, min(index * batch_size, @full_count))
 }
 
-pub spec fn Arrangements.batch(self, index: Int) -> [Distinct] {
-  @listed(@batch_start(index), @batch_start(index + 1))
+// The distinct arrangements are found a few at a time, so that any family fits in memory.
+pub fn Arrangements.batch_count(self) -> Int {
+  claim result >= 0 and @before_batch(0) == [] and @before_batch(result) == @outputs()
+
+  @full_count.ceil_div(batch_size)
 }
 
-// Passes on all the distinct arrangements in order, a few at a time, so that any family fits in
-// memory.
-pub fn Arrangements.each_batch<E>(self, handle: fn([Distinct]) fails E) {
-  claim before pass_on(batch, _) { batch == @batch(pass_on.calls.size) }
-  claim if succeeds {
-    range_list(0, pass_on.calls.size).flat_map(index => @batch(index)) == @outputs()
-  }
+pub fn Arrangements.batch(self, index: Int) -> List<Distinct> {
+  require 0 <= index < @batch_count()
+  claim @before_batch(index) + result == @before_batch(index + 1)
 
-  claim if succeeds { pass_on never failed }
-
-  for index in 0..@full_count.ceil_div(batch_size) {
-    invariant pass_on.calls.size == index
-
-    from = index * batch_size
-    pass_on(@distinct(from, from + min(batch_size, @full_count - from)), handle)
-  }
-
-  proof batches_join_up(self, @full_count.ceil_div(batch_size))
+  from = index * batch_size
+  to = from + min(batch_size, @full_count - from)
+  proof lists_join_up(self, from, to)
+  @distinct(from, to)
 }
-
-// A claim can't name a closure's calls, so they all go through here.
-fn pass_on<E>(batch: [Distinct], handle: fn([Distinct]) fails E) { handle(batch) }
 
 spec fn Arrangements.number_of(self, arrangement: Distinct) -> Int {
   value_of(arrangement.groups, @group_count)

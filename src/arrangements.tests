@@ -72,19 +72,12 @@ test "matches crossing off by hand" (
 test "the batches join up into the whole list" {
   all = Arrangements.of(Symmetry(6, [[1, 0, 2, 3, 4, 5]]), each(1, 4, 5)) else panic("it's small")
   var joined = List<Distinct>()
-  all.each_batch(batch => joined.extend(batch))
+  for index in 0..all.batch_count() { joined += all.batch(index) }
   expect joined == all.distinct(0, all.full_count)
 }
 
-type Enough {}
-
-test "the largest family starts at once, and a batch that fails is the last" {
+test "the largest family's batches run from its first arrangement to its last" {
   all = Arrangements.of(Symmetry(8, []), 234) else panic("it fits")
-  var sizes = List<Int>()
-  expect all.each_batch(batch => {
-    sizes.push(batch.size)
-    if sizes.size == 2 { fail Enough {} }
-  }) fails Enough {}
-
-  expect sizes == [1024, 1024]
+  expect all.batch(0).first()?.groups == List.filled(8, 0)
+  expect all.batch(all.batch_count() - 1).last()?.groups == List.filled(8, 233)
 }

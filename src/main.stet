@@ -4,6 +4,7 @@ import io
 import system
 import ./arrangements { Arrangements }
 import ./families { Family }
+import ./listing
 import ./mistakes { Mistake }
 import ./saving
 import ./templates
@@ -51,13 +52,7 @@ fn read_family(file: cli.File) -> (Family, Arrangements) {
 
 fn list(family_file: cli.File) {
   (family, all) = read_family(family_file)
-  var distinct = 0
-  io.with_stdout(add => all.each_batch(batch => {
-    distinct += batch.size
-    for each in batch {
-      add("{family.molecule_name(each.groups)}\t{each.stands_for}\n")
-    }
-  })) catch e {
+  distinct = listing.print(family, all) catch e {
     fail Failure.write_failed("the list is incomplete: {e.unquoted()}")
   }
 

@@ -29,13 +29,14 @@ pub fn save_family(
   var tally = Tally {}, catalog = csv.Writer.for_programs(',', line_ending: :lf)
   catalog.write_row(outputs.catalog_header(family))
   file_trees.save_tree_with(folder, options, (edit tree) => {
-    all.each_batch(batch => {
+    for index in 0..all.batch_count() {
+      batch = all.batch(index)
       for output in parallel.map(batch, each => Output(family, template, extension, each)) {
         tree.add_file(output.path, fill: add => add(output.bytes))
         catalog.write_row(output.row)
         if output.is_set_aside { tally.set_aside += 1 } else { tally.written += 1 }
       }
-    })
+    }
 
     tree.add_file("catalog.csv", fill: add => add(catalog.take_text()))
   })

@@ -228,22 +228,10 @@ proof fn listed_are_the_kept(all: Arrangements, to: Int) {
   }
 }
 
-pub proof fn lists_join_up(all: Arrangements, middle: Int, to: Int) {
+proof fn lists_join_up(all: Arrangements, middle: Int, to: Int) {
   require 0 <= middle <= to
   decreases to
   claim all.listed(0, middle) + all.listed(middle, to) == all.listed(0, to)
 
   if middle < to { lists_join_up(all, middle, to - 1) }
-}
-
-proof fn batches_join_up(all: Arrangements, count: Int) {
-  require count >= 0
-  decreases count
-  claim range_list(0, count).flat_map(index => all.batch(index))
-    == all.listed(0, all.batch_start(count))
-
-  if count > 0 {
-    batches_join_up(all, count - 1)
-    lists_join_up(all, all.batch_start(count - 1), all.batch_start(count))
-  }
 }
