@@ -1,4 +1,6 @@
 // A family of molecules, as its file describes it.
+part proofs/families
+
 import ./arrangements { Arrangements }
 import ./atoms { Atom }
 import ./crowding { Clearance }
@@ -19,6 +21,15 @@ pub type Family {
   pub readonly groups: List<Group> = [],
   pub readonly twist_count: TwistCount = 12,
   pub readonly clearance: Clearance = 0.65,
+}
+  // These keep the molecules' names apart.
+  claim every group in @groups { is_plain_name(group.name) }
+  claim every j in 0..@groups.size {
+    every i in 0..j { not @groups[i].name.equals_no_case_ascii(@groups[j].name) }
+  }
+
+spec fn is_plain_name(name: [u8]) -> Bool {
+  every c in name { c is 'a'..='z' | 'A'..='Z' | '0'..='9' | '_' }
 }
 
 pub fn parse(text: Str) -> Family {
@@ -53,8 +64,40 @@ pub fn Family.arrangements(self) -> Arrangements {
 }
 
 // A molecule is named by its groups, in the order of the sites.
+pub spec fn Family.name_of(self, chosen: [Int]) -> [u8] {
+  chosen.map(group => @group_name(group)).join("-")
+}
+
+pub spec fn Family.group_name(self, group: Int) -> [u8] {
+  if @groups.get(group) is some(found) { found.name.bytes } else { [] }
+}
+
 pub fn Family.molecule_name(self, chosen: [Int]) -> Text {
+  claim result == @name_of(chosen)
+
   chosen.map(group => @groups[group].name).join("-")
+}
+
+// Two arrangements never have the same name, even on a disk that ignores case.
+pub proof fn names_differ(family: Family, a: [Int], b: [Int]) {
+  require symmetry.fits(a, b.size, family.groups.size), symmetry.fits(b, a.size, family.groups.size)
+  decreases a.size
+  claim if family.name_of(a).equals_no_case_ascii(family.name_of(b)) { a == b }
+
+  last = a.size - 1
+  if last > 0 {
+    name_grows(family, a)
+    name_grows(family, b)
+    names_differ(family, a[..last], b[..last])
+    last_dash_splits(
+      family.name_of(a[..last]),
+      family.group_name(a[last]),
+      family.name_of(b[..last]),
+      family.group_name(b[last]),
+    )
+  }
+
+  if last >= 0 { group_names_differ(family, a[last], b[last]) }
 }
 
 fn Family.add(edit self, statement: Statement) {

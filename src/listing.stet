@@ -4,9 +4,7 @@ import ./arrangements { Arrangements, Distinct }
 import ./families { Family }
 
 spec fn lines(family: Family, list: [Distinct]) -> [u8] {
-  list.flat_map(
-    each => family.molecule_name(each.groups).bytes + "\t" + signed_decimal(each.stands_for) + "\n"
-  )
+  list.flat_map(each => family.name_of(each.groups) + "\t" + signed_decimal(each.stands_for) + "\n")
 }
 
 // Returns how many arrangements it printed.
