@@ -93,7 +93,8 @@ Proved for every family:
   them, and the numbers that they stand for add up to groups ^ sites.
 - `list` prints just those arrangements, each once and in order, with its name and its count.
 - A built molecule has exactly the elements of the skeleton's remaining atoms and of its groups, in
-  order.
+  order. Its file has one entry for each, which begins with that element's symbol. Around those, an
+  input has only the rest of its template, and a set-aside file only its count and its title.
 - A molecule is marked as crowded just when some pair is inside its limit, and the pair that it
   names is one of those. Only the others are filled into the template.
 - If a hydrogen was found to be on N or O, any limit that it has against N or O is just a quarter

@@ -130,6 +130,8 @@ pub fn formula(atoms: [Atom]) -> Text {
 
 // The atom as a line of an XYZ file.
 pub fn Atom.line(self) -> Text {
+  claim result.word_list().first() == symbol(@element).bytes
+
   columns = [@position.x, @position.y, @position.z].map(
     value => value.round_to(6).to_fixed(6).pad_start(12)
   )

@@ -1,5 +1,5 @@
 // Builds a family's molecules: the skeleton with a group on each site, twisted to avoid crowding.
-import ./atoms { Atom, elements }
+import ./atoms { Atom, Element, elements }
 import ./crowding { Clash, Member }
 import ./families { Family }
 import ./groups { Group }
@@ -15,6 +15,14 @@ pub data Molecule {
 }
 
 pub fn Molecule.atoms(self) -> List<Atom> { @members.map(member => member.atom) }
+
+// The atoms as a file lists them.
+pub fn Molecule.lines(self) -> List<Text> {
+  claim result.size == @members.size
+  claim every at, member in @members { result[at] == member.atom.line() }
+
+  @members.map(member => member.atom.line())
+}
 
 pub fn Molecule.formula(self) -> Text { atoms.formula(@atoms()) }
 
@@ -50,6 +58,19 @@ pub spec fn expected_elements(family: Family, chosen: [Int]) -> [Int] {
   last = chosen.last() else return remaining_elements(family, family.skeleton.size)
   group = family.groups.get(last) else return []
   expected_elements(family, chosen[..chosen.size - 1]) + elements(group.atoms)
+}
+
+// A file has a line for each expected atom, in order, which begins with its element's symbol.
+pub proof fn lines_are_the_expected_atoms(family: Family, chosen: [Int]) {
+  require chosen.size == family.sites.size
+
+  spec expected = expected_elements(family, chosen)
+  claim if build(family, chosen) returns molecule and molecule.lines() returns lines {
+    lines.size == expected.size and every at, line in lines {
+      Element.of(expected[at]) is some(element)
+        and line.word_list().first() == atoms.symbol(element).bytes
+    }
+  }
 }
 
 // `chosen` has the group for each site.

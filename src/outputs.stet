@@ -8,13 +8,29 @@ import ./templates { Template }
 
 pub type Contents = input(List<u8>) | set_aside(xyz: Text, reason: Text)
 
+// An XYZ file has the number of atoms, a title, and then a line for each atom.
+pub spec fn xyz_for(name: [u8], reason: [u8], molecule: Molecule) -> [u8] {
+  signed_decimal(molecule.members.size)
+    + "\n"
+    + name
+    + ": "
+    + reason
+    + "\n"
+    + molecule.lines().join("\n")
+    + "\n"
+}
+
 pub fn contents(family: Family, template: Template, name: Str, molecule: Molecule) -> Contents {
   // A crowded molecule never gets a calculation input, and every other one does.
   claim (result is :input(_)) == (molecule.clash is none)
+  claim if result is :input(filled) { filled == template.input_for(name, molecule) }
+  claim if result is :set_aside(xyz, reason) {
+    reason != "" and xyz == xyz_for(name, reason, molecule)
+  }
 
   clash = molecule.clash else return :input(template.fill(name, molecule))
   reason = describe_clash(family, molecule, clash)
-  lines = molecule.members.map(member => member.atom.line()).join("\n")
+  lines = molecule.lines().join("\n")
   :set_aside(xyz: "{molecule.members.size}\n{name}: {reason}\n{lines}\n", reason: reason)
 }
 
