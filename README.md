@@ -95,6 +95,10 @@ Proved for every family:
 - A built molecule has exactly the elements of the skeleton's remaining atoms and of its groups, in
   order. Its file has one entry for each, which begins with that element's symbol. Around those, an
   input has only the rest of its template, and a set-aside file only its count and its title.
+- A catalog row has its own molecule's name, groups, count, formula, charge, multiplicity and file,
+  under the right headings. The charge is the skeleton's plus the groups', and the multiplicity is
+  the lowest for that many electrons.
+- No two molecules share a name or a file, even on a disk that ignores case.
 - A molecule is marked as crowded just when some pair is inside its limit, and the pair that it
   names is one of those. Only the others are filled into the template.
 - If a hydrogen was found to be on N or O, any limit that it has against N or O is just a quarter

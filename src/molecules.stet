@@ -28,6 +28,11 @@ pub fn Molecule.formula(self) -> Text { atoms.formula(@atoms()) }
 
 // The lowest that the number of electrons allows.
 pub fn Molecule.multiplicity(self) -> Int {
+  claim result is 1 | 2
+
+  // The other electrons pair up.
+  claim (elements_of(@members).sum() - @charge - (result - 1)) % 2 == 0
+
   electrons = @members.sum(member => Int(member.atom.element)) - @charge
   1 + electrons.floor_mod(2)
 }
@@ -77,6 +82,8 @@ pub proof fn lines_are_the_expected_atoms(family: Family, chosen: [Int]) {
 pub fn build(family: Family, chosen: [Int]) -> Molecule {
   require chosen.size == family.sites.size
   claim elements_of(result.members) == expected_elements(family, chosen)
+  claim result.charge
+    == family.charge + chosen.sum(group => family.groups.get(group)?.charge else 0)
   claim if result.clash is some(clash) {
     clash.is_in(result.members, family.clearance)
   } else {

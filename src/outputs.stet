@@ -1,5 +1,5 @@
 // What's written for one molecule: its file, and its row of the catalog.
-import ./arrangements { Distinct }
+import ./arrangements { Arrangements, Distinct }
 import ./atoms
 import ./crowding { Clash }
 import ./families { Family }
@@ -49,9 +49,19 @@ fn describe_atom(family: Family, molecule: Molecule, index: Int) -> Text {
 pub data Output { path: Text, bytes: List<u8>, is_set_aside: Bool, row: List<Text> }
 
 pub fn catalog_header(family: Family) -> List<Text> {
+  spec after_sites = 1 + family.sites.size
+  claim result.size == after_sites + 7 and result[0] == "name"
+  claim every at, site in family.sites { result[1 + at] == "site_" + site.name }
+  claim result[after_sites..]
+    == ["stands_for", "formula", "charge", "multiplicity", "twists", "file", "too_close"]
+
   var header: List<Text> = ["name"]
   for site in family.sites { header.push("site_{site.name}") }
   header + ["stands_for", "formula", "charge", "multiplicity", "twists", "file", "too_close"]
+}
+
+pub spec fn path_for(name: [u8], extension: [u8], is_set_aside: Bool) -> [u8] {
+  if is_set_aside { "set-aside/" + name + ".xyz" } else { "inputs/" + name + "." + extension }
 }
 
 // `extension` is for a calculation input's name.
@@ -61,6 +71,29 @@ pub fn Output.new(
   extension: Str,
   arrangement: Distinct,
 ) -> Output {
+  spec own_name = family.name_of(arrangement.groups)
+  spec built = molecules.build(family, arrangement.groups)
+  spec after_sites = 1 + family.sites.size
+  claim result.is_set_aside == (built.clash is not none)
+  claim result.path == path_for(own_name, extension, result.is_set_aside)
+
+  // The row is about this molecule and its file, in the order of the header.
+  claim result.row.size == after_sites + 7 and result.row[0] == own_name
+  claim every site, group in arrangement.groups { result.row[1 + site] == family.group_name(group) }
+  claim result.row[after_sites..] is [stands_for, formula, charge, multiplicity, _, file, too_close]
+    and stands_for == signed_decimal(arrangement.stands_for)
+    and formula == built.formula()
+    and charge == signed_decimal(built.charge)
+    and multiplicity == signed_decimal(built.multiplicity())
+    and file == result.path
+    and (too_close != "") == result.is_set_aside
+    and result.bytes
+      == if result.is_set_aside {
+        xyz_for(own_name, too_close, built)
+      } else {
+        template.input_for(own_name, built)
+      }
+
   name = family.molecule_name(arrangement.groups)
   molecule = molecules.build(family, arrangement.groups)
   (path, bytes, too_close) = match contents(family, template, name, molecule) {
@@ -80,4 +113,45 @@ pub fn Output.new(
     too_close,
   ]
   Output { path, bytes, is_set_aside: molecule.clash is not none, row }
+}
+
+// Two of a family's outputs never share a file, even on a disk that ignores case.
+pub proof fn paths_differ(family: Family, all: Arrangements, extension: Str, i: Int, j: Int) {
+  require all.group_count == family.groups.size
+
+  spec list = all.outputs()
+
+  require 0 <= i < j < list.size
+
+  claim every first_is_set_aside: Bool {
+    every second_is_set_aside: Bool {
+      not path_for(family.name_of(list[i].groups), extension, first_is_set_aside)
+        .equals_no_case_ascii(
+          path_for(family.name_of(list[j].groups), extension, second_is_set_aside)
+        )
+    }
+  }
+
+  arrangements.outputs_differ(all, i, j)
+  families.names_differ(family, list[i].groups, list[j].groups)
+  name_is_inside(
+    "set-aside/",
+    family.name_of(list[i].groups),
+    family.name_of(list[j].groups),
+    ".xyz",
+  )
+  name_is_inside(
+    "inputs/",
+    family.name_of(list[i].groups),
+    family.name_of(list[j].groups),
+    "." + extension,
+  )
+}
+
+proof fn name_is_inside(folder: [u8], a: [u8], b: [u8], ending: [u8]) {
+  claim if (folder + a + ending).equals_no_case_ascii(folder + b + ending) {
+    a.equals_no_case_ascii(b)
+  }
+
+  prove every at in 0..a.size { a[at] == (folder + a + ending)[folder.size + at] }
 }

@@ -235,3 +235,14 @@ proof fn lists_join_up(all: Arrangements, middle: Int, to: Int) {
 
   if middle < to { lists_join_up(all, middle, to - 1) }
 }
+
+pub proof fn outputs_differ(all: Arrangements, i: Int, j: Int) {
+  spec outputs = all.outputs()
+
+  require 0 <= i < j < outputs.size
+
+  claim all.has(outputs[i].groups) and all.has(outputs[j].groups)
+  claim outputs[i].groups != outputs[j].groups
+
+  listed_are_the_kept(all, all.full_count)
+}
