@@ -95,6 +95,8 @@ Proved for every family:
 - A built molecule has exactly the elements of the skeleton's remaining atoms and of its groups, in
   order. Its file has one entry for each, which begins with that element's symbol. Around those, an
   input has only the rest of its template, and a set-aside file only its count and its title.
+- `write` passes each of those arrangements' files to the new folder once, and then a catalog with
+  a row for each, in order. Its totals of written and set-aside molecules count just those.
 - A catalog row has its own molecule's name, groups, count, formula, charge, multiplicity and file,
   under the right headings. The charge is the skeleton's plus the groups', and the multiplicity is
   the lowest for that many electrons.

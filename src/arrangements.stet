@@ -162,10 +162,12 @@ pub fn Arrangements.batch_count(self) -> Int {
 pub fn Arrangements.batch(self, index: Int) -> List<Distinct> {
   require 0 <= index < @batch_count()
   claim @before_batch(index) + result == @before_batch(index + 1)
+  claim @before_batch(index + 1).is_prefix_of(@outputs())
 
   from = index * batch_size
   to = from + min(batch_size, @full_count - from)
   proof lists_join_up(self, from, to)
+  proof lists_join_up(self, to, @full_count)
   @distinct(from, to)
 }
 

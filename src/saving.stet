@@ -1,6 +1,6 @@
 // Saves a family's files in a new folder, which appears whole or not at all.
 import csv
-import file_trees
+import file_trees { TreeWriter }
 import parallel
 import system
 import ./arrangements { Arrangements }
@@ -10,6 +10,10 @@ import ./templates { Template }
 
 pub data Tally { written: Int = 0, set_aside: Int = 0 }
 
+spec fn Tally.counts(self, saved: [Output]) -> Bool {
+  @set_aside == saved.count(output => output.is_set_aside) and @written + @set_aside == saved.size
+}
+
 pub fn save_family(
   folder: Path,
   family: Family,
@@ -17,6 +21,8 @@ pub fn save_family(
   template: Template,
   extension: Str,
 ) -> Tally {
+  claim if succeeds { last add_files returned counted and counted == result }
+
   // A folder with anything in it is refused, since it may hold finished calculations.
   options = system.TreeOptions {
     max_total_bytes: Size.largest(),
@@ -25,21 +31,79 @@ pub fn save_family(
     allow_empty_target: true,
   }
 
-  // No cell can start a spreadsheet formula, and rows without quotes suit awk and cut.
-  var tally = Tally {}, catalog = csv.Writer.for_programs(',', line_ending: :lf)
-  catalog.write_row(outputs.catalog_header(family))
+  var tally = Tally {}
   file_trees.save_tree_with(folder, options, (edit tree) => {
-    for index in 0..all.batch_count() {
-      batch = all.batch(index)
-      for output in parallel.map(batch, each => Output(family, template, extension, each)) {
-        tree.add_file(output.path, fill: add => add(output.bytes))
-        catalog.write_row(output.row)
-        if output.is_set_aside { tally.set_aside += 1 } else { tally.written += 1 }
-      }
-    }
-
-    tree.add_file("catalog.csv", fill: add => add(catalog.take_text()))
+    tally = add_files(edit tree, family, all, template, extension)
   })
 
   tally
+}
+
+spec fn csv_line(cells: [Text]) -> [u8] { csv.format_row(cells, cells.size, ',') + "\n" }
+
+spec fn catalog_of(header: [Text], saved: [Output]) -> [u8] {
+  csv_line(header) + saved.flat_map(output => csv_line(output.row))
+}
+
+fn add_files(
+  edit tree: TreeWriter,
+  family: Family,
+  all: Arrangements,
+  template: Template,
+  extension: Str,
+) -> Tally {
+  spec expected = all.outputs().map(each => Output(family, template, extension, each))
+
+  // It adds each molecule's file once, and then a catalog that has a row for each.
+  claim before add_file(_, path, bytes) {
+    if expected.get(add_file.calls.size) is some(output) {
+      path == output.path and bytes == output.bytes
+    } else {
+      path == "catalog.csv" and bytes == catalog_of(outputs.catalog_header(family), expected)
+    }
+  }
+
+  claim if succeeds {
+    add_file.calls.size == expected.size + 1 and add_file never failed
+  }
+
+  claim if succeeds { result.counts(expected) }
+
+  // No cell can start a spreadsheet formula, and rows without quotes suit awk and cut.
+  var tally = Tally {}, catalog = csv.Writer.for_programs(',', line_ending: :lf)
+  header = outputs.catalog_header(family)
+  catalog.write_row(header)
+  for index in 0..all.batch_count() {
+    invariant add_file.calls.size == all.before_batch(index).size <= expected.size
+    invariant tally.counts(expected[..all.before_batch(index).size])
+    invariant is_plain(catalog)
+      and catalog.pending_text() == catalog_of(header, expected[..all.before_batch(index).size])
+
+    spec done = all.before_batch(index).size
+    batch = parallel.map(all.batch(index), each => Output(family, template, extension, each))
+    prove batch == expected[done..done + batch.size]
+    for at, output in batch {
+      invariant add_file.calls.size == done + at
+      invariant tally.counts(expected[..done + at])
+      invariant is_plain(catalog)
+        and catalog.pending_text() == catalog_of(header, expected[..done + at])
+
+      add_file(edit tree, output.path, output.bytes)
+      catalog.write_row(output.row)
+      if output.is_set_aside { tally.set_aside += 1 } else { tally.written += 1 }
+    }
+  }
+
+  add_file(edit tree, "catalog.csv", catalog.take_text())
+  tally
+}
+
+spec fn is_plain(catalog: csv.Writer) -> Bool {
+  not catalog.escapes_formulas() and catalog.separator_byte() == ',' and catalog.row_ending() == :lf
+}
+
+fn add_file(edit tree: TreeWriter, path: Str, bytes: [u8]) {
+  claim if succeeds { TreeWriter.add_file(_, path, _, _) returned _ }
+
+  tree.add_file(path, fill: add => add(bytes))
 }
