@@ -110,6 +110,8 @@ Proved for every family:
   hydrogen bond is ever bought with room.
 - Given that room, and the flat twists and possible hydrogen bonds that were found, no combination
   with 20% to spare beats the chosen one by the three counts.
+- No file is written except through one library call that saves a new folder, and that call is
+  never allowed to replace a folder or to skip syncing it.
 
 Only tested:
 - Reading the two files.

@@ -1,5 +1,6 @@
 // The molfam command: its arguments, its messages and its exit codes.
 import cli
+import file_trees
 import io
 import system
 import ./arrangements { Arrangements }
@@ -9,6 +10,14 @@ import ./mistakes { Mistake }
 import ./saving
 import ./templates
 import ./warnings
+
+// A run never damages earlier results. All that it writes is one new folder, which replaces nothing
+// and is synced before it appears.
+claim never uses files except [io.read, file_trees.save_tree_with, file_trees.TreeWriter.add_file]
+
+claim before file_trees.save_tree_with(_, options, _) {
+  not options.replace_target and options.durable
+}
 
 // Attaches groups to a molecular skeleton in every distinct way.
 type Command =
