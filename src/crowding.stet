@@ -1,6 +1,6 @@
 // When two atoms of a molecule are too close, and when they're in a hydrogen bond.
 import ./atoms { Atom }
-import ./twists { Room, SiteIndex }
+import ./twists { Room, SiteIndex, ample, enough }
 
 // The shortest distance that's allowed, as a fraction of two atoms' van der Waals radii together.
 pub type Clearance = F64 where 0.0 < it <= 1.0
@@ -107,18 +107,41 @@ fn needs_room_to_spare(a: Member, b: Member) -> Bool {
     or (a.atom.is_hydrogen() and b.atom.is_hydrogen())
 }
 
-// The room at the tightest spot between two parts of a molecule. It's rounded down, so it's below
-// 100 just when some pair is too close.
-pub fn room(part: [Member], other: [Member], clearance: Clearance) -> Room {
-  var least = F64.infinity()
-  for a in part {
-    for b in other {
-      shortest = limit(a, b, clearance) else continue
-      distance = a.atom.distance(b.atom)
-      if not needs_room_to_spare(a, b) and distance >= shortest { continue }
-      least = min(least, distance / shortest)
+// Whether no atom of this part of a molecule is too close to one of an earlier part.
+pub spec fn clears(part: [Member], earlier: [Member], clearance: Clearance) -> Bool {
+  opaque
+  every second in part {
+    every first in earlier { not are_too_close(first, second, clearance) }
+  }
+}
+
+// The room at the tightest spot between a part of a molecule and an earlier one, rounded down.
+pub fn room(part: [Member], earlier: [Member], clearance: Clearance) -> Room {
+  claim (result >= enough) == clears(part, earlier, clearance)
+
+  // Each pair is measured just as `worst_clash` does it, so no rounding can make the two disagree.
+  var least = F64.infinity(), is_crowded = false
+  for second in part {
+    for first in earlier {
+      shortest = limit(first, second, clearance) else continue
+      distance = first.atom.distance(second.atom)
+      if not (distance >= shortest) {
+        is_crowded = true
+      } else if not needs_room_to_spare(first, second) {
+        continue
+      }
+
+      ratio = distance / shortest
+      if ratio < least { least = ratio }
     }
   }
 
-  Room((100.0 * least).floor().to_int_clamped(0, twists.ample))
+  percent = (100.0 * least).floor()
+  Room(
+    if is_crowded {
+      percent.to_int_clamped(0, enough - 1)
+    } else {
+      percent.to_int_clamped(enough, ample)
+    }
+  )
 }

@@ -1,11 +1,14 @@
 // Builds a family's molecules: the skeleton with a group on each site, twisted to avoid crowding.
+part proofs/molecules
+
 import ./atoms { Atom, Element, elements }
-import ./crowding { Clash, Member }
+import ./crowding { Clash, Clearance, Member }
 import ./families { Family }
 import ./groups { Group }
 import ./preferences { Bond, FlatCount, Part, Preferences }
 import ./sites { Site }
-import ./twists { Room, Rooms, SiteIndex }
+import ./symmetry { max_sites }
+import ./twists { Choice, RoomTable, Rooms, SiteIndex, Twist, TwistCount, enough }
 
 pub data Molecule {
   members: List<Member>,  // the skeleton's that remain, and then each site's group
@@ -78,6 +81,32 @@ pub proof fn lines_are_the_expected_atoms(family: Family, chosen: [Int]) {
   }
 }
 
+// A site's group, turned by this many of the family's even steps. A linear group isn't turned.
+spec fn turned(family: Family, chosen: [Int], site: SiteIndex, steps: Twist) -> [Member] {
+  if site >= chosen.size { return [] }
+  group = family.groups.get(chosen[site]) else return []
+  count = if group.is_linear() { 1 } else { family.twist_count }
+  Pose(family, site, group, step_degrees(steps % count, count)).members
+}
+
+// Whether these twists keep every group clear of the skeleton and of each other.
+spec fn makes_room(family: Family, chosen: [Int], steps: Choice) -> Bool {
+  chosen.size <= max_sites and every site in 0..chosen.size {
+    crowding.clears(
+      turned(family, chosen, site, steps[site]),
+      remaining_skeleton(family),
+      family.clearance,
+    )
+      and every earlier in 0..site {
+        crowding.clears(
+          turned(family, chosen, site, steps[site]),
+          turned(family, chosen, earlier, steps[earlier]),
+          family.clearance,
+        )
+      }
+  }
+}
+
 // `chosen` has the group for each site.
 pub fn build(family: Family, chosen: [Int]) -> Molecule {
   require chosen.size == family.sites.size
@@ -90,11 +119,20 @@ pub fn build(family: Family, chosen: [Int]) -> Molecule {
     crowding.is_clear(result.members, family.clearance)
   }
 
+  // A molecule is crowded only if no combination of the twists makes room.
+  claim if result.clash is not none {
+    every steps: Choice { not makes_room(family, chosen, steps) }
+  }
+
   var members = remaining_skeleton(family), twist_degrees = List<F64>()
+  spec skeleton = members
   options = List.filled_by(chosen.size, site => poses(family, site, family.groups[chosen[site]]))
-  choice = preferences_among(family, members, options).choose(measure(family, members, options))
+  prove has_every_twist(family, chosen, options)
+  rooms = measure(family, members, options)
+  choice = preferences_among(family, members, options).choose(rooms)
   for site in 0..chosen.size {
     invariant elements_of(members) == expected_elements(family, chosen[..site])
+    invariant identical(members, joined(skeleton, options, choice, site))
 
     pose = options[site][choice[site]]
     members.extend(pose.members)
@@ -103,6 +141,13 @@ pub fn build(family: Family, chosen: [Int]) -> Molecule {
 
   charge = family.charge + chosen.sum(group => family.groups[group].charge)
   clash = crowding.worst_clash(members, family.clearance)
+  proof room_everywhere_is_clear(rooms, skeleton, options, choice, chosen.size, family.clearance)
+  prove every steps: Choice {
+    if makes_room(family, chosen, steps) { rooms.leaves(choice, chosen.size, enough) }
+  } by {
+    room_is_found(rooms, family, chosen, options, steps)
+  }
+
   Molecule { members, twist_degrees, charge, clash }
 }
 
@@ -117,6 +162,7 @@ fn sites_where(family: Family, is_wanted: fn(Site) -> Bool) -> u8 {
 
 fn remaining_skeleton(family: Family) -> List<Member> {
   claim elements_of(result) == remaining_elements(family, family.skeleton.size)
+  claim every member in result { member.site is none }
 
   var members = List<Member>()
   for index, atom in family.skeleton {
@@ -132,6 +178,18 @@ fn remaining_skeleton(family: Family) -> List<Member> {
 
 fn poses(family: Family, site: SiteIndex, group: Group) -> List<Pose> {
   claim every pose in result { elements_of(pose.members) == elements(group.atoms) }
+  claim every pose in result {
+    every member in pose.members { member.site == site }
+  }
+
+  // Every one of the even steps is tried.
+  spec step_count = if group.is_linear() { 1 } else { family.twist_count }
+  claim result.size == step_count
+  claim every step in 0..step_count {
+    any pose in result {
+      identical(pose.members, Pose(family, site, group, step_degrees(step, step_count)).members)
+    }
+  }
 
   count = if group.is_linear() { 1 } else { family.twist_count }
   twist_angles(count).map(degrees => Pose(family, site, group, degrees))
@@ -139,6 +197,7 @@ fn poses(family: Family, site: SiteIndex, group: Group) -> List<Pose> {
 
 fn Pose.new(family: Family, site: SiteIndex, group: Group, degrees: F64) -> Pose {
   claim elements_of(result.members) == elements(group.atoms)
+  claim every member in result.members { member.site == site }
 
   placed = group.placed(family.sites[site].bond, degrees)
   anchor = family.skeleton[family.sites[site].anchor]
@@ -154,29 +213,63 @@ fn Pose.new(family: Family, site: SiteIndex, group: Group, degrees: F64) -> Pose
 }
 
 // Even steps around the bond. The flattest come first, which Preferences relies on.
-fn twist_angles(count: Int) -> List<F64> {
+fn twist_angles(count: TwistCount) -> List<F64> {
+  claim result.size == count
+  claim every step in 0..count {
+    any degrees in result { identical(degrees, step_degrees(step, count)) }
+  }
+
   var steps = List.filled_by(count, step => Int(step))
   steps.sort_by(step => min(2 * step % count, count - 2 * step % count))
-  steps.map(step => 360.0 * F64(step) / F64(count))
+  steps.map(step => step_degrees(step, count))
 }
 
+fn step_degrees(step: Int, count: TwistCount) -> F64 { 360.0 * F64(step) / F64(count) }
+
 fn measure(family: Family, skeleton: [Member], options: [List<Pose>]) -> Rooms {
+  claim are_measured(result, skeleton, options, options.size, family.clearance)
+
   var rooms = Rooms { site_count: options.size }
   for site, own_poses in options {
+    invariant are_measured(rooms, skeleton, options, site, family.clearance)
+
     rooms.twist_counts[site] = own_poses.size
-    for twist, pose in own_poses {
-      rooms.between[site][site][twist][twist] =
-        crowding.room(pose.members, skeleton, family.clearance)
-      for earlier in 0..site {
-        for earlier_twist, other in options[earlier] {
-          rooms.between[site][earlier][twist][earlier_twist] =
-            crowding.room(pose.members, other.members, family.clearance)
-        }
-      }
-    }
+    measure_site(edit rooms.between[site], skeleton, options, site, family.clearance)
   }
 
   rooms
+}
+
+fn measure_site(
+  edit between: [RoomTable; max_sites],
+  skeleton: [Member],
+  options: [List<Pose>],
+  site: SiteIndex,
+  clearance: Clearance,
+) {
+  claim is_measured(between, skeleton, options, site, clearance)
+
+  for earlier in 0..site {
+    invariant every done in 0..earlier {
+      is_table_for(between[done], options[site], options[done], clearance)
+    }
+
+    measure_pair(edit between[earlier], options[site], options[earlier], clearance)
+  }
+
+  for twist, pose in options[site] {
+    between[site][twist][twist] = crowding.room(pose.members, skeleton, clearance)
+  }
+}
+
+fn measure_pair(edit rooms: RoomTable, own: [Pose], earlier: [Pose], clearance: Clearance) {
+  claim is_table_for(rooms, own, earlier, clearance)
+
+  for twist, pose in own {
+    for earlier_twist, other in earlier {
+      rooms[twist][earlier_twist] = crowding.room(pose.members, other.members, clearance)
+    }
+  }
 }
 
 fn preferences_among(family: Family, skeleton: [Member], options: [List<Pose>]) -> Preferences {

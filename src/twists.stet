@@ -3,8 +3,9 @@ import ./symmetry { SiteCount, max_sites }
 
 pub const max_twists = 36  // The spec asks for a few, and this is one every 10 degrees.
 
-// Room is a distance as a percentage of the shortest that's allowed. More than this is no better.
-pub const ample = 120
+// Room is a distance as a percentage of the shortest that's allowed.
+pub const enough = 100
+pub const ample = 120  // More than this is no better.
 
 pub type Room = u8 where it <= ample
 pub type TwistCount = Int where 1 <= it <= max_twists
@@ -26,12 +27,15 @@ pub spec fn is_within(choice: Choice, allowed: Allowed, size: Int) -> Bool {
   }
 }
 
+// The room between two groups, for each twist of one and of the other.
+pub type RoomTable = [[Room; max_twists]; max_twists]
+
 pub data Rooms {
   site_count: SiteCount,
   twist_counts: [TwistCount; max_sites] = [1; max_sites],
   // The room between two twisted groups, as `between[site][earlier][twist][earlier_twist]`. A group
   // that's paired with itself has its room against the skeleton.
-  between: [[[[Room; max_twists]; max_twists]; max_sites]; max_sites] =
+  between: [[RoomTable; max_sites]; max_sites] =
     [[[[ample; max_twists]; max_twists]; max_sites]; max_sites],
 }
 
