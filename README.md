@@ -103,6 +103,8 @@ Proved for every family:
 - No two molecules share a name or a file, even on a disk that ignores case.
 - A molecule is marked as crowded just when some pair is inside its limit, and the pair that it
   names is one of those. Only the others are filled into the template.
+- Every pair has a limit, except within the skeleton, or within a group and the atom that it's
+  attached to. It's the full limit or a quarter less, so no input has a pair that's nearer than that.
 - A molecule is marked as crowded only if, at every combination of the family's twists, some group
   is too close to the skeleton or to another group.
 - If a hydrogen was found to be on N or O, any limit that it has against N or O is just a quarter

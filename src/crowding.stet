@@ -42,9 +42,31 @@ spec fn is_polar_against(hydrogen: Member, other: Member) -> Bool {
   hydrogen.is_polar_hydrogen and other.atom.element is 7 | 8
 }
 
+pub spec fn is_anchor_of(anchor: Member, other: Member) -> Bool {
+  other.site is some(site) and has_site(anchor.anchor_of, site)
+}
+
+pub spec fn has_site(sites: u8, site: SiteIndex) -> Bool { (sites >> site) & 1 == 1 }
+
+pub spec fn full_limit(a: Atom, b: Atom, clearance: Clearance) -> F64 {
+  clearance * (a.radius() + b.radius())
+}
+
 // Returns none for a distance that the family file itself gives: one within the skeleton, or within
 // a group and its anchor.
 pub fn limit(a: Member, b: Member, clearance: Clearance) -> F64? {
+  claim (result is none) == (a.site == b.site or is_anchor_of(a, b) or is_anchor_of(b, a))
+
+  // Any other pair has the full limit, unless it has one of the two reasons for a quarter less.
+  claim if result is some(shortest) and not (is_polar_against(a, b) or is_polar_against(b, a)) {
+    shortest
+      == if a.beside & b.beside == 0 {
+        full_limit(a.atom, b.atom, clearance)
+      } else {
+        0.75 * full_limit(a.atom, b.atom, clearance)
+      }
+  }
+
   // A polar hydrogen and an N or O get just one quarter off, however each came into the molecule.
   claim if result is some(shortest) and (is_polar_against(a, b) or is_polar_against(b, a)) {
     shortest == 0.75 * (clearance * (a.atom.radius() + b.atom.radius()))

@@ -89,6 +89,13 @@ spec fn turned(family: Family, chosen: [Int], site: SiteIndex, steps: Twist) -> 
   Pose(family, site, group, step_degrees(steps % count, count)).members
 }
 
+spec fn assembled(family: Family, chosen: [Int], twist_degrees: [F64]) -> [Member] {
+  degrees = twist_degrees.last() else return remaining_skeleton(family)
+  site = SiteIndex.of(twist_degrees.size - 1) else return []
+  group = family.groups.get(chosen.get(site) else -1) else return []
+  assembled(family, chosen, twist_degrees[..site]) + Pose(family, site, group, degrees).members
+}
+
 // Whether these twists keep every group clear of the skeleton and of each other.
 spec fn makes_room(family: Family, chosen: [Int], steps: Choice) -> Bool {
   chosen.size <= max_sites and every site in 0..chosen.size {
@@ -107,6 +114,25 @@ spec fn makes_room(family: Family, chosen: [Int], steps: Choice) -> Bool {
   }
 }
 
+// Whether this member's atom is the one that the other's group is attached to.
+spec fn is_attachment(family: Family, member: Member, other: Member) -> Bool {
+  member.site is none
+    and other.site is some(index)
+    and family.sites.get(index) is some(site)
+    and identical(family.skeleton.get(site.anchor), some(member.atom))
+}
+
+// The harm that mustn't happen, said without `limit`: atoms of different parts that aren't attached
+// to each other, and are nearer than even the shorter limit.
+spec fn collide(family: Family, a: Member, b: Member) -> Bool {
+  full = crowding.full_limit(a.atom, b.atom, family.clearance)
+  distance = a.atom.distance(b.atom)
+  a.site != b.site
+    and not is_attachment(family, a, b)
+    and not is_attachment(family, b, a)
+    and not (distance >= full or distance >= 0.75 * full)
+}
+
 // `chosen` has the group for each site.
 pub fn build(family: Family, chosen: [Int]) -> Molecule {
   require chosen.size == family.sites.size
@@ -118,6 +144,18 @@ pub fn build(family: Family, chosen: [Int]) -> Molecule {
   } else {
     crowding.is_clear(result.members, family.clearance)
   }
+
+  claim if result.clash is none {
+    every second in 0..result.members.size {
+      every first in 0..second {
+        not collide(family, result.members[first], result.members[second])
+      }
+    }
+  }
+
+  // It's the skeleton, and then each site's group at the twist that's reported for it.
+  claim result.twist_degrees.size == chosen.size
+  claim identical(result.members, assembled(family, chosen, result.twist_degrees))
 
   // A molecule is crowded only if no combination of the twists makes room.
   claim if result.clash is not none {
@@ -133,6 +171,9 @@ pub fn build(family: Family, chosen: [Int]) -> Molecule {
   for site in 0..chosen.size {
     invariant elements_of(members) == expected_elements(family, chosen[..site])
     invariant identical(members, joined(skeleton, options, choice, site))
+    invariant twist_degrees.size == site
+      and identical(members, assembled(family, chosen, twist_degrees))
+    invariant every member in members { has_true_anchors(family, member) }
 
     pose = options[site][choice[site]]
     members.extend(pose.members)
@@ -152,6 +193,10 @@ pub fn build(family: Family, chosen: [Int]) -> Molecule {
 }
 
 fn sites_where(family: Family, is_wanted: fn(Site) -> Bool) -> u8 {
+  claim every index in 0..max_sites {
+    crowding.has_site(result, index) == (family.sites.get(index) is some(site) and is_wanted(site))
+  }
+
   var bits: u8 = 0
   for index, site in family.sites {
     if is_wanted(site) { bits |= u8(1) << index }
@@ -162,7 +207,7 @@ fn sites_where(family: Family, is_wanted: fn(Site) -> Bool) -> u8 {
 
 fn remaining_skeleton(family: Family) -> List<Member> {
   claim elements_of(result) == remaining_elements(family, family.skeleton.size)
-  claim every member in result { member.site is none }
+  claim every member in result { member.site is none and has_true_anchors(family, member) }
 
   var members = List<Member>()
   for index, atom in family.skeleton {
@@ -179,7 +224,11 @@ fn remaining_skeleton(family: Family) -> List<Member> {
 fn poses(family: Family, site: SiteIndex, group: Group) -> List<Pose> {
   claim every pose in result { elements_of(pose.members) == elements(group.atoms) }
   claim every pose in result {
-    every member in pose.members { member.site == site }
+    every member in pose.members { member.site == site and member.anchor_of == 0 }
+  }
+
+  claim every pose in result {
+    identical(pose.members, Pose(family, site, group, pose.degrees).members)
   }
 
   // Every one of the even steps is tried.
@@ -197,7 +246,7 @@ fn poses(family: Family, site: SiteIndex, group: Group) -> List<Pose> {
 
 fn Pose.new(family: Family, site: SiteIndex, group: Group, degrees: F64) -> Pose {
   claim elements_of(result.members) == elements(group.atoms)
-  claim every member in result.members { member.site == site }
+  claim every member in result.members { member.site == site and member.anchor_of == 0 }
 
   placed = group.placed(family.sites[site].bond, degrees)
   anchor = family.skeleton[family.sites[site].anchor]

@@ -169,3 +169,14 @@ proof fn room_is_found(
       and identical(options[site][choice[site]].members, turned(family, chosen, site, steps[site]))
   }
 }
+
+// Whether this member is marked as the anchor of only those sites that are on its atom.
+spec fn has_true_anchors(family: Family, member: Member) -> Bool {
+  every index in 0..max_sites {
+    if crowding.has_site(member.anchor_of, index) {
+      member.site is none
+        and family.sites.get(index) is some(site)
+        and identical(family.skeleton.get(site.anchor), some(member.atom))
+    }
+  }
+}
