@@ -1,89 +1,262 @@
 #!/usr/bin/env python3
-"""Writes the example family with $PROGRAM, and checks every file, with none of its code."""
+"""Writes some families with $PROGRAM, and checks every file and row, with none of its code."""
+import collections
 import csv
 import itertools
 import math
 import os
 import pathlib
+import random
+import re
 import subprocess
 
-EXAMPLES = pathlib.Path(__file__).parent.parent / "examples"
-CLEARANCE = 0.88  # Strict enough that some molecules are set aside.
-RADII = {"H": 1.2, "C": 1.7, "N": 1.55, "O": 1.52}
+HERE = pathlib.Path(__file__).parent
+NUMBERS = {"H": 1, "C": 6, "N": 7, "O": 8, "F": 9, "S": 16, "Cl": 17, "Br": 35, "I": 53}
+RADII = dict(H=1.2, C=1.7, N=1.55, O=1.52, F=1.47, S=1.8, Cl=1.75, Br=1.85, I=1.98)
+SYMBOLS = {str(number): symbol for symbol, number in NUMBERS.items()}
 ROUNDING = 1e-5
+TEMPLATE = "{{name}} {{formula}} {{atom_count}}\n\n{{charge}} {{multiplicity}}\n{{coordinates}}\n\n"
+
+Atom = collections.namedtuple("Atom", "symbol at")
+Site = collections.namedtuple("Site", "name replaced anchor")  # The last two are skeleton atoms.
 
 
-def read_atoms(text):
-    rows = [line.split("#")[0].split() for line in text.splitlines()]
-    rows = [row for row in rows if len(row) == 4 and row[0] in RADII]
-    return [(row[0], [float(x) for x in row[1:]]) for row in rows]
+def minus(a, b):
+    return [x - y for x, y in zip(a, b)]
 
 
-family = (EXAMPLES / "anthraquinone.family").read_text()
-top, *blocks = family.split("\ngroup ")
-skeleton = read_atoms(top)
-anchors, replaced, core = skeleton[:8], skeleton[10:18], skeleton[:10] + skeleton[18:]
-groups = {block.split()[0]: read_atoms(block) for block in blocks}
+def dot(a, b):
+    return sum(x * y for x, y in zip(a, b))
 
 
-def check_group(site, given, placed):
-    anchor, hydrogen = anchors[site][1], replaced[site][1]
-    stretch = math.hypot(*given[0][1]) / math.dist(anchor, hydrogen)
-    on_bond = [a + (h - a) * stretch for a, h in zip(anchor, hydrogen)]
-    assert math.dist(placed[0][1], on_bond) < ROUNDING
-    points = [([0, 0, 0], anchor)] + [(old[1], new[1]) for old, new in zip(given, placed)]
+def cross(a, b):
+    return [a[i - 2] * b[i - 1] - a[i - 1] * b[i - 2] for i in range(3)]
+
+
+def unit(a):
+    return [x / math.hypot(*a) for x in a]
+
+
+def volume(a, b, c, d):
+    """A mirror changes its sign."""
+    return dot(cross(minus(b, a), minus(c, a)), minus(d, a))
+
+
+def are_bonded(a, b):
+    return math.dist(a.at, b.at) < 0.6 * (RADII[a.symbol] + RADII[b.symbol])
+
+
+def nearest(atoms, point):
+    return min(atoms, key=lambda atom: math.dist(atom.at, point))
+
+
+def read_atom(line):
+    element, x, y, z = line.split()
+    return Atom(SYMBOLS.get(element, element), (float(x), float(y), float(z)))
+
+
+class Part:
+    """The skeleton, or a group."""
+
+    def __init__(self, words):
+        self.charge = int(words[-1]) if "charge" in words else 0
+        self.atoms, self.marker = [], None
+
+
+class Family:
+    def __init__(self, text):
+        self.groups, self.sites, self.swaps = {}, [], []
+        self.twists, self.clearance = 12, 0.65
+        for line in filter(str.strip, re.sub("#.*", "", text).splitlines()):
+            keyword, *words = line.split()
+            if keyword == "skeleton":
+                part = self.skeleton = Part(words)
+            elif keyword == "group":
+                part = self.groups[words[0]] = Part(words)
+            elif keyword == "site":
+                replaced = self.skeleton.atoms[int(words[2]) - 1]
+                others = [atom for atom in self.skeleton.atoms if atom != replaced]
+                self.sites.append(Site(words[0], replaced, nearest(others, replaced.at)))
+            elif keyword == "swap":
+                cycles = [cycle.split() for cycle in re.findall(r"\((.*?)\)", line)]
+                self.swaps.append({a: b for c in cycles for a, b in zip(c, c[1:] + c[:1])})
+            elif keyword == "twists":
+                self.twists = int(words[0])
+            elif keyword == "clearance":
+                self.clearance = float(words[0])
+            elif keyword == "X":
+                part.marker = read_atom(line).at
+            else:
+                part.atoms.append(read_atom(line))
+
+    def related(self, chosen):
+        names = [site.name for site in self.sites]
+        found = [chosen]
+        for groups in found:
+            images = {tuple(groups[names.index(s.get(n, n))] for n in names) for s in self.swaps}
+            found += images.difference(found)
+        return set(found)
+
+
+def check_group(family, site, group, placed, twist):
+    """It has its shape and its hand, points along the bond, and is twisted as the catalog says."""
+    assert [atom.symbol for atom in placed] == [atom.symbol for atom in group.atoms]
+    anchor = site.anchor.at
+    axis = unit(minus(site.replaced.at, anchor))
+    root = nearest(group.atoms, group.marker)
+    on_bond = [a + x * math.dist(root.at, group.marker) for a, x in zip(anchor, axis)]
+    assert math.dist(placed[group.atoms.index(root)].at, on_bond) < ROUNDING
+
+    points = [(group.marker, anchor)] + [(old.at, new.at) for old, new in zip(group.atoms, placed)]
     for (a, new_a), (b, new_b) in itertools.combinations(points, 2):
         assert abs(math.dist(a, b) - math.dist(new_a, new_b)) < ROUNDING
+    for four in itertools.combinations(points, 4):
+        old, new = zip(*four)
+        assert abs(volume(*old) - volume(*new)) < 10 * ROUNDING
+
+    def first_side(atoms):
+        sides = (cross(axis, minus(atom.at, anchor)) for atom in atoms)
+        return next((side for side in sides if math.hypot(*side) > 0.01), None)
+
+    own = first_side(placed)
+    zero = first_side(atom for atom in family.skeleton.atoms if are_bonded(atom, site.anchor))
+    angle = math.degrees(math.atan2(dot(cross(zero, own), axis), dot(zero, own))) if own else 180
+    assert abs(math.remainder(angle - 180 - twist, 360)) < 0.001
+    assert twist in [360 * step / family.twists for step in range(family.twists)]
 
 
-def close_pairs(chosen, atoms):
-    """The README's rule, for these groups, whose first atom is the bonded one."""
-    sites = [None] * len(core) + [site for site in range(8) for _ in groups[chosen[site]]]
+def close_pairs(family, parts):
+    """README.md's rule. Gives each such pair's name, distance and limit."""
+    members = []
+    for site, atoms in parts:
+        around = atoms + [site.anchor] if site else family.skeleton.atoms
+        for atom in atoms:
+            if site:
+                bonded = {site.anchor} if atom == nearest(atoms, site.anchor.at) else set()
+            else:
+                bonded = {other.anchor for other in family.sites if are_bonded(atom, other.anchor)}
+            is_polar = atom.symbol == "H" and any(
+                other.symbol in ("N", "O") and are_bonded(atom, other) for other in around
+            )
+            owner = f"site {site.name}" if site else "skeleton"
+            label = f"{atom.symbol}{len(members) + 1} ({owner})"
+            members.append((atom, site, bonded, is_polar, label))
 
-    def donates(i, j):
-        return atoms[i][0] == "H" and chosen[sites[i]] == "OH" and atoms[j][0] in "NO"
-
-    for i, j in itertools.combinations(range(len(atoms)), 2):
-        site = sites[j]
-        if sites[i] == site or atoms[i] == anchors[site]:
+    for first, second in itertools.combinations(members, 2):
+        a, a_site, a_bonded, a_is_polar, a_label = first
+        b, b_site, b_bonded, b_is_polar, b_label = second
+        if a_site == b_site or a == b_site.anchor:
             continue
-        (a, here), (b, there) = atoms[i], atoms[j]
-        share_anchor = j == sites.index(site) and math.dist(here, anchors[site][1]) < 1.6
-        factor = 0.75 if share_anchor or donates(i, j) or donates(j, i) else 1
-        if math.dist(here, there) < factor * CLEARANCE * (RADII[a] + RADII[b]):
-            owner = "skeleton" if sites[i] is None else f"site {sites[i] + 1}"
-            yield f"{a}{i + 1} ({owner}) and {b}{j + 1} (site {site + 1})"
+        donates = (a_is_polar and b.symbol in ("N", "O")) or (b_is_polar and a.symbol in ("N", "O"))
+        factor = 0.75 if a_bonded & b_bonded or donates else 1
+        limit = factor * family.clearance * (RADII[a.symbol] + RADII[b.symbol])
+        if math.dist(a.at, b.at) < limit:
+            yield f"{a_label} and {b_label}", math.dist(a.at, b.at), limit
 
 
-def check_molecule(row, chosen):
-    atoms = read_atoms((out / row["file"]).read_text())
+def check_crowding(family, parts, reason):
+    """The reason names the pair that's furthest inside its limit, if any is inside."""
+    pairs = {name: (distance, limit) for name, distance, limit in close_pairs(family, parts)}
+    assert bool(reason) == bool(pairs)
+    if pairs:
+        name, *numbers = re.fullmatch("(.*) are (.*) A apart but need (.*)", reason).groups()
+        assert all(abs(float(a) - b) < 0.0005 + ROUNDING for a, b in zip(numbers, pairs[name]))
+        distance, limit = pairs[name]
+        assert distance / limit < min(a / b for a, b in pairs.values()) + ROUNDING
+
+
+def hill_formula(symbols):
+    first = [s for s in ("C", "H") if "C" in symbols and s in symbols]
+    order = first + sorted(set(symbols).difference(first))
+    return "".join(s + (str(symbols.count(s)) if symbols.count(s) > 1 else "") for s in order)
+
+
+def check_molecule(family, out, row, chosen):
+    groups = [family.groups[name] for name in chosen]
+    replaced = [site.replaced for site in family.sites]
+    core = [atom for atom in family.skeleton.atoms if atom not in replaced]
+    symbols = [atom.symbol for atom in core + [atom for group in groups for atom in group.atoms]]
+    name, formula = "-".join(chosen), hill_formula(symbols)
+    charge = family.skeleton.charge + sum(group.charge for group in groups)
+    multiplicity = 1 + (sum(NUMBERS[symbol] for symbol in symbols) - charge) % 2
+    if row["too_close"]:
+        file = f"set-aside/{name}.xyz"
+        head, tail = f"{len(symbols)}\n{name}: {row['too_close']}\n", "\n"
+    else:
+        file = f"inputs/{name}.gjf"
+        head, tail = f"{name} {formula} {len(symbols)}\n\n{charge} {multiplicity}\n", "\n\n"
+    columns = ["name", "formula", "charge", "multiplicity", "file"]
+    assert [row[c] for c in columns] == [name, formula, str(charge), str(multiplicity), file]
+
+    text = (out / file).read_text()
+    assert text.startswith(head) and text.endswith(tail)
+    lines = text[len(head):-len(tail)].split("\n")
+    assert [line.split()[0] for line in lines] == symbols
+    atoms = [read_atom(line) for line in lines]
     assert atoms[:len(core)] == core
-    rest = atoms[len(core):]
-    assert [atom[0] for atom in rest] == [atom[0] for name in chosen for atom in groups[name]]
-    for site, name in enumerate(chosen):
-        check_group(site, groups[name], rest)
-        rest = rest[len(groups[name]):]
 
-    pairs = list(close_pairs(chosen, atoms))
-    assert row["file"].startswith("set-aside/" if pairs else "inputs/"), row
-    assert row["too_close"].split(" are ")[0] in (pairs or [""]), row
+    parts, rest = [(None, core)], atoms[len(core):]
+    twists = row["twists"].split()
+    assert len(twists) == len(groups)
+    for site, group, twist in zip(family.sites, groups, twists):
+        placed, rest = rest[:len(group.atoms)], rest[len(group.atoms):]
+        check_group(family, site, group, placed, float(twist))
+        parts.append((site, placed))
+    check_crowding(family, parts, row["too_close"])
 
 
-out = pathlib.Path("out")
-pathlib.Path("strict.family").write_text(f"{family}\nclearance {CLEARANCE}\n")
-arguments = ["write", "strict.family", "-t", EXAMPLES / "gaussian.gjf", "-o", out]
-subprocess.run([os.environ["PROGRAM"], *arguments], check=True)
-rows = list(csv.DictReader((out / "catalog.csv").read_text().splitlines()))
+def check_family(name, text, distinct):
+    family, out = Family(text), pathlib.Path(name)
+    pathlib.Path("family").write_text(text)
+    pathlib.Path("job.gjf").write_text(TEMPLATE)
+    command = [os.environ["PROGRAM"], "write", "family", "-t", "job.gjf", "-o", out]
+    run = subprocess.run(command, check=True, capture_output=True, text=True)
+    rows = list(csv.DictReader((out / "catalog.csv").read_text().splitlines()))
 
-covered = set()
-for row in rows:
-    chosen = tuple(row[f"site_{site}"] for site in range(1, 9))
-    turned = chosen[4:] + chosen[:4]
-    related = {chosen, chosen[::-1], turned, turned[::-1]}
-    assert covered.isdisjoint(related) and len(related) == int(row["stands_for"]), row
-    covered |= related
-    check_molecule(row, chosen)
+    covered = set()
+    for row in rows:
+        chosen = tuple(row[f"site_{site.name}"] for site in family.sites)
+        related = family.related(chosen)
+        assert covered.isdisjoint(related) and len(related) == int(row["stands_for"]), (name, row)
+        covered |= related
+        try:
+            check_molecule(family, out, row, chosen)
+        except AssertionError as error:
+            raise AssertionError(name, row) from error
 
-assert len(covered) == 3**8
-assert set(out.glob("*/*")) == {out / row["file"] for row in rows}
-assert 0 < sum(row["too_close"] != "" for row in rows) < len(rows)
+    assert len(rows) == distinct and len(covered) == len(family.groups) ** len(family.sites), name
+    assert set(out.glob("*/*")) == {out / row["file"] for row in rows}, name
+    set_aside = sum(row["too_close"] != "" for row in rows)
+    assert 0 < set_aside < distinct, (name, set_aside)
+    assert run.stderr == "" and run.stdout == (
+        f"{distinct} distinct of {len(covered)} arrangements\n"
+        f"{distinct - set_aside} written, {set_aside} set aside as too crowded\n"
+    ), run
+
+
+def tumbled(text, rng):
+    """The same family, with the skeleton and each group turned and moved at random."""
+    lines = []
+    for line in re.sub("#.*", "", text).splitlines():
+        if line.startswith(("skeleton", "group")):
+            x, other, shift = ([rng.gauss(0, 9) for _ in range(3)] for _ in range(3))
+            x, y = unit(x), unit(cross(x, other))
+        elif line.startswith(" "):
+            at = read_atom(line).at
+            moved = minus([dot(axis, at) for axis in (x, y, cross(x, y))], shift)
+            line = line.split()[0] + "".join(f" {value:.6f}" for value in moved)
+        lines.append(line)
+    return "\n".join(lines)
+
+
+# This clearance is strict enough that some of the example's molecules are set aside.
+example = (HERE.parent / "examples" / "anthraquinone.family").read_text()
+check_family("dyes", f"{example}\nclearance 0.88\n", 1701)
+
+# The numbers of distinct molecules are by Burnside's lemma.
+counts = {"amines": (6**3 + 2 * 6) // 3, "methanes": (7**4 + 11 * 7**2) // 12, "ammonium": 4**4}
+for name, distinct in counts.items():
+    text = (HERE / f"{name}.family").read_text()
+    check_family(name, text, distinct)
+    for seed in range(3):
+        check_family(f"{name}-{seed}", tumbled(text, random.Random(seed)), distinct)
