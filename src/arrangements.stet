@@ -215,6 +215,25 @@ pub proof fn none_is_missing(all: Arrangements, groups: [Int]) {
   list_covers(all, all.outputs(), groups)
 }
 
+// An output's count is the number of arrangements that are related to it.
+pub proof fn each_count_is_right(all: Arrangements, at: Int) {
+  spec outputs = all.outputs()
+
+  require 0 <= at < outputs.size
+
+  claim outputs[at].stands_for == range_list(0, all.full_count)
+    .count(other => all.relates(outputs[at].groups, all.numbered(other)))
+
+  number = all.number_of(outputs[at])
+  listed_are_the_kept(all, all.full_count)
+  digits_read_back(outputs[at].groups, all.group_count)
+  prove every other in range_list(0, all.full_count) {
+    all.images(number).has(other) == all.relates(outputs[at].groups, all.numbered(other))
+  } by {
+    images_are_the_related(all, number, other)
+  }
+}
+
 // The numbers that the outputs stand for add up to the full count.
 pub proof fn counts_add_up(all: Arrangements) {
   claim all.outputs().sum(each => each.stands_for) == all.group_count.power(all.symmetry.site_count)
