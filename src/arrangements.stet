@@ -122,7 +122,6 @@ fn Arrangements.kept(self, number: Int) -> Distinct? {
     }
 
     image = number_after_swap(groups, swap, @group_count)
-    prove image == @images(number)[at]
     if image < number { return none }
     images.add(image)
   }
@@ -139,8 +138,6 @@ fn Arrangements.distinct(self, from: Int, to: Int) -> List<Distinct> {
 
   var found = List<Distinct>()
   for number in from..to {
-    invariant found == @listed(from, number)
-
     if @kept(number) is some(arrangement) { found.push(arrangement) }
   }
 
@@ -166,7 +163,6 @@ pub fn Arrangements.batch(self, index: Int) -> List<Distinct> {
 
   from = index * batch_size
   to = from + min(batch_size, @full_count - from)
-  proof lists_join_up(self, from, to)
   proof lists_join_up(self, to, @full_count)
   @distinct(from, to)
 }

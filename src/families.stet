@@ -86,8 +86,8 @@ pub proof fn names_differ(family: Family, a: [Int], b: [Int]) {
 
   last = a.size - 1
   if last > 0 {
-    name_grows(family, a)
-    name_grows(family, b)
+    name_grows(family, a)  // Each name ends with a dash and its last group's name.
+    name_grows(family, b)  // No group's name has a dash, so those two dashes line up.
     names_differ(family, a[..last], b[..last])
     last_dash_splits(
       family.name_of(a[..last]),

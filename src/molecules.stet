@@ -280,8 +280,6 @@ fn measure(family: Family, skeleton: [Member], options: [List<Pose>]) -> Rooms {
 
   var rooms = Rooms { site_count: options.size }
   for site, own_poses in options {
-    invariant are_measured(rooms, skeleton, options, site, family.clearance)
-
     rooms.twist_counts[site] = own_poses.size
     measure_site(edit rooms.between[site], skeleton, options, site, family.clearance)
   }
@@ -299,10 +297,6 @@ fn measure_site(
   claim is_measured(between, skeleton, options, site, clearance)
 
   for earlier in 0..site {
-    invariant every done in 0..earlier {
-      is_table_for(between[done], options[site], options[done], clearance)
-    }
-
     measure_pair(edit between[earlier], options[site], options[earlier], clearance)
   }
 

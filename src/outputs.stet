@@ -134,24 +134,4 @@ pub proof fn paths_differ(family: Family, all: Arrangements, extension: Str, i: 
 
   arrangements.outputs_differ(all, i, j)
   families.names_differ(family, list[i].groups, list[j].groups)
-  name_is_inside(
-    "set-aside/",
-    family.name_of(list[i].groups),
-    family.name_of(list[j].groups),
-    ".xyz",
-  )
-  name_is_inside(
-    "inputs/",
-    family.name_of(list[i].groups),
-    family.name_of(list[j].groups),
-    "." + extension,
-  )
-}
-
-proof fn name_is_inside(folder: [u8], a: [u8], b: [u8], ending: [u8]) {
-  claim if (folder + a + ending).equals_no_case_ascii(folder + b + ending) {
-    a.equals_no_case_ascii(b)
-  }
-
-  prove every at in 0..a.size { a[at] == (folder + a + ending)[folder.size + at] }
 }

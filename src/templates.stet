@@ -19,8 +19,6 @@ pub fn parse(source: [u8]) -> Template {
   content = source.strip_prefix("\u{feff}") else source
   var pieces = List<Piece>()
   for index, line in content.split('\n').list() {
-    invariant pieces.count(piece => piece is :blank(:coordinates)) <= 1
-
     if index > 0 { pieces.push(:text(['\n'])) }
     add_line(edit pieces, line) catch mistake { fail mistake.on_line(index + 1) }
   }

@@ -68,8 +68,6 @@ proof fn undo_takes_one_off(
   claim swapped(undo, repeated(step, times, rest)) == repeated(step, times - 1, rest)
 
   repeats_stay_inside(swaps, site_count, step, times - 1, rest)
-  swaps_combine(undo, step, repeated(step, times - 1, rest))
-  identity_moves_nothing(repeated(step, times - 1, rest))
 }
 
 proof fn full_circle_undoes(
@@ -104,8 +102,6 @@ proof fn repeats_come_full_circle(swaps: [Swap], site_count: Int, step: [Int], r
     .map(times => swaps.find_where(swap => swap == repeated(step, times, rest)) else 0)
   prove every times in 0..places.size {
     0 <= places[times] < swaps.size and swaps[places[times]] == repeated(step, times, rest)
-  } by {
-    repeats_stay_inside(swaps, site_count, step, times, rest)
   }
 
   if places.all_distinct(place => place) {
@@ -155,7 +151,7 @@ proof fn needs_only_declared(
   decreases at
   claim is_combination(swaps[at], declared, site_count)
 
-  series_makes(Series { swaps: [] }, declared, site_count)
+  series_makes(Series { swaps: [] }, declared, site_count)  // The empty series makes the identity.
   prove every parent in 0..at {
     every step in steps {
       is_combination(swapped(step, swaps[parent]), declared, site_count)

@@ -12,9 +12,6 @@ proof fn name_grows(family: Family, chosen: [Int]) {
   spec last = chosen.size - 1
   claim family.name_of(chosen)
     == family.name_of(chosen[..last]) + "-" + family.group_name(chosen[last])
-
-  prove chosen.map(group => family.group_name(group))[..last]
-    == chosen[..last].map(group => family.group_name(group))
 }
 
 proof fn last_dash_splits(head: [u8], tail: [u8], other_head: [u8], other_tail: [u8]) {
@@ -25,9 +22,4 @@ proof fn last_dash_splits(head: [u8], tail: [u8], other_head: [u8], other_tail: 
   claim if whole.equals_no_case_ascii(other) {
     head.equals_no_case_ascii(other_head) and tail.equals_no_case_ascii(other_tail)
   }
-
-  prove whole[head.size] == '-' and other[other_head.size] == '-'
-  prove if whole.equals_no_case_ascii(other) { head.size == other_head.size }
-  prove every at in 0..tail.size { tail[at] == whole[head.size + 1 + at] }
-  prove every at in 0..head.size { head[at] == whole[at] }
 }

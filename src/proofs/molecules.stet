@@ -107,12 +107,14 @@ proof fn room_everywhere_is_clear(
   }
 
   if size == 0 {
-    part_is_added([], skeleton, none, clearance)
+    part_is_added([], skeleton, none, clearance)  // No pair within one part has a limit.
   } else if rooms.leaves(choice, size, enough) {
     last = size - 1
     part = option(options, last, choice[last])
     room_everywhere_is_clear(rooms, skeleton, options, choice, last, clearance)
     clears_each_clears_all(part, skeleton, options, choice, last, clearance)
+
+    // Every new pair has one atom in this part, and one in an earlier part.
     part_is_added(joined(skeleton, options, choice, last), part, last, clearance)
   }
 }

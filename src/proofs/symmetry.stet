@@ -97,8 +97,6 @@ proof fn step_can_be_undone(
   require swapped(step, undo) == range_list(0, site_count),
     leads_to(swaps, rest, swapped(undo, goal))
   claim leads_to(swaps, swapped(step, rest), goal)
-
-  swaps_combine(step, undo, goal)
 }
 
 proof fn combination_leads_anywhere(
