@@ -28,6 +28,7 @@
 9. Where a hydrogen on N or O has a limit against another atom, that limit is the same whether the
    hydrogen stayed in the skeleton, came with its N or O in a group, or was put on a site. See the
    open question.
+10. A catalog row describes its own molecule and file, and no two molecules share a file.
 
 ## Other rules
 - Every group is tried at every site.
@@ -44,6 +45,9 @@
   site's atom. A linear group isn't twisted, so it counts as flat.
 - Elements outside the main groups, or past radium, have a van der Waals radius of 2 Å.
 - A group's name has only ASCII letters, digits and `_`, and names can't differ only by case.
+- A molecule whose name is too long for a file stops the run with exit code 3, and nothing is saved.
+- Crowding is judged before coordinates are rounded to six places. So in a file, a pair can be up to
+  0.000002 Å inside its limit.
 - A template with no extension gives `.inp` files. Its line endings and encoding are kept.
 - A family with charges gets a warning if the template has no `{{charge}}`.
 - A family whose full count doesn't fit in 63 bits is refused, and so is a coordinate beyond 10^8.

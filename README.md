@@ -87,45 +87,76 @@ computed, so these are starting geometries.
 
 ## What's proved, and what's only tested
 
-Proved for every family:
+The proofs hold for every family and template, once those have been read. They don't promise that a
+run succeeds. Indexes and arithmetic that aren't proved safe are checked at run time, and so are a
+few conditions on calls, such as that a swap names each site once. One that fails stops the run.
+
+### Which molecules there are
+
+Proved:
 - The symmetry has every declared swap and every combination of them, and no other swap.
-- No two of the distinct arrangements are related by it, every arrangement is related to one of
-  them, and the numbers that they stand for add up to groups ^ sites.
+- No two of the distinct arrangements are related by it, and every arrangement is related to one of
+  them. Each one's count is the number that are related to it, and those add up to groups ^ sites.
 - `list` prints just those arrangements, each once and in order, with its name and its count.
-- A built molecule has exactly the elements of the skeleton's remaining atoms and of its groups, in
-  order. Its file has one entry for each, which begins with that element's symbol. Around those, an
-  input has only the rest of its template, and a set-aside file only its count and its title.
-- `write` passes each of those arrangements' files to the new folder once, and then a catalog with
-  a row for each, in order. Its totals of written and set-aside molecules count just those.
+- `write` hands over a file for each of them once, and then a catalog with a row for each, in order.
+  Its totals of written and set-aside molecules count just those.
+- No two of them share a name or a file, even on a disk that ignores case.
+
+Only tested: reading the family file, the command line and the closing messages.
+
+### What's in a file
+
+Proved:
+- A molecule has exactly the elements of the skeleton's remaining atoms and of its groups, in order.
+- Its file has one entry for each of those atoms, which begins with that element's symbol. Around
+  them, an input has only the rest of its template, filled in for that molecule, and a set-aside
+  file has only its count and its title.
 - A catalog row has its own molecule's name, groups, count, formula, charge, multiplicity and file,
-  under the right headings. The charge is the skeleton's plus the groups', and the multiplicity is
-  the lowest for that many electrons.
-- No two molecules share a name or a file, even on a disk that ignores case.
-- A molecule is marked as crowded just when some pair is inside its limit, and the pair that it
-  names is one of those. Only the others are filled into the template.
-- Every pair has a limit, except within the skeleton, or within a group and the atom that it's
-  attached to. It's the full limit or a quarter less, so no input has a pair that's nearer than that.
-- A molecule is marked as crowded only if, at every combination of the family's twists, some group
-  is too close to the skeleton or to another group.
+  under the right headings. It gives a reason just if the molecule was set aside.
+- The charge is the skeleton's plus the groups', and the multiplicity is the lowest that the number
+  of electrons allows.
+
+Only tested:
+- Reading the template, and that `{{coordinates}}` has its line to itself.
+- Where the atoms are: that a group keeps its shape and its hand, and points along its bond.
+- The elements' symbols, the digits of a coordinate, working out a formula, and how the twists and
+  the crowded pair are worded.
+
+test/check_geometry.py rechecks every file and row of four families, with none of the program's
+code. They have chiral groups, charges, bent skeletons, and sites on C, N and O.
+
+### Crowding and twists
+
+Proved, of the distances that the program measures before it rounds the coordinates:
+- A molecule is set aside just when some pair is inside its limit, and the pair that it picks is one
+  of those. Only the other molecules are filled into the template.
+- It's set aside only if, at every combination of the family's twists, some group is too close to
+  the skeleton or to another group. A group that was found to be linear isn't twisted.
+- No pair goes without a limit, unless it's within the skeleton, or within a group and the atom that
+  it's attached to. Each limit is the full one or a quarter less.
 - If a hydrogen was found to be on N or O, any limit that it has against N or O is just a quarter
-  less than the full one, wherever in the molecule the two are.
+  less than the full one, wherever in the molecule the two are. Any other pair gets the quarter just
+  if both were found to be bonded to the same site's atom.
 - Given the room that was measured for each twist, no combination leaves more at the tightest spot
   than the chosen one does, in whole percents and up to the 20% to spare. So neither flatness nor a
   hydrogen bond is ever bought with room.
 - Given that room, and the flat twists and possible hydrogen bonds that were found, no combination
   with 20% to spare beats the chosen one by the three counts.
-- No file is written except through one library call that saves a new folder, and that call is
-  never allowed to replace a folder or to skip syncing it.
 
 Only tested:
-- Reading the two files.
-- The geometry: turning a group, and measuring distances and room.
-- Finding the hydrogens on N or O, which pairs have a limit, and all the other limits. A slow
-  model works each one out again, and another test moves a hydrogen from a group to the skeleton
-  and to a site, and compares its limits.
+- The radii, turning a group by an angle, measuring a distance, and the percentage of room, apart
+  from whether it's under 100. Also that the pair that's picked is the furthest inside its limit.
+- Finding each site's atom, what's bonded to it, and the hydrogens on N or O. A slow model works out
+  every limit again, and another test moves a hydrogen from a group to the skeleton and to a site,
+  and compares its limits.
 - Finding the flat twists and the hydrogen bonds, and that the three counts are the ones above. The
   slow model tries every combination for 400 molecules, with up to four sites in any order, and for
   72 more with sites on a dye's N or O.
-- Passing each arrangement on once, and writing it as text. A separate script rechecks every file
-  of the example family.
-- That the folder appears whole or not at all, under crashes, disk faults and two runs at once.
+
+### Saving
+
+Proved: the program changes files only by having Stet's library save a new folder, and never lets
+it replace a folder that has anything in it, or skip syncing.
+
+Only tested: that the bytes that are handed over reach their files, and that the folder appears
+whole or not at all, under crashes, disk faults and two runs at once.

@@ -89,6 +89,7 @@ spec fn turned(family: Family, chosen: [Int], site: SiteIndex, steps: Twist) -> 
   Pose(family, site, group, step_degrees(steps % count, count)).members
 }
 
+// The skeleton, and the groups of as many sites as there are twists.
 spec fn assembled(family: Family, chosen: [Int], twist_degrees: [F64]) -> [Member] {
   degrees = twist_degrees.last() else return remaining_skeleton(family)
   site = SiteIndex.of(twist_degrees.size - 1) else return []
