@@ -271,3 +271,26 @@ test "the quarter comes off once, for a hydrogen and an O on the same site's N" 
   expect outcomes(nitroxyl + hydrogen_group(1.06))
     == ["set-aside/H.xyz O2 (skeleton) and H3 (site a) are 1.845 A apart but need 1.938"]
 }
+
+test "a carbonyl's O can be a site, though a hydroxyl's hydrogen is near it" with scenarios {
+  carbonyls =
+    samples.quinizarin.replace("replaces 22", "replaces 11").replace("replaces 26", "replaces 12")
+  expect outcomes("{carbonyls}\ngroup O\nX 0 0 0\nO 0 0 1.225") == ["inputs/O-O.gjf"]
+}
+
+// The first water's hydrogen is 1.6 Å from the second one's oxygen, which has a site.
+const water_dimer = """
+  skeleton
+    O  0     0     2.57
+    H  0     0     1.6
+    H  0    -0.94  2.81
+    O  0     0     0
+    H  0.87  0     0.406
+    H  0     0.5  -0.82
+  site a replaces 5
+  """
+
+test "a hydrogen that's only near a site's O has the full limit against its group" with scenarios {
+  expect outcomes("{water_dimer}\ngroup Cl\nX 0 0 0\nCl 0 0 1.7")
+    == ["set-aside/Cl.xyz H2 (skeleton) and Cl6 (site a) are 1.774 A apart but need 1.918"]
+}
