@@ -1,4 +1,5 @@
 import random
+import vectors
 import ./samples { anthraquinone, water }
 import ./twist_model
 
@@ -281,4 +282,50 @@ test "a hydrogen between two nitro groups is found once, with a bond to each fla
   options = List.filled_by(2, site => poses(family, site, family.groups[nitro]))
   found = preferences_among(family, remaining_skeleton(family), options)
   expect found.hydrogens.map(bonds => bonds.size) == [4]
+}
+
+// The first atom of each can accept a hydrogen bond. Each comes with the atoms that are its sites.
+const acceptors: List<(Text, List<Int>)> = [
+  ("O 0 0 0\nH 0.76 0 -0.59\nH -0.76 0 -0.59", [1, 2]),
+  ("N 0 0 0\nH 0.94 0 -0.38\nH -0.47 0.81 -0.38\nH -0.47 -0.81 -0.38", [1, 3]),
+  ("O 0 0 0\nC 0 0 -1.21\nH 0.94 0 -1.8\nH -0.94 0 -1.8", [0, 2]),
+]
+
+// One of those, and a bond to hydrogen that points at it from `gap` away, with the atoms in any
+// order. All else depends only on the seed.
+fn donor_and_acceptor(seed: Int, gap: F64) -> Molecule {
+  var rng = random.new(seed)
+  (acceptor, sites) = acceptors[rng.below(acceptors.size)]
+  toward = vectors.vec3(rng.float() - 0.5, rng.float() - 0.5, 1.0).normalize()
+    else panic("it has a length")
+  donor = atoms.parse_element(["C", "N", "O", "F"][rng.below(4)]) else panic("it's an element")
+  lines = acceptor.lines().map(line => "{line}") + [
+    Atom { element: 1, position: toward * gap }.line(),
+    Atom { element: donor, position: toward * (gap + 1.0) }.line(),
+  ]
+
+  var order = List.filled_by(lines.size, at => Int(at))
+  rng.shuffle(edit order)
+  var text = "skeleton\n{order.map(at => lines[at]).join("\n")}\ntwists 1"
+  for index, at in order {
+    if sites.has(at) { text += "\nsite {at} replaces {index + 1}" }
+  }
+
+  family = families.parse(with_example_groups(text))
+  build(family, family.sites.map(_ => rng.below(family.groups.size)))
+}
+
+fn Molecule.limits(self) -> List<List<F64?>> {
+  @members.map(first => @members.map(second => crowding.limit(first, second, 0.65)))
+}
+
+fn Molecule.group_atoms(self) -> List<Atom> {
+  @members.filter(member => member.site is not none).map(member => member.atom)
+}
+
+test "however short a hydrogen bond is, it changes no site, no zero twist and no limit" {
+  seed = each(0..60)
+  (near, far) = (donor_and_acceptor(seed, each(1.3, 1.6, 1.9)), donor_and_acceptor(seed, 9))
+  expect near.group_atoms() == far.group_atoms()
+  expect near.limits() == far.limits()
 }

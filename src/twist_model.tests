@@ -1,5 +1,5 @@
 // README.md's rules for limits and twists, the slow way: every combination is built and measured
-// whole. It shares only the placing of a group, the radii and the test for a bond with the program.
+// whole. It shares only the placing of a group and the radii with the program.
 import ./atoms { Atom }
 import ./crowding { Member }
 import ./families { Family }
@@ -65,8 +65,11 @@ fn Role.new(family: Family, members: [Member], member: Member) -> Role {
     is_bonded = if member.site is some(own) {
       group = members.filter(other => other.site == own)
       anchors[own] == anchor and group.min_by(other => other.atom.distance(anchor)) == member
+    } else if member.atom.element == 1 {
+      others = family.skeleton.filter(atom => atom != member.atom)
+      others.min_by(atom => atom.distance(member.atom)) == anchor
     } else {
-      member.atom.is_bonded_to(anchor)
+      member.atom.distance(anchor) < 0.6 * (member.atom.radius() + anchor.radius())
     }
 
     if is_bonded { bonded_sites.push(site) }

@@ -42,12 +42,17 @@ def volume(a, b, c, d):
     return dot(cross(minus(b, a), minus(c, a)), minus(d, a))
 
 
-def are_bonded(a, b):
-    return math.dist(a.at, b.at) < 0.6 * (RADII[a.symbol] + RADII[b.symbol])
-
-
 def nearest(atoms, point):
     return min(atoms, key=lambda atom: math.dist(atom.at, point))
+
+
+def are_bonded(a, b, around):
+    """A hydrogen is bonded only to the nearest of the atoms around it."""
+    return math.dist(a.at, b.at) < 0.6 * (RADII[a.symbol] + RADII[b.symbol]) and all(
+        nearest([atom for atom in around if atom != one], one.at) == other
+        for one, other in [(a, b), (b, a)]
+        if one.symbol == "H"
+    )
 
 
 def read_atom(line):
@@ -119,7 +124,8 @@ def check_group(family, site, group, placed, twist):
         return next((side for side in sides if math.hypot(*side) > 0.01), None)
 
     own = first_side(placed)
-    zero = first_side(atom for atom in family.skeleton.atoms if are_bonded(atom, site.anchor))
+    skeleton = family.skeleton.atoms
+    zero = first_side(atom for atom in skeleton if are_bonded(atom, site.anchor, skeleton))
     angle = math.degrees(math.atan2(dot(cross(zero, own), axis), dot(zero, own))) if own else 180
     assert abs(math.remainder(angle - 180 - twist, 360)) < 0.001
     assert twist in [360 * step / family.twists for step in range(family.twists)]
@@ -134,9 +140,10 @@ def close_pairs(family, parts):
             if site:
                 bonded = {site.anchor} if atom == nearest(atoms, site.anchor.at) else set()
             else:
-                bonded = {other.anchor for other in family.sites if are_bonded(atom, other.anchor)}
+                anchors = [other.anchor for other in family.sites]
+                bonded = {anchor for anchor in anchors if are_bonded(atom, anchor, around)}
             is_polar = atom.symbol == "H" and any(
-                other.symbol in ("N", "O") and are_bonded(atom, other) for other in around
+                other.symbol in ("N", "O") and are_bonded(atom, other, around) for other in around
             )
             owner = f"site {site.name}" if site else "skeleton"
             label = f"{atom.symbol}{len(members) + 1} ({owner})"
