@@ -2,14 +2,10 @@
 
 ## Open questions about the spec
 - **Should rule 9 also hold for the quarter that two atoms get for being on the same site's atom?**
-  Against N and O, rule 9 always holds. Against other elements, that quarter breaks it in two rare
-  cases. We kept both, since the owner asked that no other limit change.
-  - A skeleton's hydrogen counts as bonded to any site's atom that it's very near, as in a hydrogen
-    bond of under 1.63 Å to O. So it gets the quarter against the atom that's attached there, which
-    it doesn't on a site or in a group. We'd count only its nearest atom, which could set aside a
-    few more molecules.
-  - If one group puts two hydrogens on a site's N or O, only the one nearest to X gets the quarter
-    against that N's or O's other neighbors. We'd give it to both.
+  Against N and O, rule 9 always holds. Against other elements, that quarter breaks it in one rare
+  case. If one group puts two hydrogens on a site's N or O, only the one nearest to X gets the
+  quarter against that N's or O's other neighbors. We'd give it to both, but kept it, since the
+  owner asked that no other limit change.
 
 ## Rules that must always hold
 1. We never get the same molecule twice: no two outputs are related by the declared swaps, alone or
@@ -36,9 +32,10 @@
 - A file lists the skeleton's remaining atoms in their order, and then each site's group. A crowded
   pair is numbered as in that file, and is the pair that's furthest inside its limit.
 - Molecules that are set aside stay in the catalog, and count toward the full count.
-- A site replaces an atom with one bond. A hydrogen belongs to the nearest atom that it's bonded to.
-- A hydrogen is on N or O if it's under 1.65 Å from an N, or 1.632 Å from an O. For a skeleton's
-  hydrogen, that's any in the skeleton, and for a group's, any in the group, or its site's atom.
+- Two atoms are bonded if they're nearer than 0.6 times the sum of their van der Waals radii. A
+  hydrogen is bonded only to the nearest such atom: one of the skeleton's if it's in the skeleton,
+  and otherwise one of its group's, or its site's atom.
+- A site replaces an atom with one bond.
 - A group is bonded by its atom nearest to X, which has to be 0.5 to 3.5 Å away. That length is the
   same at every site.
 - At a twist of 0, the group's first atom off the bond's line is opposite the first neighbor of the

@@ -97,9 +97,36 @@ pub fn Atom.radius(self) -> F64 { radii[@element - 1] }
 
 pub fn Atom.distance(self, other: Atom) -> F64 { (@position - other.position).length() }
 
-// This is the rule by which viewers such as VMD draw bonds.
-pub fn Atom.is_bonded_to(self, other: Atom) -> Bool {
-  @distance(other) < 0.6 * (@radius() + other.radius())
+// This is the rule by which viewers such as VMD draw bonds. A short hydrogen bond meets it too.
+fn Atom.reaches(self, other: Atom) -> Bool { @distance(other) < 0.6 * (@radius() + other.radius()) }
+
+// Whether two of these atoms are bonded. A hydrogen is bonded only to the nearest that it reaches.
+pub fn are_bonded(atoms: [Atom], a: Int, b: Int) -> Bool {
+  a != b
+    and atoms[a].reaches(atoms[b])
+    and (not atoms[a].is_hydrogen() or nearest_reached(atoms, a) == b)
+    and (not atoms[b].is_hydrogen() or nearest_reached(atoms, b) == a)
+}
+
+fn nearest_reached(atoms: [Atom], center: Int) -> Int? {
+  var nearest: Int? = none
+  for index, atom in atoms {
+    if index == center or not atom.reaches(atoms[center]) { continue }
+    distance = atom.distance(atoms[center])
+    if nearest is some(known) and atoms[known].distance(atoms[center]) <= distance { continue }
+    nearest = index
+  }
+
+  nearest
+}
+
+pub fn neighbors(atoms: [Atom], center: Int) -> List<Int> {
+  var found = List<Int>()
+  for index in 0..atoms.size {
+    if are_bonded(atoms, index, center) { found.push(index) }
+  }
+
+  found
 }
 
 // No bond is this short, so atoms that are any closer come from a mistake in the input.

@@ -9,9 +9,8 @@ test "a symbol reads back" (element: Element) { expect parse_element(symbol(elem
 
 test "bonds are told from contacts" {
   carbon = atom("C", 0, 0, 0)
-  expect carbon.is_bonded_to(atom("H", 1.09, 0, 0)) and carbon.is_bonded_to(atom("I", 2.14, 0, 0))
-  expect not carbon.is_bonded_to(atom("H", 1.9, 0, 0))
-    and not carbon.is_bonded_to(atom("C", 2.2, 0, 0))
+  expect are_bonded([carbon, each(atom("H", 1.09, 0, 0), atom("I", 2.14, 0, 0))], 0, 1)
+  expect not are_bonded([carbon, each(atom("H", 1.9, 0, 0), atom("C", 2.2, 0, 0))], 0, 1)
 }
 
 fn formula_of(text: Str) -> Text { formula(text.words().map(word => atom(word, 0, 0, 0))) }

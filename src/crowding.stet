@@ -28,10 +28,14 @@ fn Member.holds(self, other: Member) -> Bool {
 
 fn is_nitrogen_or_oxygen(atom: Atom) -> Bool { atom.element is 7 | 8 }
 
-// Whether this atom, of a skeleton or a group, is a hydrogen that can make a hydrogen bond.
-pub fn is_polar_hydrogen(atom: Atom, part: [Atom]) -> Bool {
-  atom.is_hydrogen()
-    and part.any(other => is_nitrogen_or_oxygen(other) and atom.is_bonded_to(other))
+// Whether an atom of a skeleton, or of a group with its anchor, is a hydrogen on N or O.
+pub fn is_polar_hydrogen(part: [Atom], index: Int) -> Bool {
+  if not part[index].is_hydrogen() { return false }
+  for at, other in part {
+    if is_nitrogen_or_oxygen(other) and atoms.are_bonded(part, index, at) { return true }
+  }
+
+  false
 }
 
 fn Member.donates_to(self, other: Member) -> Bool {

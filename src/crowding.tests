@@ -33,8 +33,8 @@ test "atoms on one anchor may be closer, but not on top of each other" {
 
 test "only a hydrogen on N or O may come closer, and only to N or O" {
   bare = atom("H", 0, 0, 0)
-  expect is_polar_hydrogen(bare, [atom(each("N", "O"), 1, 0, 0)])
-  expect not is_polar_hydrogen(bare, [atom("C", 1, 0, 0), atom("O", 2, 0, 0)])
+  expect is_polar_hydrogen([bare, atom(each("N", "O"), 1, 0, 0)], 0)
+  expect not is_polar_hydrogen([bare, atom("C", -1, 0, 0), atom("O", each(1.6, 2.0), 0, 0)], 0)
 
   donor = Member { atom: bare, site: 0, is_polar_hydrogen: true }
   expect worst_clash([donor, Member { atom: atom("O", 1.6, 0, 0), site: none }], 0.65) is none

@@ -292,5 +292,5 @@ const water_dimer = """
 
 test "a hydrogen that's only near a site's O has the full limit against its group" with scenarios {
   expect outcomes("{water_dimer}\ngroup Cl\nX 0 0 0\nCl 0 0 1.7")
-    == ["set-aside/Cl.xyz H2 (skeleton) and Cl6 (site a) are 1.774 A apart but need 1.918"]
+    == ["set-aside/Cl.xyz H2 (skeleton) and Cl6 (site a) are 1.775 A apart but need 1.918"]
 }

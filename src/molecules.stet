@@ -214,8 +214,8 @@ fn remaining_skeleton(family: Family) -> List<Member> {
   for index, atom in family.skeleton {
     if family.sites.any(site => site.replaced == index) { continue }
     anchor_of = sites_where(family, site => site.anchor == index)
-    beside = sites_where(family, site => atom.is_bonded_to(family.skeleton[site.anchor]))
-    is_polar_hydrogen = crowding.is_polar_hydrogen(atom, family.skeleton)
+    beside = sites_where(family, site => atoms.are_bonded(family.skeleton, index, site.anchor))
+    is_polar_hydrogen = crowding.is_polar_hydrogen(family.skeleton, index)
     members.push(Member { atom, site: none, anchor_of, beside, is_polar_hydrogen })
   }
 
@@ -249,12 +249,11 @@ fn Pose.new(family: Family, site: SiteIndex, group: Group, degrees: F64) -> Pose
   claim elements_of(result.members) == elements(group.atoms)
   claim every member in result.members { member.site == site and member.anchor_of == 0 }
 
-  placed = group.placed(family.sites[site].bond, degrees)
-  anchor = family.skeleton[family.sites[site].anchor]
-  var members = placed.map(atom => {
-    is_polar_hydrogen =
-      crowding.is_polar_hydrogen(atom, placed) or crowding.is_polar_hydrogen(atom, [anchor])
-    Member { atom, site, is_polar_hydrogen }
+  var with_anchor = group.placed(family.sites[site].bond, degrees)
+  with_anchor.push(family.skeleton[family.sites[site].anchor])
+  var members = List.filled_by(group.atoms.size, index => {
+    is_polar_hydrogen = crowding.is_polar_hydrogen(with_anchor, index)
+    Member { atom: with_anchor[index], site, is_polar_hydrogen }
   })
 
   members[group.root].beside =

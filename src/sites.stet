@@ -1,5 +1,5 @@
 // A site: an atom of the skeleton that a group replaces, and the bond that held it.
-import ./atoms { Atom, label }
+import ./atoms { Atom, label, neighbors }
 import ./frames { Frame }
 import ./mistakes { Mistake }
 
@@ -15,12 +15,11 @@ pub fn Site.new(name: Str, skeleton: [Atom], replaced: Int) -> Site {
   require 0 <= replaced < skeleton.size
 
   bonded = neighbors(skeleton, replaced)
-  anchor = bonded.min_by(index => skeleton[index].distance(skeleton[replaced])) else fail Mistake(
+  anchor = bonded.first() else fail Mistake(
     "{label(skeleton, replaced)} isn't bonded to any atom; coordinates have to be in angstroms"
   )
 
-  // A hydrogen's second neighbor is only a short hydrogen bond.
-  if bonded.size > 1 and not skeleton[replaced].is_hydrogen() {
+  if bonded.size > 1 {
     fail Mistake(
       "{label(skeleton, replaced)} has {bonded.size} bonds; a site replaces an atom with one, such as a hydrogen"
     )
@@ -31,13 +30,4 @@ pub fn Site.new(name: Str, skeleton: [Atom], replaced: Int) -> Site {
     + skeleton.map(atom => atom.position)
   bond = Frame(skeleton[anchor].position, skeleton[replaced].position, landmarks)
   Site { name, replaced, anchor, bond }
-}
-
-fn neighbors(skeleton: [Atom], center: Int) -> List<Int> {
-  var found = List<Int>()
-  for index, atom in skeleton {
-    if index != center and atom.is_bonded_to(skeleton[center]) { found.push(index) }
-  }
-
-  found
 }
