@@ -20,3 +20,27 @@ test "a mistyped swap is doubted" {
 test "a mirror is doubted if only an atom away from the sites breaks it" {
   expect doubted(anthraquinone.replace("O    0.0000  -2.7000", "S 0 -2.7")) == 1
 }
+
+const imidazole = """
+  skeleton
+    N  0      1.105 0
+    C -1.091  0.282 0
+    N -0.742 -0.983 0
+    C  0.636 -0.984 0
+    C  1.120  0.298 0
+    H -0.009  2.116 0
+    H -2.102  0.662 0
+    H  1.197 -1.907 0
+    H  2.119  0.705 0
+  site 4 replaces 8
+  site 5 replaces 9
+  swap (4 5)
+  group Cl
+    X  0 0 0
+    Cl 0 0 1.72
+  """
+
+test "a swap of an NH with an N is doubted, and a swap of two NH isn't" {
+  expect doubted(imidazole) == 1
+  expect doubted(imidazole.replace("site 4", "H -1.35 -1.79 0\nsite 4")) == 0
+}
