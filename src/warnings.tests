@@ -44,3 +44,31 @@ test "a swap of an NH with an N is doubted, and a swap of two NH isn't" {
   expect doubted(imidazole) == 1
   expect doubted(imidazole.replace("site 4", "H -1.35 -1.79 0\nsite 4")) == 0
 }
+
+// What a ring's carbon may carry, as each atom's distance from the ring's center and its plane.
+table Substituent | atoms: List<(Text, F64, F64)> {
+  nothing         | []
+  hydrogen        | [("H", 2.48, 0.0)]
+  fluorine        | [("F", 2.75, 0.0)]
+  oxygen          | [("O", 2.75, 0.0)]
+  hydroxyl        | [("O", 2.75, 0.0), ("H", 3.05, 0.92)]
+}
+
+test "a swap of benzene's para sites is doubted just if no mirror or rotation keeps the rest" {
+  (b, c, e, f) =
+    (each(Substituent.all), each(Substituent.all), each(Substituent.all), each(Substituent.all))
+  var text = "skeleton\nH 2.48 0 0\nH -2.48 0 0"
+  for at, substituent in [Substituent.nothing, b, c, :nothing, e, f] {
+    angle = (60.0 * F64(at)).to_radians()
+
+    // One hydroxyl is turned the other way, which is no reason for doubt.
+    side = if at == 1 { -1.0 } else { 1.0 }
+    for (symbol, out, up) in [("C", 1.39, 0.0)] + substituent.atoms {
+      text += "\n{symbol} {out * angle.cos()} {out * angle.sin()} {up * side}"
+    }
+  }
+
+  text += "\nsite a replaces 1\nsite d replaces 2\nswap (a d)\ngroup F\nX 0 0 0\nF 0 0 1.4"
+  fits = (b, f) == (c, e) or (b, f) == (e, c)
+  expect doubted(text) == if fits { 0 } else { 1 }
+}
