@@ -36,6 +36,9 @@
   hydrogen is bonded only to the nearest such atom: one of the skeleton's if it's in the skeleton,
   and otherwise one of its group's, or its site's atom.
 - A site replaces an atom with one bond.
+- A swap gets a warning unless each of the skeleton's atoms has a match: one of its element, bonded
+  to the same elements, at the same distances from the swapped sites to within 0.15 Å. A hydrogen
+  needs a match only if it's a site.
 - A group is bonded by its atom nearest to X, which has to be 0.5 to 3.5 Å away. That length is the
   same at every site.
 - At a twist of 0, the group's first atom off the bond's line is opposite the first neighbor of the

@@ -1,5 +1,5 @@
 // Input that's allowed, but that would quietly spoil a family if it weren't meant.
-import ./atoms { Atom }
+import ./atoms { Atom, Element }
 import ./families { Family }
 import ./mistakes { Mistake }
 import ./templates { Template }
@@ -15,19 +15,33 @@ pub fn about_swaps(family: Family) -> List<Mistake> {
   })
 }
 
-// A rotation or a mirror takes each atom to one of its own element, at the same distances from the
-// swapped sites. Hydrogens that aren't sites are left out, since a methyl group turns freely.
+// A rotation or a mirror takes each atom to one of its own kind, at the same distances from the
+// swapped sites. Where a hydrogen is matters only if it's a site, since a methyl group turns
+// freely.
 fn fits_skeleton(family: Family, swap: [Int]) -> Bool {
-  for index, atom in family.skeleton {
+  skeleton = family.skeleton
+  kinds = List.filled_by(skeleton.size, index => kind_of(skeleton, index))
+  for index, atom in skeleton {
     if atom.is_hydrogen() and not family.sites.any(site => site.replaced == index) { continue }
-    if not family.skeleton.any(other => is_image(family, swap, atom, other)) { return false }
+    var has_image = false
+    for at, other in skeleton {
+      if kinds[at] == kinds[index] and is_image(family, swap, atom, other) { has_image = true }
+    }
+
+    if not has_image { return false }
   }
 
   true
 }
 
+data Kind { element: Element, bonded_to: List<Element> }
+
+fn kind_of(skeleton: [Atom], index: Int) -> Kind {
+  bonded_to = atoms.neighbors(skeleton, index).map(other => skeleton[other].element).sorted()
+  Kind { element: skeleton[index].element, bonded_to }
+}
+
 fn is_image(family: Family, swap: [Int], atom: Atom, image: Atom) -> Bool {
-  if atom.element != image.element { return false }
   for index, to in family.sites {
     from = family.sites[swap[index]]
     for (before, after) in [(from.anchor, to.anchor), (from.replaced, to.replaced)] {
