@@ -33,3 +33,7 @@ mkdir large
 grep -qx '98125 distinct of 390625 arrangements' summary
 test "$(awk -F, 'NR > 1 { sum += $10 } END { print NR - 1, sum }' large/catalog.csv)" = '98125 390625'
 test "$(ls large/inputs | wc -l)" -eq 98125
+
+# Crowded groups with many twists take seconds of CPU time, and not minutes.
+(ulimit -t 60; "$PROGRAM" write "$(dirname "$0")/naphthalene.family" -t "$examples/gaussian.gjf" -o crowded > summary)
+grep -qx '939 written, 762 set aside as too crowded' summary
