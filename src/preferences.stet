@@ -116,7 +116,7 @@ pub fn Preferences.choose(self, rooms: Rooms) -> Choice {
     if rooms.leaves(other, rooms.site_count, ample) { @score(other) <= @score(result) }
   }
 
-  allowed = rooms.promising() else return rooms.roomiest()
+  allowed = rooms.promising(twists.all_twists, ample) else return rooms.roomiest()
   first = rooms.first_leaving(allowed, ample) else return rooms.roomiest()
   @improved(rooms, allowed, 0, Scored { choice: first, score: @score(first) }).choice
 }
@@ -170,7 +170,7 @@ fn Preferences.improved(self, rooms: Rooms, allowed: Allowed, site: Int, known: 
   proved require @is_candidate(rooms, known) and @is_settled(allowed, site)
   claim @is_candidate(rooms, result) and known.score <= result.score
   claim every other: Choice {
-    if rooms.admits(allowed, other) { @score(other) <= result.score }
+    if rooms.admits(allowed, other, ample) { @score(other) <= result.score }
   }
 
   if @ceiling(allowed) <= known.score { return known }
@@ -182,13 +182,13 @@ fn Preferences.improved(self, rooms: Rooms, allowed: Allowed, site: Int, known: 
   var best = known
   for kind in 0..@flat_counts[site] + 1 {
     invariant every other: Choice {
-      if rooms.admits(allowed, other) and @kind(site, other[site]) < kind {
+      if rooms.admits(allowed, other, ample) and @kind(site, other[site]) < kind {
         @score(other) <= best.score
       }
     }
 
     var narrowed = @only_kind(allowed, site, kind)
-    if rooms.narrow_around(edit narrowed, site) {
+    if rooms.narrow_around(edit narrowed, site, ample) {
       best = @improved(rooms, narrowed, site + 1, best)
     }
   }

@@ -18,7 +18,7 @@ pub type Choice = [Twist; max_sites]
 // The twists that are still in question, as `allowed[site][twist]`.
 pub type Allowed = [[Bool; max_twists]; max_sites]
 
-const all_twists: Allowed = [[true; max_twists]; max_sites]
+pub const all_twists: Allowed = [[true; max_twists]; max_sites]
 
 // Whether the first `size` sites have twists that are allowed.
 pub spec fn is_within(choice: Choice, allowed: Allowed, size: Int) -> Bool {
@@ -62,7 +62,8 @@ pub fn Rooms.first_leaving(self, allowed: Allowed, wanted: Int) -> Choice? {
     }
   }
 
-  :found(choice) = @search(allowed, [0; max_sites], 0, wanted) else return none
+  kept = try @promising(allowed, wanted)
+  :found(choice) = @search(kept, [0; max_sites], 0, wanted) else return none
   choice
 }
 
@@ -99,58 +100,96 @@ pub fn Rooms.roomiest(self) -> Choice {
 
 type Sites = [Bool; max_sites]
 
-// A search that's blocked says which of the earlier sites' twists are to blame.
+// A search that's blocked says which sites' allowed twists are to blame.
 type Search = found(Choice) | blocked(Sites)
 
-spec fn agree(a: Choice, b: Choice, blamed: Sites, size: Int) -> Bool {
-  every site in 0..max_sites {
-    if site < size and blamed[site] { a[site] == b[site] }
+// Whether no choice leaves this much room, of those with allowed twists at the blamed sites.
+spec fn Rooms.is_blocked(self, allowed: Allowed, blamed: Sites, wanted: Int) -> Bool {
+  every choice: Choice {
+    if @is_allowed_at(choice, allowed, blamed) { not @leaves(choice, @site_count, wanted) }
   }
 }
 
-// Tries to twist this site and the later ones. It backs up straight to a site that's to blame
-// (conflict-directed backjumping), so one hopeless pair doesn't cost every twist of the others.
-fn Rooms.search(self, allowed: Allowed, start: Choice, site: Int, wanted: Int) -> Search {
-  proved require 0 <= site <= @site_count
-  proved require is_within(start, allowed, site) and @leaves(start, site, wanted)
-  claim if result is :found(choice) {
-    is_within(choice, allowed, @site_count) and @leaves(choice, @site_count, wanted)
+spec fn Rooms.is_allowed_at(self, choice: Choice, allowed: Allowed, sites: Sites) -> Bool {
+  every site in 0..@site_count {
+    if sites[site] { allowed[site][choice[site]] }
   }
+}
 
-  claim if result is :blocked(culprits) {
-    every other: Choice {
-      if is_within(other, allowed, @site_count) and agree(other, start, culprits, site) {
-        not @leaves(other, @site_count, wanted)
+// Whether each allowed twist of the later sites has room against the skeleton, and against the
+// first `size` sites' groups.
+spec fn Rooms.can_follow(self, allowed: Allowed, start: Choice, size: Size, wanted: Int) -> Bool {
+  every site in size..@site_count {
+    every twist in 0..max_twists {
+      if allowed[site][twist] {
+        twist < @twist_counts[site]
+          and @between[site][site][twist][twist] >= wanted
+          and every earlier in 0..size { @between[site][earlier][twist][start[earlier]] >= wanted }
       }
     }
   }
+}
+
+// Tries to twist this site and the later ones. Each twist first rules out what it can of theirs, so
+// a hopeless row or ring of groups is seen at once. And it backs up past any site whose twist did
+// nothing to those that are to blame, so they don't cost every twist of the others.
+fn Rooms.search(self, allowed: Allowed, start: Choice, site: Int, wanted: Int) -> Search {
+  proved require 0 <= site <= @site_count
+  proved require @leaves(start, site, wanted) and @can_follow(allowed, start, site, wanted)
+  claim if result is :found(choice) {
+    @leaves(choice, @site_count, wanted) and every at in 0..@site_count {
+      if at < site { choice[at] == start[at] } else { allowed[at][choice[at]] }
+    }
+  }
+
+  claim if result is :blocked(culprits) { @is_blocked(allowed, culprits, wanted) }
 
   if site == @site_count { return :found(start) }
   var blamed: Sites = [false; max_sites]
+  blamed[site] = true
   for twist in 0..@twist_counts[site] {
-    invariant every other: Choice {
-      if is_within(other, allowed, @site_count)
-          and agree(other, start, blamed, site)
-          and other[site] < twist {
+    invariant blamed[site] and every other: Choice {
+      if @is_allowed_at(other, allowed, blamed) and other[site] < twist {
         not @leaves(other, @site_count, wanted)
       }
     }
 
     if not allowed[site][twist] { continue }
-    var choice = start
+    var choice = start, narrowed = allowed
     choice[site] = twist
-    if @obstacle(choice, site, wanted) is some(earlier) {
-      blamed[earlier] = true
-      continue
+    narrowed[site] = [false; max_twists]
+    narrowed[site][twist] = true
+    is_possible = @narrow_around(edit narrowed, site, wanted)
+    changed = differences(allowed, narrowed)
+    if is_possible {
+      outcome = @search(narrowed, choice, site + 1, wanted)
+      :blocked(culprits) = outcome else return outcome
+      if not overlap(culprits, changed) { return outcome }
+      blamed = union(blamed, culprits)
     }
 
-    outcome = @search(allowed, choice, site + 1, wanted)
-    :blocked(culprits) = outcome else return outcome
-    if not culprits[site] { return outcome }
-    blamed = union(blamed, culprits)
+    blamed = union(blamed, changed)
   }
 
   :blocked(blamed)
+}
+
+fn differences(a: Allowed, b: Allowed) -> Sites {
+  claim every site in 0..max_sites { result[site] == (a[site] != b[site]) }
+
+  var found: Sites = [false; max_sites]
+  for site in 0..max_sites { found[site] = a[site] != b[site] }
+  found
+}
+
+fn overlap(a: Sites, b: Sites) -> Bool {
+  claim result == any site in 0..max_sites { a[site] and b[site] }
+
+  for site in 0..max_sites {
+    if a[site] and b[site] { return true }
+  }
+
+  false
 }
 
 fn union(a: Sites, b: Sites) -> Sites {
@@ -159,21 +198,6 @@ fn union(a: Sites, b: Sites) -> Sites {
   var both = a
   for site in 0..max_sites { both[site] = a[site] or b[site] }
   both
-}
-
-// Finds what crowds this site's group: an earlier site, or the site itself for the skeleton.
-fn Rooms.obstacle(self, choice: Choice, site: SiteIndex, wanted: Int) -> SiteIndex? {
-  claim if result is some(found) { found <= site and @room(choice, site, found) < wanted }
-  claim if result is none {
-    every earlier in 0..site + 1 { @room(choice, site, earlier) >= wanted }
-  }
-
-  if @room(choice, site, site) < wanted { return site }
-  for earlier in 0..site {
-    if @room(choice, site, earlier) < wanted { return earlier }
-  }
-
-  none
 }
 
 // Gives one site the first twist that has the most room, with the others as they are.
@@ -208,70 +232,160 @@ fn Rooms.room_around(self, choice: Choice, site: SiteIndex) -> Room {
   least
 }
 
-// Whether this choice has ample room, and only twists that are allowed.
-pub spec fn Rooms.admits(self, allowed: Allowed, choice: Choice) -> Bool {
-  is_within(choice, allowed, @site_count) and @leaves(choice, @site_count, ample)
+// Whether this choice leaves this much room, and has only twists that are allowed.
+pub spec fn Rooms.admits(self, allowed: Allowed, choice: Choice, wanted: Int) -> Bool {
+  is_within(choice, allowed, @site_count) and @leaves(choice, @site_count, wanted)
 }
 
-// Whether `after` has only twists from `before`, and has lost no choice with ample room.
-pub spec fn Rooms.narrows(self, before: Allowed, after: Allowed) -> Bool {
-  (every site in 0..max_sites {
+pub spec fn is_subset(fewer: Allowed, more: Allowed) -> Bool {
+  every site in 0..max_sites {
     every twist in 0..max_twists {
-      if after[site][twist] { before[site][twist] }
+      if fewer[site][twist] { more[site][twist] }
     }
-  })
-    and every choice: Choice {
-      if @admits(before, choice) { @admits(after, choice) }
-    }
+  }
 }
 
-// The twists that may be part of a choice with ample room, or none if it's plain that none is.
-pub fn Rooms.promising(self) -> Allowed? {
+// Those of the allowed twists that may be part of a choice with this much room, or none if it's
+// plain that none is.
+pub fn Rooms.promising(self, allowed: Allowed, wanted: Int) -> Allowed? {
   claim every choice: Choice {
-    if @leaves(choice, @site_count, ample) {
+    if @admits(allowed, choice, wanted) {
       result is some(kept) and is_within(choice, kept, @site_count)
     }
   }
 
-  var allowed = all_twists
+  claim if result is some(kept) {
+    is_subset(kept, allowed) and @can_follow(kept, [0; max_sites], 0, wanted)
+  }
+
+  var kept = allowed
   for site in 0..@site_count {
     for twist in 0..max_twists {
-      allowed[site][twist] =
-        twist < @twist_counts[site] and @between[site][site][twist][twist] >= ample
+      kept[site][twist] = allowed[site][twist]
+        and twist < @twist_counts[site]
+        and @between[site][site][twist][twist] >= wanted
     }
   }
 
   for site in 0..@site_count {
-    invariant @narrows(all_twists, allowed)
+    invariant is_subset(kept, allowed) and @can_follow(kept, [0; max_sites], 0, wanted)
+    invariant every choice: Choice {
+      if @admits(allowed, choice, wanted) { is_within(choice, kept, @site_count) }
+    }
 
-    if not @narrow_around(edit allowed, site) { return none }
+    if not @narrow_around(edit kept, site, wanted) { return none }
   }
 
-  allowed
+  kept
 }
 
-// Rules out the twists that have ample room with none of this site's, and whatever follows from
+// Whether this choice's twist was allowed at each site that has since lost any.
+pub spec fn Rooms.was_allowed(self, choice: Choice, before: Allowed, after: Allowed) -> Bool {
+  every site in 0..@site_count {
+    every twist in 0..max_twists {
+      if before[site][twist] and not after[site][twist] { before[site][choice[site]] }
+    }
+  }
+}
+
+// Whether no choice with this much room has lost a twist. It needn't have been allowed everywhere:
+// just at the site that changed, and at those that have lost any.
+pub spec fn Rooms.narrows(
+  self,
+  before: Allowed,
+  after: Allowed,
+  changed: SiteIndex,
+  wanted: Int,
+) -> Bool {
+  is_subset(after, before) and every choice: Choice {
+    if @leaves(choice, @site_count, wanted)
+        and before[changed][choice[changed]]
+        and @was_allowed(choice, before, after) {
+      every site in 0..@site_count { after[site][choice[site]] == before[site][choice[site]] }
+    }
+  }
+}
+
+// Rules out the twists that have this much room with none of this site's, and whatever follows from
 // that (arc consistency). Returns false if that leaves a site with no twist.
-pub fn Rooms.narrow_around(self, edit allowed: Allowed, changed: SiteIndex) -> Bool {
+pub fn Rooms.narrow_around(self, edit allowed: Allowed, changed: SiteIndex, wanted: Int) -> Bool {
   proved require changed < @site_count
-  claim @narrows(old allowed, allowed)
-  claim result or every choice: Choice { not @admits(old allowed, choice) }
+  claim @narrows(old allowed, allowed, changed, wanted)
+  claim result or every choice: Choice {
+    if (old allowed)[changed][choice[changed]] and @was_allowed(choice, old allowed, allowed) {
+      not @leaves(choice, @site_count, wanted)
+    }
+  }
+
+  claim if result {
+    every site in 0..@site_count {
+      every twist in 0..@twist_counts[site] {
+        if site != changed and allowed[site][twist] {
+          @has_partner(old allowed, site, twist, changed, wanted)
+        }
+      }
+    }
+  }
 
   if not allowed[changed].has(true) { return false }
   for site in 0..@site_count {
-    if site == changed { continue }
-    var has_changed = false
-    for twist in 0..@twist_counts[site] {
-      if allowed[site][twist] and not @has_partner(allowed, site, twist, changed) {
-        allowed[site][twist] = false
-        has_changed = true
+    invariant @narrows(old allowed, allowed, changed, wanted)
+    invariant every done in 0..site {
+      every twist in 0..@twist_counts[done] {
+        if done != changed and allowed[done][twist] {
+          @has_partner(old allowed, done, twist, changed, wanted)
+        }
       }
     }
 
-    if has_changed and not @narrow_around(edit allowed, site) { return false }
+    if site == changed or not @drop_unpartnered(edit allowed, site, changed, wanted) { continue }
+    if not @narrow_around(edit allowed, site, wanted) { return false }
   }
 
   true
+}
+
+// Rules out this site's twists that have no partner at the other. Returns whether there were any.
+fn Rooms.drop_unpartnered(
+  self,
+  edit allowed: Allowed,
+  site: SiteIndex,
+  other: SiteIndex,
+  wanted: Int,
+) -> Bool {
+  proved require site < @site_count and other < @site_count and site != other
+  claim @narrows(old allowed, allowed, other, wanted)
+  claim every twist in 0..@twist_counts[site] {
+    if allowed[site][twist] { @has_partner(old allowed, site, twist, other, wanted) }
+  }
+
+  claim if result {
+    any twist in 0..max_twists { (old allowed)[site][twist] and not allowed[site][twist] }
+  }
+
+  var has_dropped = false
+  for twist in 0..@twist_counts[site] {
+    invariant every at in 0..max_sites {
+      every step in 0..max_twists {
+        allowed[at][step]
+          == ((old allowed)[at][step]
+            and (at != site
+              or step >= twist
+              or @has_partner(old allowed, site, step, other, wanted)))
+      }
+    }
+
+    invariant if has_dropped {
+      any done in 0..twist { (old allowed)[site][done] and not allowed[site][done] }
+    }
+
+    if allowed[site][twist] and not @has_partner(allowed, site, twist, other, wanted) {
+      allowed[site][twist] = false
+      has_dropped = true
+    }
+  }
+
+  has_dropped
 }
 
 fn Rooms.has_partner(
@@ -280,21 +394,23 @@ fn Rooms.has_partner(
   site: SiteIndex,
   twist: Twist,
   other: SiteIndex,
+  wanted: Int,
 ) -> Bool {
-  proved require site < @site_count and other < @site_count and site != other
-  claim result or every choice: Choice {
-    if @admits(allowed, choice) { choice[site] != twist }
+  claim result == any partner in 0..@twist_counts[other] {
+    allowed[other][partner] and @pair_room(site, twist, other, partner) >= wanted
   }
 
   for partner in 0..@twist_counts[other] {
-    room = if other < site {
-      @between[site][other][twist][partner]
-    } else {
-      @between[other][site][partner][twist]
-    }
-
-    if allowed[other][partner] and room >= ample { return true }
+    if allowed[other][partner] and @pair_room(site, twist, other, partner) >= wanted { return true }
   }
 
   false
+}
+
+fn Rooms.pair_room(self, site: SiteIndex, twist: Twist, other: SiteIndex, partner: Twist) -> Room {
+  if other < site {
+    @between[site][other][twist][partner]
+  } else {
+    @between[other][site][partner][twist]
+  }
 }
