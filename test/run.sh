@@ -37,3 +37,12 @@ test "$(ls large/inputs | wc -l)" -eq 98125
 # Crowded groups with many twists take seconds of CPU time, and not minutes.
 (ulimit -t 60; "$PROGRAM" write "$(dirname "$0")/naphthalene.family" -t "$examples/gaussian.gjf" -o crowded > summary)
 grep -qx '939 written, 762 set aside as too crowded' summary
+
+# Output that's lost has the same exit code for both commands.
+if [ -e /dev/full ]; then
+  exit_code() { "$PROGRAM" "$@" > /dev/full 2> errors && echo 0 || echo $?; }
+  test "$(exit_code list "$examples/anthraquinone.family")" = 3
+  test "$(exit_code write "$examples/anthraquinone.family" -t "$examples/gaussian.gjf" -o saved)" = 3
+  grep -q '^molfam: saved is complete, but its totals were lost' errors
+  diff -r dyes saved
+fi
