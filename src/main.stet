@@ -83,8 +83,12 @@ fn write(family_file: cli.File, options: WriteOptions) {
     fail Failure.write_failed("can't write {options.out}: {e.operator_message()}")
   }
 
-  Console.print(count_line(tally.written + tally.set_aside, all))
-  Console.print("{tally.written} written, {tally.set_aside} set aside as too crowded")
+  io.with_stdout(add => {
+    add("{count_line(tally.written + tally.set_aside, all)}\n")
+    add("{tally.written} written, {tally.set_aside} set aside as too crowded\n")
+  }) catch e {
+    fail Failure.write_failed("{options.out} is complete, but its totals were lost: {e.unquoted()}")
+  }
 }
 
 fn count_line(distinct: Int, all: Arrangements) -> Text {
