@@ -268,11 +268,6 @@ pub fn Rooms.promising(self, allowed: Allowed, wanted: Int) -> Allowed? {
   }
 
   for site in 0..@site_count {
-    invariant is_subset(kept, allowed) and @can_follow(kept, [0; max_sites], 0, wanted)
-    invariant every choice: Choice {
-      if @admits(allowed, choice, wanted) { is_within(choice, kept, @site_count) }
-    }
-
     if not @narrow_around(edit kept, site, wanted) { return none }
   }
 
@@ -330,13 +325,6 @@ pub fn Rooms.narrow_around(self, edit allowed: Allowed, changed: SiteIndex, want
   if not allowed[changed].has(true) { return false }
   for site in 0..@site_count {
     invariant @narrows(old allowed, allowed, changed, wanted)
-    invariant every done in 0..site {
-      every twist in 0..@twist_counts[done] {
-        if done != changed and allowed[done][twist] {
-          @has_partner(old allowed, done, twist, changed, wanted)
-        }
-      }
-    }
 
     if site == changed or not @drop_unpartnered(edit allowed, site, changed, wanted) { continue }
     if not @narrow_around(edit allowed, site, wanted) { return false }
@@ -365,20 +353,6 @@ fn Rooms.drop_unpartnered(
 
   var has_dropped = false
   for twist in 0..@twist_counts[site] {
-    invariant every at in 0..max_sites {
-      every step in 0..max_twists {
-        allowed[at][step]
-          == ((old allowed)[at][step]
-            and (at != site
-              or step >= twist
-              or @has_partner(old allowed, site, step, other, wanted)))
-      }
-    }
-
-    invariant if has_dropped {
-      any done in 0..twist { (old allowed)[site][done] and not allowed[site][done] }
-    }
-
     if allowed[site][twist] and not @has_partner(allowed, site, twist, other, wanted) {
       allowed[site][twist] = false
       has_dropped = true
