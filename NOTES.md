@@ -6,6 +6,18 @@
   case. If one group puts two hydrogens on a site's N or O, only the one nearest to X gets the
   quarter against that N's or O's other neighbors. We'd give it to both, but kept it, since the
   owner asked that no other limit change.
+- **Should a group's twist depend on the order of its atoms?** A methoxy group that lists an
+  out-of-plane H before its C counts as flat with that C 0.55 Å out of the ring's plane. README.md
+  says how to list it. We could measure from the off-line atom that's nearest to the bond, which
+  would change what 0 and 180 mean for some groups.
+- **Should long bonds to metals count?** An axial Cl that's 2.36 Å from In is beyond the 2.21 Å that
+  we take for a bond, so it's refused as a site, with a hint about angstroms. Covalent radii would
+  accept it, and would change a few limits around metals.
+- **Should a group's own geometry be checked?** An OH whose H is mistyped as 9.5 Å from its O, or
+  0.53 Å, is written with no warning. We could warn of a group that isn't all in one piece.
+- **Should a name that's too long for a file be shortened?** Past about 250 characters, the run
+  stops when it comes to that molecule, with exit code 3 and "the path or the operation is invalid",
+  and nothing is saved. We could number such files, or refuse the family before it starts.
 
 ## Rules that must always hold
 1. We never get the same molecule twice: no two outputs are related by the declared swaps, alone or
@@ -45,7 +57,9 @@
   site's atom. A linear group isn't twisted, so it counts as flat.
 - Elements outside the main groups, or past radium, have a van der Waals radius of 2 Å.
 - A group's name has only ASCII letters, digits and `_`, and names can't differ only by case.
-- A molecule whose name is too long for a file stops the run with exit code 3, and nothing is saved.
+- An empty output folder is replaced by the new one, and can lose its group's right to write.
+- A run that's killed leaves the hidden folder `.partial-tree-of-NAME`, until the next run to NAME.
+- If `write` can't print its totals, it exits with 3, and says that the folder is complete.
 - Crowding is judged before coordinates are rounded to six places. So in a file, a pair can be up to
   0.000002 Å inside its limit.
 - A template with no extension gives `.inp` files. Its line endings and encoding are kept.

@@ -8,7 +8,8 @@ duplicates, and writes a calculation input for each molecule, plus a catalog.
     tmp/molfam write examples/anthraquinone.family --template examples/gaussian.gjf --out tmp/dyes
 
 `list` prints each distinct arrangement, named by its groups in the order of the sites, and how many
-arrangements it stands for. `write` creates a folder, which has to be new or empty:
+arrangements it stands for. `write` creates a folder, which has to be new or empty, and can't be
+`.` or a link:
 
 | In the folder | |
 |-|-|
@@ -82,6 +83,9 @@ has. Any remaining tie is settled the same way on every run.
 If no combination leaves 20%, the groups take the twists that leave the most room at the tightest
 spot.
 
+A twist is measured by the group's first atom that's off the bond's line. **So list an atom that
+should lie in the plane first,** such as a methoxy group's C before its hydrogens.
+
 This is a rule of thumb, which doesn't promise the lowest conformer. No bond bends and no energy is
 computed, so these are starting geometries.
 
@@ -102,7 +106,8 @@ Proved:
   Its totals of written and set-aside molecules count just those.
 - No two of them share a name or a file, even on a disk that ignores case.
 
-Only tested: reading the family file, the command line and the closing messages.
+Only tested: reading the family file, the warning about a swap, the command line and the closing
+messages.
 
 ### What's in a file
 
@@ -138,14 +143,16 @@ Proved, of the distances that the program measures before it rounds the coordina
   less than the full one, wherever in the molecule the two are. Any other pair gets the quarter just
   if both were found to be bonded to the same site's atom.
 - Given the room that was measured for each twist, no combination leaves more at the tightest spot
-  than the chosen one does, in whole percents and up to the 20% to spare. So neither flatness nor a
-  hydrogen bond is ever bought with room.
+  than the one that the search finds, in whole percents and up to the 20% to spare. So it never buys
+  flatness or a hydrogen bond with room.
 - Given that room, and the flat twists and possible hydrogen bonds that were found, no combination
-  with 20% to spare beats the chosen one by the three counts.
+  with 20% to spare beats the search's by the three counts.
 
 Only tested:
-- The radii, turning a group by an angle, measuring a distance, and the percentage of room, apart
-  from whether it's under 100. Also that the pair that's picked is the furthest inside its limit.
+- The radii, the twists' angles, turning a group by one, measuring a distance, and the percentage of
+  room, apart from whether it's under 100. Also that the pair that's picked is the furthest inside
+  its limit.
+- That a molecule gets the very combination that the search finds, and how long the search takes.
 - Finding each site's atom, what's bonded to it, and the hydrogens on N or O. A slow model works out
   every limit again, and another test moves a hydrogen from a group to the skeleton and to a site,
   and compares its limits.
