@@ -66,6 +66,13 @@ test "mistakes in the skeleton and its sites" {
     == "5: sites a and b replace both ends of one bond"
 }
 
+test "a metal that holds a site can't be replaced" {
+  (a, b) = each((1, 2), (2, 1))
+  skeleton = "skeleton\nI 0 0 2.7\nHg 0 0 0\nC 0 0 -2.1"
+  expect complaint("{skeleton}\nsite a replaces {a}\nsite b replaces {b}")
+    == "6: sites a and b replace both ends of one bond"
+}
+
 test "mistakes in swaps" {
   expect complaint_about("swap (a c)") == "14: there's no site c"
   expect complaint_about("swap (a b)(b a)") == "14: site b is in this swap twice"

@@ -11,8 +11,8 @@ import re
 import subprocess
 
 HERE = pathlib.Path(__file__).parent
-NUMBERS = {"H": 1, "C": 6, "N": 7, "O": 8, "F": 9, "S": 16, "Cl": 17, "Br": 35, "I": 53}
-RADII = dict(H=1.2, C=1.7, N=1.55, O=1.52, F=1.47, S=1.8, Cl=1.75, Br=1.85, I=1.98)
+NUMBERS = {"H": 1, "C": 6, "N": 7, "O": 8, "F": 9, "S": 16, "Cl": 17, "Br": 35, "I": 53, "Pt": 78}
+RADII = dict(H=1.2, C=1.7, N=1.55, O=1.52, F=1.47, S=1.8, Cl=1.75, Br=1.85, I=1.98, Pt=2.0)
 SYMBOLS = {str(number): symbol for symbol, number in NUMBERS.items()}
 ROUNDING = 1e-5
 TEMPLATE = "{{name}} {{formula}} {{atom_count}}\n\n{{charge}} {{multiplicity}}\n{{coordinates}}\n\n"
@@ -125,7 +125,8 @@ def check_group(family, site, group, placed, twist):
 
     own = first_side(placed)
     skeleton = family.skeleton.atoms
-    zero = first_side(atom for atom in skeleton if are_bonded(atom, site.anchor, skeleton))
+    neighbors = [atom for atom in skeleton if are_bonded(atom, site.anchor, skeleton)]
+    zero = first_side(neighbors + skeleton)
     angle = math.degrees(math.atan2(dot(cross(zero, own), axis), dot(zero, own))) if own else 180
     assert abs(math.remainder(angle - 180 - twist, 360)) < 0.001
     assert twist in [360 * step / family.twists for step in range(family.twists)]
@@ -261,7 +262,12 @@ example = (HERE.parent / "examples" / "anthraquinone.family").read_text()
 check_family("dyes", f"{example}\nclearance 0.88\n", 1701)
 
 # The numbers of distinct molecules are by Burnside's lemma.
-counts = {"amines": (6**3 + 2 * 6) // 3, "methanes": (7**4 + 11 * 7**2) // 12, "ammonium": 4**4}
+counts = {
+    "amines": (6**3 + 2 * 6) // 3,
+    "methanes": (7**4 + 11 * 7**2) // 12,
+    "ammonium": 4**4,
+    "platinum": 4**4,
+}
 for name, distinct in counts.items():
     text = (HERE / f"{name}.family").read_text()
     check_family(name, text, distinct)
