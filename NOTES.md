@@ -6,13 +6,6 @@
   case. If one group puts two hydrogens on a site's N or O, only the one nearest to X gets the
   quarter against that N's or O's other neighbors. We'd give it to both, but kept it, since the
   owner asked that no other limit change.
-- **Should a group's twist depend on the order of its atoms?** A methoxy group that lists an
-  out-of-plane H before its C counts as flat with that C 0.55 Å out of the ring's plane. README.md
-  says how to list it. We could measure from the off-line atom that's nearest to the bond, which
-  would change what 0 and 180 mean for some groups.
-- **Should long bonds to metals count?** An axial Cl that's 2.36 Å from In is beyond the 2.21 Å that
-  we take for a bond, so it's refused as a site, with a hint about angstroms. Covalent radii would
-  accept it, and would change a few limits around metals.
 - **Should a group's own geometry be checked?** An OH whose H is mistyped as 9.5 Å from its O, or
   0.53 Å, is written with no warning. We could warn of a group that isn't all in one piece.
 - **Should a name that's too long for a file be shortened?** Past about 250 characters, the run
@@ -37,6 +30,7 @@
    hydrogen stayed in the skeleton, came with its N or O in a group, or was put on a site. See the
    open question.
 10. A catalog row describes its own molecule and file, and no two molecules share a file.
+11. A site on a metal keeps every rule that other sites do.
 
 ## Other rules
 - Every group is tried at every site.
@@ -47,14 +41,15 @@
 - Two atoms are bonded if they're nearer than 0.6 times the sum of their van der Waals radii. A
   hydrogen is bonded only to the nearest such atom: one of the skeleton's if it's in the skeleton,
   and otherwise one of its group's, or its site's atom.
-- A site replaces an atom with one bond.
+- At and Ts count as halogens, and Og as a noble gas, so none of them is a metal.
 - A swap gets a warning unless each of the skeleton's atoms has a match: one of its element, bonded
   to the same elements, at the same distances from the swapped sites to within 0.15 Å. A hydrogen
   needs a match only if it's a site.
 - A group is bonded by its atom nearest to X, which has to be 0.5 to 3.5 Å away. That length is the
   same at every site.
 - At a twist of 0, the group's first atom off the bond's line is opposite the first neighbor of the
-  site's atom. A linear group isn't twisted, so it counts as flat.
+  site's atom. If no neighbor is off that line, as on a metal that has only long bonds, it's opposite
+  the skeleton's first atom that is. A linear group isn't twisted, so it counts as flat.
 - Elements outside the main groups, or past radium, have a van der Waals radius of 2 Å.
 - A group's name has only ASCII letters, digits and `_`, and names can't differ only by case.
 - An empty output folder is replaced by the new one, and can lose its group's right to write.

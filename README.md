@@ -43,6 +43,11 @@ a file that can't be read, and 3 if the output can't be written.
     twists 12             # optional: even steps around each bond, from 1 to 36
     clearance 0.65        # optional, and 0.65 if it's left out: see below
 
+A site replaces an atom with one bond, or a ligand on a metal: if the atom has no bond, and its
+nearest atom is a metal at most 3.0 Å away, that metal is the site's atom. Of equally near atoms, the
+first listed is taken. A metal is any element but H, B, C, N, O, Si, P, S, As, Se, Te, the halogens
+and the noble gases. This only finds the site's atom, and makes no bond for any other rule.
+
 Combinations of the swaps are found for you. One that doesn't fit the coordinates is obeyed, with a
 warning.
 
@@ -127,8 +132,8 @@ Only tested:
 - The elements' symbols, the digits of a coordinate, working out a formula, and how the twists and
   the crowded pair are worded.
 
-test/check_geometry.py rechecks every file and row of four families, with none of the program's
-code. They have chiral groups, charges, bent skeletons, and sites on C, N and O.
+test/check_geometry.py rechecks every file and row of five families, with none of the program's
+code. They have chiral groups, charges, bent skeletons, and sites on C, N, O and Pt.
 
 ### Crowding and twists
 

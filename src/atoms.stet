@@ -93,6 +93,10 @@ fn listed_radius(wanted: Str) -> F64? {
 
 pub fn Atom.is_hydrogen(self) -> Bool { @element == 1 }
 
+const nonmetals = "H B C N O Si P S As Se Te F Cl Br I At Ts He Ne Ar Kr Xe Rn Og"
+
+pub fn Atom.is_metal(self) -> Bool { not nonmetals.words().has(symbol(@element)) }
+
 pub fn Atom.radius(self) -> F64 { radii[@element - 1] }
 
 pub fn Atom.distance(self, other: Atom) -> F64 { (@position - other.position).length() }

@@ -3,6 +3,11 @@ import ./atoms { Atom, label, neighbors }
 import ./frames { Frame }
 import ./mistakes { Mistake }
 
+const longest_bond_to_metal = 3.0
+
+// Lengths that are equal as the file gives them can differ by this much as floats.
+const rounding = 1e-9
+
 // Atoms are given by their positions in the skeleton's list.
 pub type Site {
   pub readonly name: Text,
@@ -15,9 +20,11 @@ pub fn Site.new(name: Str, skeleton: [Atom], replaced: Int) -> Site {
   require 0 <= replaced < skeleton.size
 
   bonded = neighbors(skeleton, replaced)
-  anchor = bonded.first() else fail Mistake(
-    "{label(skeleton, replaced)} isn't bonded to any atom; coordinates have to be in angstroms"
-  )
+  anchor = bonded.first()
+    else holding_metal(skeleton, replaced)
+    else fail Mistake(
+      "{label(skeleton, replaced)} isn't bonded to any atom; coordinates have to be in angstroms"
+    )
 
   if bonded.size > 1 {
     fail Mistake(
@@ -30,4 +37,14 @@ pub fn Site.new(name: Str, skeleton: [Atom], replaced: Int) -> Site {
     + skeleton.map(atom => atom.position)
   bond = Frame(skeleton[anchor].position, skeleton[replaced].position, landmarks)
   Site { name, replaced, anchor, bond }
+}
+
+// A metal can hold a ligand from too far away to count as a bond. It has to be the ligand's nearest
+// atom, or the first of the nearest.
+fn holding_metal(skeleton: [Atom], ligand: Int) -> Int? {
+  var distances = skeleton.map(atom => atom.distance(skeleton[ligand]))
+  distances[ligand] = F64.infinity()
+  reach = min(try distances.min(), longest_bond_to_metal) + rounding
+  nearest = try distances.find_where(distance => distance <= reach)
+  if skeleton[nearest].is_metal() { nearest } else { none }
 }

@@ -17,7 +17,7 @@ site b replaces 6
 site c replaces 7
 site ammine replaces 9
 twists 6
-clearance 0.92
+clearance 0.85
 
 group H
   X  0 0 0
