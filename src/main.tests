@@ -361,3 +361,35 @@ test "a skeleton in bohrs is refused" with scenarios {
     }
   })
 }
+
+// It has seven lines, and no groups yet.
+const methane = """
+  skeleton
+    C  0      0      0
+    H  0.629  0.629  0.629
+    H  0.629 -0.629 -0.629
+    H -0.629  0.629 -0.629
+    H -0.629 -0.629  0.629
+  site a replaces 2
+  """
+
+test "a mistyped group is listed and written, with a warning" with scenarios {
+  start = "molfam: warning: dyes:11: group hydroxyl may be mistyped:"
+  (x, warning) = each(
+    (0.917, ""),
+    (9.17, "{start} H2 isn't joined to X by a chain of bonds\n"),
+    (0.417, "{start} O1 and H2 are only 0.523 Å apart\n"),
+  )
+  family = methane + hydrogen_group(1.09) + "group hydroxyl\nX 0 0 0\nO 0 0 1.42\nH {x} 0 1.736"
+  with_tool(() => {
+    expect write_result(family) == CommandResult {
+      stdout: "2 distinct of 2 arrangements\n2 written, 0 set aside as too crowded\n",
+      stderr: warning,
+    }
+
+    expect run_command("list dyes") == CommandResult {
+      stdout: "H\t1\nhydroxyl\t1\n",
+      stderr: "{warning}2 distinct of 2 arrangements\n",
+    }
+  })
+}
