@@ -55,7 +55,7 @@ fn read_family(file: cli.File) -> (Family, Arrangements) {
   text = read_file(file).utf8_lossy()
   family = families.parse(text) catch mistake { fail mistake_in(file, mistake) }
   all = family.arrangements() catch mistake { fail mistake_in(file, mistake) }
-  warn(file, warnings.about_swaps(family))
+  warn(file, warnings.about_family(family))
   (family, all)
 }
 

@@ -7,8 +7,10 @@ import ./templates { Template }
 // How much a distance may differ from its image's, in a skeleton that's only roughly symmetric.
 const tolerance = 0.15
 
+pub fn about_family(family: Family) -> List<Mistake> { about_swaps(family) }
+
 // A mistyped swap would drop real isomers as duplicates.
-pub fn about_swaps(family: Family) -> List<Mistake> {
+fn about_swaps(family: Family) -> List<Mistake> {
   family.swaps.filter(declared => not fits_skeleton(family, declared.swap)).map(declared => {
     Mistake("this swap isn't a symmetry of the skeleton's coordinates, so it may hide isomers")
       .on_line(declared.line)
