@@ -6,8 +6,6 @@
   case. If one group puts two hydrogens on a site's N or O, only the one nearest to X gets the
   quarter against that N's or O's other neighbors. We'd give it to both, but kept it, since the
   owner asked that no other limit change.
-- **Should a group's own geometry be checked?** An OH whose H is mistyped as 9.5 Å from its O, or
-  0.53 Å, is written with no warning. We could warn of a group that isn't all in one piece.
 - **Should a name that's too long for a file be shortened?** Past about 250 characters, the run
   stops when it comes to that molecule, with exit code 3 and "the path or the operation is invalid",
   and nothing is saved. We could number such files, or refuse the family before it starts.
@@ -47,6 +45,8 @@
   needs a match only if it's a site.
 - A group is bonded by its atom nearest to X, which has to be 0.5 to 3.5 Å away. That length is the
   same at every site.
+- A message about a group numbers its atoms from 1, leaving out X. Of several pairs that are too
+  near, the warning names the one whose later atom is listed first.
 - At a twist of 0, the group's first atom off the bond's line is opposite the first neighbor of the
   site's atom. If no neighbor is off that line, as on a metal that has only long bonds, it's opposite
   the skeleton's first atom that is. A linear group isn't twisted, so it counts as flat.

@@ -54,6 +54,16 @@ warning.
 A swap never changes a group's hand. **If you have chiral groups, declare only rotations,** since a
 mirror would count diastereomers as duplicates.
 
+`list` and `write` warn of a group, by its name and line, if either holds:
+
+- Two of its atoms are nearer than 0.3 times the sum of their van der Waals radii. Under 0.5 Å, the
+  group is refused.
+- One of its atoms isn't joined to X by a chain of bonds. A bond is shorter than 0.6 times that sum,
+  and X is taken for a carbon, which is always bonded to the atom nearest to it.
+
+A group gets one warning, which names the pair if both hold. It's still used, since a counter-ion may
+be meant. **This won't catch every typo,** such as one that leaves a bond at a wrong angle.
+
 ## The template
 
 Any text, with `{{coordinates}}` on a line of its own. It can also have `{{name}}`, `{{formula}}`,
@@ -111,8 +121,8 @@ Proved:
   Its totals of written and set-aside molecules count just those.
 - No two of them share a name or a file, even on a disk that ignores case.
 
-Only tested: reading the family file, the warning about a swap, the command line and the closing
-messages.
+Only tested: reading the family file, the warnings about swaps and groups, the command line and the
+closing messages.
 
 ### What's in a file
 

@@ -164,7 +164,7 @@ fn Family.add_group(edit self, statement: Statement) {
 
   [anchor] = statement.markers
     else fail Mistake("group {name} needs one X line, for where the skeleton's atom would be")
-  @groups.push(Group(name, charge, anchor, statement.atoms))
+  @groups.push(Group(name, statement.line, charge, anchor, statement.atoms))
 }
 
 fn parse_charge(words: [Text]) -> Int? {

@@ -8,13 +8,14 @@ const longest_bond = 3.5
 
 pub type Group {
   pub readonly name: Text,
+  pub readonly line: Int,  // in the family file
   pub readonly charge: Int,
   pub readonly atoms: List<Atom>,  // in the frame of the group's bond
   pub readonly root: Int,          // the atom that's bonded to the skeleton
 }
 
 // `anchor` is where the skeleton's atom would be, among the members' coordinates.
-pub fn Group.new(name: Str, charge: Int, anchor: Point, members: [Atom]) -> Group {
+pub fn Group.new(name: Str, line: Int, charge: Int, anchor: Point, members: [Atom]) -> Group {
   claim if succeeds { atoms.elements(result.atoms) == atoms.elements(members) }
 
   root = members.find_min_by(atom => (atom.position - anchor).length())
@@ -29,7 +30,7 @@ pub fn Group.new(name: Str, charge: Int, anchor: Point, members: [Atom]) -> Grou
   atoms.refuse_overlap(members)
   frame = Frame(anchor, members[root].position, members.map(atom => atom.position))
   local = members.map(atom => Atom { ..atom, position: frame.to_local(atom.position) })
-  Group { name, charge, atoms: local, root }
+  Group { name, line, charge, atoms: local, root }
 }
 
 // Whether all the atoms lie along the bond, so that a twist changes nothing.

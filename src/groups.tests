@@ -25,7 +25,7 @@ test "a placed group keeps its shape and hand, and points along the bond" (
   anchor = vectors.vec3(3.0, -7.0, 0.5)
   given = chiral_atoms()
   bond = Frame(anchor, anchor + direction * 1.09, [origin])
-  placed = Group("CHFCl", 0, origin, given).placed(bond, F64(twist))
+  placed = Group("CHFCl", 1, 0, origin, given).placed(bond, F64(twist))
 
   expect is_near((placed[1].position - (anchor + direction * 1.5)).length(), 0)
   expect is_near(signed_volume(placed), signed_volume(given))
@@ -38,7 +38,7 @@ test "a placed group keeps its shape and hand, and points along the bond" (
 }
 
 test "a twist starts opposite the site's landmark" {
-  hydroxyl = Group("OH", 0, origin, [atom("O", 1.4, 0, 0), atom("H", 1.7, 0.9, 0)])
+  hydroxyl = Group("OH", 1, 0, origin, [atom("O", 1.4, 0, 0), atom("H", 1.7, 0.9, 0)])
   bond = Frame(origin, vectors.vec3(0.0, 0.0, 1.0), [vectors.vec3(1.2, 0.0, -0.7)])
   expect hydroxyl.placed(bond, 0)[1].line() == atom("H", -0.9, 0, 1.7).line()
   expect hydroxyl.placed(bond, 90)[1].line() == atom("H", 0, -0.9, 1.7).line()
@@ -46,12 +46,12 @@ test "a twist starts opposite the site's landmark" {
 }
 
 test "a linear group fits a linear skeleton" {
-  cyano = Group("CN", 0, origin, [atom("C", 1.4, 0, 0), atom("N", 2.6, 0, 0)])
+  cyano = Group("CN", 1, 0, origin, [atom("C", 1.4, 0, 0), atom("N", 2.6, 0, 0)])
   bond = Frame(origin, vectors.vec3(-1.0, 0.0, 0.0), [vectors.vec3(1.2, 0.0, 0.0)])
   expect cyano.placed(bond, 30)[1].line() == atom("N", -2.6, 0, 0).line()
   expect cyano.is_linear()
 }
 
 test "a group has to be a bond's length from its anchor" {
-  expect Group("F", 0, origin, [atom("F", each(0.0, 9.0), 0, 0)]) fails Mistake { .. }
+  expect Group("F", 1, 0, origin, [atom("F", each(0.0, 9.0), 0, 0)]) fails Mistake { .. }
 }

@@ -1,13 +1,20 @@
 // Input that's allowed, but that would quietly spoil a family if it weren't meant.
-import ./atoms { Atom, Element }
+import vectors
+import ./atoms { Atom, Element, label }
 import ./families { Family }
+import ./groups { Group }
 import ./mistakes { Mistake }
 import ./templates { Template }
 
 // How much a distance may differ from its image's, in a skeleton that's only roughly symmetric.
 const tolerance = 0.15
 
-pub fn about_family(family: Family) -> List<Mistake> { about_swaps(family) }
+// As a fraction of two atoms' van der Waals radii together.
+const shortest_likely_bond = 0.3
+
+pub fn about_family(family: Family) -> List<Mistake> {
+  about_swaps(family) + family.groups.filter_map(about_group)
+}
 
 // A mistyped swap would drop real isomers as duplicates.
 fn about_swaps(family: Family) -> List<Mistake> {
@@ -53,6 +60,40 @@ fn is_image(family: Family, swap: [Int], atom: Atom, image: Atom) -> Bool {
   }
 
   true
+}
+
+// A mistyped coordinate would waste every job that has this group.
+fn about_group(group: Group) -> Mistake? {
+  doubt = try (close_pair(group.atoms) else stray_atom(group))
+  Mistake("group {group.name} may be mistyped: {doubt}").on_line(group.line)
+}
+
+fn close_pair(members: [Atom]) -> Text? {
+  for index, atom in members {
+    for earlier, other in members[..index] {
+      distance = atom.distance(other)
+      if distance < shortest_likely_bond * (atom.radius() + other.radius()) {
+        pair = "{label(members, earlier)} and {label(members, index)}"
+        return "{pair} are only {distance.to_fixed(3)} Å apart"
+      }
+    }
+  }
+
+  none
+}
+
+fn stray_atom(group: Group) -> Text? {
+  // X is at the origin of the group's frame. It's taken for a carbon that's bonded to the root.
+  with_x = group.atoms + [Atom { element: 6, position: vectors.vec3(0.0, 0.0, 0.0) }]
+  var is_joined = List.filled(with_x.size, false)
+  var pending: List<Int> = [group.atoms.size, group.root]
+  while pending.pop() is some(index) {
+    if is_joined[index] { continue }
+    is_joined[index] = true
+    pending += atoms.neighbors(with_x, index)
+  }
+
+  "{label(with_x, try is_joined.find(false))} isn't joined to X by a chain of bonds"
 }
 
 pub fn about_template(family: Family, template: Template) -> List<Mistake> {
