@@ -393,3 +393,16 @@ test "a mistyped group is listed and written, with a warning" with scenarios {
     }
   })
 }
+
+test "both hydrogens that a group puts on a site's N get the quarter off" with scenarios {
+  ammonia = """
+    skeleton
+      N  0     0      0
+      H  0     0      1.01
+      H  0.952 0     -0.337
+      H -0.476 0.825 -0.337
+    site a replaces 2
+    """
+  family = ammonia + hydrogen_group(1.01) + samples.two_hydrogens
+  expect outcomes("{family}\nclearance 0.75") == ["inputs/H.gjf", "inputs/H2.gjf"]
+}

@@ -32,6 +32,9 @@ pub const water = """
     Cl 0 0 1.7
   """
 
+// A group that protonates its site's atom.
+pub const two_hydrogens = "group H2 charge 1\nX 0 0 0\nH 0 0 1.01\nH 0.962 0 -0.34"
+
 pub const anthraquinone: Str = embed "../examples/anthraquinone.family"
 
 // Quinizarin, with a site at the hydrogen of each hydroxyl. It has no groups yet.
