@@ -163,7 +163,9 @@ test "no combination of twists beats the chosen one, or saves a molecule that's 
 
 test "every pair of groups on a dye's N or O has the model's limits and twists" {
   skeleton = each(samples.quinizarin, samples.aminoanthraquinone)
-  family = families.parse("{with_example_groups(skeleton)}\n{more_groups}\ntwists 6")
+  family = families.parse(
+    "{with_example_groups(skeleton)}\n{more_groups}\n{samples.two_hydrogens}\ntwists 6"
+  )
   expect_as_modeled(family, [each(0..family.groups.size), each(0..family.groups.size)])
 }
 
@@ -211,6 +213,53 @@ test "a hydrogen on N or O has the same limits in a group, in the skeleton and o
   }
 
   expect compared > 0
+}
+
+// An atom with three hydrogens and one other neighbor. Each of the four stays in the skeleton if
+// its part is 0, and otherwise comes in a group with the others of its part.
+fn tetrahedron(center: Str, neighbor: Str, parts: [Int]) -> Molecule {
+  corners = [
+    "H 0.57 0.57 0.57",
+    "H 0.58 -0.58 -0.58",
+    "H -0.59 0.59 -0.59",
+    "{neighbor} -0.8 -0.8 0.8",
+  ]
+  var skeleton: List<Text> = ["{center} 0 0 0"], groups = Map<Int, List<Text>>()
+  for at, corner in corners {
+    if parts[at] == 0 {
+      skeleton.push(corner)
+    } else {
+      groups.get_or_insert(parts[at], []).push(corner)
+    }
+  }
+
+  var text = ""
+  for part, lines in groups {
+    skeleton.push(lines[0])
+    text += "site {part} replaces {skeleton.size}\n"
+    text += "group {part}\nX 0 0 0\n{lines.reversed().join("\n")}\n"
+  }
+
+  family = families.parse("{text}skeleton\n{skeleton.join("\n")}")
+  build(family, List.filled_by(family.sites.size, site => Int(site)))
+}
+
+test "however an N's or O's hydrogens are shared among groups, each gets just one quarter off" {
+  parts = [each(0..3), each(0..3), each(0..3), each(0, 3)]
+  if parts == [0, 0, 0, 0] { return }  // A family needs a site.
+  around = tetrahedron(each("N", "O"), each("H", "C", "O", "Cl"), parts).members[1..]
+  for a in around {
+    for b in around.filter(other => other.site != a.site) {
+      expect crowding.limit(a, b, 1.0) == 0.75 * (a.atom.radius() + b.atom.radius())
+    }
+  }
+}
+
+test "on any other element, only a group's hydrogen that's nearest to X gets the quarter" {
+  [_, stayed, _, further, nearest] =
+    tetrahedron(each("C", "P", "Pt"), "F", [1, 1, 0, 0]).members else panic("it has five atoms")
+  expect crowding.limit(stayed, nearest, 1.0) == 0.75 * 2.4
+  expect crowding.limit(stayed, further, 1.0) == 2.4
 }
 
 fn twists_of(text: Str, chosen: [Int]) -> Text {

@@ -60,11 +60,13 @@ data Role {
 
 fn Role.new(family: Family, members: [Member], member: Member) -> Role {
   anchors = family.sites.map(site => family.skeleton[site.anchor])
+  holder = polar_holder(family, members, member)
   var bonded_sites = List<Int>()
   for site, anchor in anchors {
     is_bonded = if member.site is some(own) {
       group = members.filter(other => other.site == own)
-      anchors[own] == anchor and group.min_by(other => other.atom.distance(anchor)) == member
+      is_root = group.min_by(other => other.atom.distance(anchor)) == member
+      anchors[own] == anchor and (is_root or holder == anchor)
     } else if member.atom.element == 1 {
       others = family.skeleton.filter(atom => atom != member.atom)
       others.min_by(atom => atom.distance(member.atom)) == anchor
@@ -80,7 +82,7 @@ fn Role.new(family: Family, members: [Member], member: Member) -> Role {
     site: member.site,
     anchor: member.site.map(own => anchors[own]),
     bonded_sites,
-    is_polar: is_on_nitrogen_or_oxygen(family, members, member),
+    is_polar: holder is not none,
   }
 }
 
@@ -98,13 +100,14 @@ pub fn limits(family: Family, members: [Member]) -> List<List<F64?>> {
   roles.map(first => roles.map(second => limit_between(family, first, second)))
 }
 
-// Whether this is a hydrogen whose nearest atom, in its own part or at its anchor, is N or O.
-fn is_on_nitrogen_or_oxygen(family: Family, members: [Member], member: Member) -> Bool {
-  if member.atom.element != 1 { return false }
+// A hydrogen's nearest atom, in its own part or at its anchor, if that's N or O.
+fn polar_holder(family: Family, members: [Member], member: Member) -> Atom? {
+  if member.atom.element != 1 { return none }
   var around =
     members.filter(other => other.site == member.site and other != member).map(other => other.atom)
   if member.site is some(site) { around.push(family.skeleton[family.sites[site].anchor]) }
-  around.min_by(atom => atom.distance(member.atom))?.element is some(7 | 8)
+  nearest = try around.min_by(atom => atom.distance(member.atom))
+  if nearest.element is 7 | 8 { nearest } else { none }
 }
 
 fn is_flat(degrees: F64) -> Bool { degrees == 0.0 or degrees == 180.0 }

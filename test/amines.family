@@ -35,3 +35,7 @@ group OH
 group I
   X  0 0 0
   I  0 0 2.05
+group H2 charge 1  # Both are on the site's N.
+  X  0     0  0
+  H  0     0  1.01
+  H  0.962 0 -0.34

@@ -139,7 +139,12 @@ def close_pairs(family, parts):
         around = atoms + [site.anchor] if site else family.skeleton.atoms
         for atom in atoms:
             if site:
-                bonded = {site.anchor} if atom == nearest(atoms, site.anchor.at) else set()
+                is_on_anchor = atom == nearest(atoms, site.anchor.at) or (
+                    atom.symbol == "H"
+                    and site.anchor.symbol in ("N", "O")
+                    and are_bonded(atom, site.anchor, around)
+                )
+                bonded = {site.anchor} if is_on_anchor else set()
             else:
                 anchors = [other.anchor for other in family.sites]
                 bonded = {anchor for anchor in anchors if are_bonded(atom, anchor, around)}
@@ -263,7 +268,7 @@ check_family("dyes", f"{example}\nclearance 0.88\n", 1701)
 
 # The numbers of distinct molecules are by Burnside's lemma.
 counts = {
-    "amines": (6**3 + 2 * 6) // 3,
+    "amines": (7**3 + 2 * 7) // 3,
     "methanes": (7**4 + 11 * 7**2) // 12,
     "ammonium": 4**4,
     "platinum": 4**4,
