@@ -1,11 +1,6 @@
 # Notes
 
 ## Open questions about the spec
-- **Should rule 9 also hold for the quarter that two atoms get for being on the same site's atom?**
-  Against N and O, rule 9 always holds. Against other elements, that quarter breaks it in one rare
-  case. If one group puts two hydrogens on a site's N or O, only the one nearest to X gets the
-  quarter against that N's or O's other neighbors. We'd give it to both, but kept it, since the
-  owner asked that no other limit change.
 - **Should a name that's too long for a file be shortened?** Past about 250 characters, the run
   stops when it comes to that molecule, with exit code 3 and "the path or the operation is invalid",
   and nothing is saved. We could number such files, or refuse the family before it starts.
@@ -25,8 +20,7 @@
    README.md's three counts, whatever the order of the sites.
 8. Neither flatness nor a hydrogen bond ever breaks rule 5.
 9. Where a hydrogen on N or O has a limit against another atom, that limit is the same whether the
-   hydrogen stayed in the skeleton, came with its N or O in a group, or was put on a site. See the
-   open question.
+   hydrogen stayed in the skeleton, came with its N or O in a group, or was put on a site.
 10. A catalog row describes its own molecule and file, and no two molecules share a file.
 11. A site on a metal keeps every rule that other sites do.
 

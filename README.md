@@ -74,9 +74,11 @@ Any text, with `{{coordinates}}` on a line of its own. It can also have `{{name}
 Two atoms are too close if they're nearer than `clearance` times the sum of their van der Waals
 radii. The limit is a quarter less for two atoms bonded to the same site's atom, and between N or O
 and a hydrogen on N or O, whether that hydrogen is in the skeleton, comes with its N or O in a
-group, or is put on a site. The quarter comes off only once. Distances within the skeleton, or
-within a group and the atom that it's attached to, are yours: they have no such limit, and only have
-to be 0.5 Å.
+group, or is put on a site. The quarter comes off only once. A group's atom nearest to X counts as
+bonded to the site's atom, and so does every hydrogen that the group puts on a site's N or O.
+
+Distances within the skeleton, or within a group and the atom that it's attached to, are yours: they
+have no such limit, and only have to be 0.5 Å.
 
 ## Twists
 
@@ -173,7 +175,7 @@ Only tested:
   and compares its limits.
 - Finding the flat twists and the hydrogen bonds, and that the three counts are the ones above. The
   slow model tries every combination for 400 molecules, with up to four sites in any order, and for
-  72 more with sites on a dye's N or O.
+  98 more with sites on a dye's N or O.
 
 ### Saving
 

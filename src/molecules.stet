@@ -251,13 +251,17 @@ fn Pose.new(family: Family, site: SiteIndex, group: Group, degrees: F64) -> Pose
 
   var with_anchor = group.placed(family.sites[site].bond, degrees)
   with_anchor.push(family.skeleton[family.sites[site].anchor])
-  var members = List.filled_by(group.atoms.size, index => {
+  anchor_sites = sites_where(family, other => other.anchor == family.sites[site].anchor)
+  members = List.filled_by(group.atoms.size, index => {
     is_polar_hydrogen = crowding.is_polar_hydrogen(with_anchor, index)
-    Member { atom: with_anchor[index], site, is_polar_hydrogen }
+
+    // A hydrogen has only one bond, so a polar one can be on the anchor only if that's N or O.
+    is_on_anchor = index == group.root
+      or (is_polar_hydrogen and atoms.are_bonded(with_anchor, index, group.atoms.size))
+    beside: u8 = if is_on_anchor { anchor_sites } else { 0 }
+    Member { atom: with_anchor[index], site, beside, is_polar_hydrogen }
   })
 
-  members[group.root].beside =
-    sites_where(family, other => other.anchor == family.sites[site].anchor)
   Pose { degrees, members }
 }
 
