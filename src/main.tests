@@ -406,3 +406,37 @@ test "both hydrogens that a group puts on a site's N get the quarter off" with s
   family = ammonia + hydrogen_group(1.01) + samples.two_hydrogens
   expect outcomes("{family}\nclearance 0.75") == ["inputs/H.gjf", "inputs/H2.gjf"]
 }
+
+// Its longest molecule has a name of twice this many letters, and a dash.
+fn long_named(letters: Int) -> Text {
+  "{methane}\nsite b replaces 3\nswap (a b){hydrogen_group(1.09)}"
+    + "group {"F".repeat(letters)}\nX 0 0 0\nF 0 0 1.38"
+}
+
+test "a family with too long a file name is listed, but refused by write" with scenarios {
+  with_tool(() => {
+    expect write_result(long_named(126)) == CommandResult {
+      exit_code: 1,
+      stderr: "molfam: dyes:13: with this group on every site, a file's name would be 257 bytes, "
+        + "and the limit is 255; shorten the groups' names\n",
+    }
+
+    expect scenarios.read_file("out/catalog.csv") is none
+    listed = run_command("list dyes")
+    expect listed.exit_code == 0 and listed.stdout.lines().size == 3
+  })
+}
+
+test "a file's name can be exactly 255 bytes" with scenarios {
+  expect outcomes(long_named(125)).map(path => path.trim_prefix("inputs/").size) == [7, 131, 255]
+}
+
+test "a file name's length is in bytes, with the longer of its two extensions" with scenarios {
+  (extension, most_letters) = each(("in", 251), ("gjf", 251), ("input", 249), ("wejść", 247))
+  extra = each(0, 1)
+  with_tool(() => {
+    write_file("job.{extension}", template)
+    write_file("dyes", "{methane}\ngroup {"F".repeat(most_letters + extra)}\nX 0 0 0\nF 0 0 1.38")
+    expect run_command("write dyes -t job.{extension} -o out").exit_code == extra
+  })
+}
