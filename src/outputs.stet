@@ -64,6 +64,14 @@ pub spec fn path_for(name: [u8], extension: [u8], is_set_aside: Bool) -> [u8] {
   if is_set_aside { "set-aside/" + name + ".xyz" } else { "inputs/" + name + "." + extension }
 }
 
+// Whether a disk can hold each molecule's file name, be it written or set aside.
+pub spec fn file_names_fit(family: Family, all: Arrangements, extension: [u8]) -> Bool {
+  every each in all.outputs() {
+    path_for(family.name_of(each.groups), extension, false).size <= "inputs/".size + 255
+      and path_for(family.name_of(each.groups), extension, true).size <= "set-aside/".size + 255
+  }
+}
+
 // `extension` is for a calculation input's name.
 pub fn Output.new(
   family: Family,

@@ -21,6 +21,7 @@ pub fn save_family(
   template: Template,
   extension: Str,
 ) -> Tally {
+  proved require outputs.file_names_fit(family, all, extension)
   claim if succeeds { last add_files returned counted and counted == result }
 
   // A folder with anything in it is refused, since it may hold finished calculations.
