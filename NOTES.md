@@ -1,9 +1,7 @@
 # Notes
 
 ## Open questions about the spec
-- **Should a name that's too long for a file be shortened?** Past about 250 characters, the run
-  stops when it comes to that molecule, with exit code 3 and "the path or the operation is invalid",
-  and nothing is saved. We could number such files, or refuse the family before it starts.
+None.
 
 ## Rules that must always hold
 1. We never get the same molecule twice: no two outputs are related by the declared swaps, alone or

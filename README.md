@@ -17,6 +17,9 @@ arrangements it stands for. `write` creates a folder, which has to be new or emp
 | `set-aside/NAME.xyz` | A molecule that stayed too crowded, with the pair named on its title line |
 | `catalog.csv` | For every molecule: groups, count, formula, charge, multiplicity, twists, file and any crowded pair |
 
+If any molecule's file name would be over 255 bytes, with the input's extension or with `.xyz`,
+`write` refuses the family before it builds or creates anything. Shorten the groups' names.
+
 It exits with 0 even if molecules were set aside, 1 for a mistake in a file, 2 for a wrong option or
 a file that can't be read, and 3 if the output can't be written.
 
@@ -122,6 +125,8 @@ Proved:
 - `write` hands over a file for each of them once, and then a catalog with a row for each, in order.
   Its totals of written and set-aside molecules count just those.
 - No two of them share a name or a file, even on a disk that ignores case.
+- The check of file names refuses a family just if one of them would be over 255 bytes, with either
+  extension, and `write` never starts to save such a family.
 
 Only tested: reading the family file, the warnings about swaps and groups, the command line and the
 closing messages.

@@ -7,6 +7,7 @@ import ./arrangements { Arrangements }
 import ./families { Family }
 import ./listing
 import ./mistakes { Mistake }
+import ./outputs
 import ./saving
 import ./templates
 import ./warnings
@@ -75,6 +76,10 @@ fn write(family_file: cli.File, options: WriteOptions) {
   warn(options.template, warnings.about_template(family, template))
 
   extension = input_extension("{options.template}")
+  outputs.refuse_long_names(family, all, extension) catch mistake {
+    fail mistake_in(family_file, mistake)
+  }
+
   tally = saving.save_family(options.out.path(), family, all, template, extension) catch e {
     if e.code == "exists" {
       fail Failure.write_failed("{options.out} already exists; name a new or empty folder")

@@ -1,10 +1,16 @@
 // What's written for one molecule: its file, and its row of the catalog.
+part proofs/outputs
+
 import ./arrangements { Arrangements, Distinct }
 import ./atoms
 import ./crowding { Clash }
 import ./families { Family }
+import ./mistakes { Mistake }
 import ./molecules { Molecule }
+import ./symmetry
 import ./templates { Template }
+
+const max_file_name_bytes = 255
 
 pub type Contents = input(List<u8>) | set_aside(xyz: Text, reason: Text)
 
@@ -69,6 +75,24 @@ pub spec fn file_names_fit(family: Family, all: Arrangements, extension: [u8]) -
   every each in all.outputs() {
     path_for(family.name_of(each.groups), extension, false).size <= "inputs/".size + 255
       and path_for(family.name_of(each.groups), extension, true).size <= "set-aside/".size + 255
+  }
+}
+
+pub fn refuse_long_names(family: Family, all: Arrangements, extension: Str) {
+  proved require all.group_count == family.groups.size
+  claim succeeds == file_names_fit(family, all, extension)
+
+  longest = family.groups.find_max_by(group => group.name.size) else panic("a family has a group")
+  proof longest_name_is_listed(family, all, longest)
+
+  // Each group's name is followed by a dash or the dot.
+  group = family.groups[longest]
+  size = all.symmetry.site_count * (group.name.size + 1) + max(extension.size, "xyz".size)
+  if size > max_file_name_bytes {
+    fail Mistake(
+      "with this group on every site, a file's name would be {size} bytes, "
+        + "and the limit is {max_file_name_bytes}; shorten the groups' names"
+    ).on_line(group.line)
   }
 }
 
