@@ -7,7 +7,6 @@ import ./crowding { Clash }
 import ./families { Family }
 import ./mistakes { Mistake }
 import ./molecules { Molecule }
-import ./symmetry
 import ./templates { Template }
 
 const max_file_name_bytes = 255

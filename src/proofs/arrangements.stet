@@ -239,8 +239,6 @@ proof fn lists_join_up(all: Arrangements, middle: Int, to: Int) {
 pub proof fn output_is_an_arrangement(all: Arrangements, at: Int) {
   require 0 <= at < all.outputs().size
   claim all.has(all.outputs()[at].groups)
-
-  listed_are_the_kept(all, all.full_count)
 }
 
 pub proof fn outputs_differ(all: Arrangements, i: Int, j: Int) {

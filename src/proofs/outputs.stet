@@ -11,7 +11,6 @@ proof fn name_size_is_between(family: Family, chosen: [Int], least: Int, most: I
   }
 }
 
-// No swap changes an arrangement with one group on every site, so that's always an output.
 proof fn longest_name_is_listed(family: Family, all: Arrangements, longest: Int) {
   spec letters = family.group_name(longest).size
   spec size = all.symmetry.site_count * (letters + 1) - 1
@@ -29,8 +28,8 @@ proof fn longest_name_is_listed(family: Family, all: Arrangements, longest: Int)
     name_size_is_between(family, all.outputs()[at].groups, 0, letters)
   }
 
+  // No swap changes an arrangement with one group on every site, so that's always an output.
   everywhere = range_list(0, all.symmetry.site_count).map(_ => longest)
   arrangements.none_is_missing(all, everywhere)
-  prove every swap in all.symmetry.swaps { symmetry.swapped(everywhere, swap) == everywhere }
   name_size_is_between(family, everywhere, letters, letters)
 }
