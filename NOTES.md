@@ -1,7 +1,10 @@
 # Notes
 
 ## Open questions about the spec
-None.
+- **Should a group's other atoms count as bonded to the site's atom, if they're near enough?** If one
+  group puts both an H and a C on a site's N, the C has the full limit against that N's other
+  neighbors. So has a second H on a site's carbon. It errs toward setting a molecule aside, and
+  giving them the quarter would change some families' files.
 
 ## Rules that must always hold
 1. We never get the same molecule twice: no two outputs are related by the declared swaps, alone or
@@ -32,16 +35,19 @@ None.
   hydrogen is bonded only to the nearest such atom: one of the skeleton's if it's in the skeleton,
   and otherwise one of its group's, or its site's atom.
 - At and Ts count as halogens, and Og as a noble gas, so none of them is a metal.
+- A ligand that stays in the skeleton, too far from a site's metal to count as bonded, gets no
+  quarter off for being on that metal.
 - A swap gets a warning unless each of the skeleton's atoms has a match: one of its element, bonded
   to the same elements, at the same distances from the swapped sites to within 0.15 Å. A hydrogen
   needs a match only if it's a site.
 - A group is bonded by its atom nearest to X, which has to be 0.5 to 3.5 Å away. That length is the
-  same at every site.
+  same at every site. That atom counts as bonded to the site's, even if it's a hydrogen that's also
+  on one of its group's atoms.
 - A message about a group numbers its atoms from 1, leaving out X. Of several pairs that are too
   near, the warning names the one whose later atom is listed first.
 - At a twist of 0, the group's first atom off the bond's line is opposite the first neighbor of the
-  site's atom. If no neighbor is off that line, as on a metal that has only long bonds, it's opposite
-  the skeleton's first atom that is. A linear group isn't twisted, so it counts as flat.
+  site's atom. If no neighbor is off that line, as on a metal that has only long bonds, it's
+  opposite the skeleton's first atom that is. A linear group isn't twisted, so it counts as flat.
 - Elements outside the main groups, or past radium, have a van der Waals radius of 2 Å.
 - A group's name has only ASCII letters, digits and `_`, and names can't differ only by case.
 - An empty output folder is replaced by the new one, and can lose its group's right to write.
