@@ -1,16 +1,13 @@
 # Notes
 
 ## Open questions about the spec
-- **Should a group's other atoms count as bonded to the site's atom, if they're near enough?** If one
-  group puts both an H and a C on a site's N, the C has the full limit against that N's other
-  neighbors. So has a second H on a site's carbon. It errs toward setting a molecule aside, and
-  giving them the quarter would change some families' files.
+None.
 
 ## Rules that must always hold
 1. We never get the same molecule twice: no two outputs are related by the declared swaps, alone or
    in any combination.
-2. No molecule is missing: every arrangement is stood for by an output, and the numbers that the
-   outputs stand for add up to the full count.
+2. No molecule is missing: every chosen arrangement is stood for by exactly one output, and the
+   numbers that the outputs stand for add up to the number chosen.
 3. Each file has exactly the expected atoms: the skeleton's, less the replaced ones, and each
    chosen group's.
 4. A group keeps its shape and its hand, and points along its site's bond.
@@ -24,13 +21,26 @@
    hydrogen stayed in the skeleton, came with its N or O in a group, or was put on a site.
 10. A catalog row describes its own molecule and file, and no two molecules share a file.
 11. A site on a metal keeps every rule that other sites do.
+12. Every output meets every `takes` and `count` limit.
+13. Those limits never change a molecule: the same name has the same file and twists, with or
+    without them.
+14. A family with no `takes` or `count` gets the same list and files as before there were any, byte
+    for byte.
 
 ## Other rules
-- Every group is tried at every site.
-- Of related arrangements, the first is kept, going by the order of the sites and groups in the file.
+- Of related arrangements, the first that's chosen is kept, going by the order of the sites and
+  groups in the file.
+- A limit has to spell a name as its `group` or `site` line does, in the same case. `at` starts a
+  list of sites only before a `(`, so a group may be called `at`.
+- LEAST and MOST are digits, as many as you like, and may have a `+`. A LEAST above the number of
+  sites isn't a mistake in its line, but nothing is chosen.
+- The warnings are about the whole family, even a group that no chosen arrangement has. A family
+  with nothing chosen is refused before any warning.
+- The refusal of long names gives the size of the longest chosen file name, and the line of the
+  longest group in it.
 - A file lists the skeleton's remaining atoms in their order, and then each site's group. A crowded
   pair is numbered as in that file, and is the pair that's furthest inside its limit.
-- Molecules that are set aside stay in the catalog, and count toward the full count.
+- Molecules that are set aside stay in the catalog, and count toward the number chosen.
 - Two atoms are bonded if they're nearer than 0.6 times the sum of their van der Waals radii. A
   hydrogen is bonded only to the nearest such atom: one of the skeleton's if it's in the skeleton,
   and otherwise one of its group's, or its site's atom.
@@ -43,6 +53,9 @@
 - A group is bonded by its atom nearest to X, which has to be 0.5 to 3.5 Å away. That length is the
   same at every site. That atom counts as bonded to the site's, even if it's a hydrogen that's also
   on one of its group's atoms.
+- A group's other atoms don't count as bonded to the site's atom, however near they are, except for
+  hydrogens on a site's N or O. So if a group puts both an H and a C on a site's N, the C has the
+  full limit against that N's other neighbors.
 - A message about a group numbers its atoms from 1, leaving out X. Of several pairs that are too
   near, the warning names the one whose later atom is listed first.
 - At a twist of 0, the group's first atom off the bond's line is opposite the first neighbor of the
@@ -57,4 +70,5 @@
   0.000002 Å inside its limit.
 - A template with no extension gives `.inp` files. Its line endings and encoding are kept.
 - A family with charges gets a warning if the template has no `{{charge}}`.
-- A family whose full count doesn't fit in 63 bits is refused, and so is a coordinate beyond 10^8.
+- A family is refused if groups ^ sites doesn't fit in 63 bits, however few are chosen. So is a
+  coordinate beyond 10^8.
