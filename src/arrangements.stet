@@ -19,6 +19,18 @@ pub type Arrangements {
 // An arrangement that's kept, and how many it stands for, including itself.
 pub data Distinct { groups: List<Int>, stands_for: Int }
 
+// How many outputs there are, and how many arrangements they stand for.
+pub data Totals { distinct: Int = 0, stand_for: Int = 0 }
+
+pub spec fn Totals.are_of(self, outputs: [Distinct]) -> Bool {
+  @distinct == outputs.size and @stand_for == outputs.sum(each => each.stands_for)
+}
+
+pub fn Totals.add(edit self, outputs: [Distinct]) {
+  @distinct += outputs.size
+  @stand_for += outputs.sum(each => each.stands_for)
+}
+
 // Returns none if the full count doesn't fit in an Int.
 pub fn Arrangements.of(take site_symmetry: Symmetry, group_count: Int) -> Arrangements? {
   require group_count >= 1
@@ -131,40 +143,25 @@ fn Arrangements.kept(self, number: Int) -> Distinct? {
   Distinct { groups, stands_for: images.size }
 }
 
-// Returns the distinct arrangements whose numbers are in `from..to`, in order.
-fn Arrangements.distinct(self, from: Int, to: Int) -> List<Distinct> {
-  require 0 <= from <= to <= @full_count
-  claim result == @listed(from, to)
+// The outputs whose numbers are below this one.
+pub spec fn Arrangements.before(self, number: Int) -> [Distinct] { @listed(0, number) }
+
+// The distinct arrangements are found a few at a time, so that any family fits in memory. Returns
+// the next few from this number on, and the number that the next batch starts from.
+pub fn Arrangements.batch(self, from: Int) -> (List<Distinct>, Int) {
+  require 0 <= from < @full_count
+  claim from < result.1 <= @full_count
+  claim @before(from) + result.0 == @before(result.1)
+  claim @before(result.1).is_prefix_of(@outputs())
 
   var found = List<Distinct>()
+  to = from + min(batch_size, @full_count - from)
   for number in from..to {
     if @kept(number) is some(arrangement) { found.push(arrangement) }
   }
 
-  found
-}
-
-// The outputs that come before this batch.
-pub spec fn Arrangements.before_batch(self, index: Int) -> [Distinct] {
-  @listed(0, min(index * batch_size, @full_count))
-}
-
-// The distinct arrangements are found a few at a time, so that any family fits in memory.
-pub fn Arrangements.batch_count(self) -> Int {
-  claim result >= 0 and @before_batch(0) == [] and @before_batch(result) == @outputs()
-
-  @full_count.ceil_div(batch_size)
-}
-
-pub fn Arrangements.batch(self, index: Int) -> List<Distinct> {
-  require 0 <= index < @batch_count()
-  claim @before_batch(index) + result == @before_batch(index + 1)
-  claim @before_batch(index + 1).is_prefix_of(@outputs())
-
-  from = index * batch_size
-  to = from + min(batch_size, @full_count - from)
   proof lists_join_up(self, to, @full_count)
-  @distinct(from, to)
+  (found, to)
 }
 
 spec fn Arrangements.number_of(self, arrangement: Distinct) -> Int {

@@ -1,9 +1,20 @@
 import random
 import ./symmetry { SiteCount, Swap }
 
+fn every_batch(all: Arrangements) -> List<Distinct> {
+  var joined = List<Distinct>(), from = 0
+  while from < all.full_count {
+    (batch, next) = all.batch(from)
+    joined += batch
+    from = next
+  }
+
+  joined
+}
+
 fn outputs(site_count: SiteCount, declared: [Swap], group_count: Int) -> List<Distinct> {
   all = Arrangements.of(Symmetry(site_count, declared), group_count) else panic("it's small")
-  all.distinct(0, all.full_count)
+  every_batch(all)
 }
 
 test "benzene has ortho, meta and para isomers" {
@@ -27,7 +38,7 @@ test "the largest count that fits works to its end, and a larger one is refused"
   mirror = Symmetry(8, [[7, 6, 5, 4, 3, 2, 1, 0]])
   expect Arrangements.of(mirror, 235) is none
   all = Arrangements.of(mirror, 234) else panic("it fits")
-  expect all.distinct(all.full_count - 2, all.full_count)
+  expect all.batch(all.full_count - 2).0
     == [Distinct { groups: List.filled(8, 233), stands_for: 1 }]
 }
 
@@ -70,14 +81,14 @@ test "matches crossing off by hand" (
 }
 
 test "the batches join up into the whole list" {
-  all = Arrangements.of(Symmetry(6, [[1, 0, 2, 3, 4, 5]]), each(1, 4, 5)) else panic("it's small")
-  var joined = List<Distinct>()
-  for index in 0..all.batch_count() { joined += all.batch(index) }
-  expect joined == all.distinct(0, all.full_count)
+  declared: List<Swap> = [[1, 0, 2, 3, 4, 5]]
+  group_count = each(1, 4, 5)
+  expect outputs(6, declared, group_count) == by_hand(6, declared, group_count)
 }
 
 test "the largest family's batches run from its first arrangement to its last" {
   all = Arrangements.of(Symmetry(8, []), 234) else panic("it fits")
-  expect all.batch(0).first()?.groups == List.filled(8, 0)
-  expect all.batch(all.batch_count() - 1).last()?.groups == List.filled(8, 233)
+  expect all.batch(0).0.first()?.groups == List.filled(8, 0)
+  (last, next) = all.batch(all.full_count - 1000)
+  expect last.last()?.groups == List.filled(8, 233) and next == all.full_count
 }

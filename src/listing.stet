@@ -1,28 +1,29 @@
 // Prints a family's distinct arrangements, with how many each stands for.
 import io
-import ./arrangements { Arrangements, Distinct }
+import ./arrangements { Arrangements, Distinct, Totals }
 import ./families { Family }
 
 spec fn lines(family: Family, list: [Distinct]) -> [u8] {
   list.flat_map(each => family.name_of(each.groups) + "\t" + signed_decimal(each.stands_for) + "\n")
 }
 
-// Returns how many arrangements it printed.
-pub fn print(family: Family, all: Arrangements) -> Int {
+pub fn print(family: Family, all: Arrangements) -> Totals {
   claim if succeeds { io.printed() == lines(family, all.outputs()) }
-  claim if succeeds { result == all.outputs().size }
+  claim if succeeds { result.are_of(all.outputs()) }
 
-  var count = 0
-  for index in 0..all.batch_count() {
-    invariant io.printed() == lines(family, all.before_batch(index))
-    invariant count == all.before_batch(index).size
+  var totals = Totals {}, from = 0
+  while from < all.full_count {
+    invariant 0 <= from <= all.full_count
+    invariant io.printed() == lines(family, all.before(from))
+    invariant totals.are_of(all.before(from))
 
-    batch = all.batch(index)
+    (batch, next) = all.batch(from)
     print_batch(family, batch)
-    count += batch.size
+    totals.add(batch)
+    from = next
   }
 
-  count
+  totals
 }
 
 fn print_batch(family: Family, batch: [Distinct]) {

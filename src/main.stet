@@ -3,7 +3,7 @@ import cli
 import file_trees
 import io
 import system
-import ./arrangements { Arrangements }
+import ./arrangements { Arrangements, Totals }
 import ./families { Family }
 import ./listing
 import ./mistakes { Mistake }
@@ -62,11 +62,11 @@ fn read_family(file: cli.File) -> (Family, Arrangements) {
 
 fn list(family_file: cli.File) {
   (family, all) = read_family(family_file)
-  distinct = listing.print(family, all) catch e {
+  totals = listing.print(family, all) catch e {
     fail Failure.write_failed("the list is incomplete: {e.unquoted()}")
   }
 
-  io.print_error(count_line(distinct, all))
+  io.print_error(count_line(totals))
 }
 
 fn write(family_file: cli.File, options: WriteOptions) {
@@ -89,15 +89,15 @@ fn write(family_file: cli.File, options: WriteOptions) {
   }
 
   io.with_stdout(add => {
-    add("{count_line(tally.written + tally.set_aside, all)}\n")
+    add("{count_line(tally.totals)}\n")
     add("{tally.written} written, {tally.set_aside} set aside as too crowded\n")
   }) catch e {
     fail Failure.write_failed("{options.out} is complete, but its totals were lost: {e.unquoted()}")
   }
 }
 
-fn count_line(distinct: Int, all: Arrangements) -> Text {
-  "{distinct} distinct of {all.full_count} arrangements"
+fn count_line(totals: Totals) -> Text {
+  "{totals.distinct} distinct of {totals.stand_for} arrangements"
 }
 
 // The inputs are named like their template.

@@ -3,12 +3,12 @@ import csv
 import file_trees { TreeWriter }
 import parallel
 import system
-import ./arrangements { Arrangements }
+import ./arrangements { Arrangements, Totals }
 import ./families { Family }
 import ./outputs { Output }
 import ./templates { Template }
 
-pub data Tally { written: Int = 0, set_aside: Int = 0 }
+pub data Tally { written: Int = 0, set_aside: Int = 0, totals: Totals = Totals {} }
 
 spec fn Tally.counts(self, saved: [Output]) -> Bool {
   @set_aside == saved.count(output => output.is_set_aside) and @written + @set_aside == saved.size
@@ -68,20 +68,26 @@ fn add_files(
     add_file.calls.size == expected.size + 1 and add_file never failed
   }
 
-  claim if succeeds { result.counts(expected) }
+  claim if succeeds {
+    result.counts(expected) and result.totals.are_of(all.outputs())
+  }
 
   // No cell can start a spreadsheet formula, and rows without quotes suit awk and cut.
   var tally = Tally {}, catalog = csv.Writer.for_programs(',', line_ending: :lf)
   header = outputs.catalog_header(family)
   catalog.write_row(header)
-  for index in 0..all.batch_count() {
-    invariant add_file.calls.size == all.before_batch(index).size <= expected.size
-    invariant tally.counts(expected[..all.before_batch(index).size])
+  var from = 0
+  while from < all.full_count {
+    invariant 0 <= from <= all.full_count
+    invariant add_file.calls.size == all.before(from).size <= expected.size
+    invariant tally.counts(expected[..all.before(from).size])
+    invariant tally.totals.are_of(all.before(from))
     invariant is_plain(catalog)
-      and catalog.pending_text() == catalog_of(header, expected[..all.before_batch(index).size])
+      and catalog.pending_text() == catalog_of(header, expected[..all.before(from).size])
 
-    spec done = all.before_batch(index).size
-    batch = parallel.map(all.batch(index), each => Output(family, template, extension, each))
+    spec done = all.before(from).size
+    (found, next) = all.batch(from)
+    batch = parallel.map(found, each => Output(family, template, extension, each))
     prove batch == expected[done..done + batch.size]
     for at, output in batch {
       invariant add_file.calls.size == done + at
@@ -93,6 +99,9 @@ fn add_files(
       catalog.write_row(output.row)
       if output.is_set_aside { tally.set_aside += 1 } else { tally.written += 1 }
     }
+
+    tally.totals.add(found)
+    from = next
   }
 
   add_file(edit tree, "catalog.csv", catalog.take_text())
