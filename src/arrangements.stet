@@ -1,10 +1,12 @@
 // The arrangements of groups on sites, and which of them are distinct.
 //
-// An arrangement is the group at each site. Read as digits, those give it a number. Of the
-// arrangements that the symmetry relates, the one with the lowest number is kept, and stands for
-// them all. That can be told from the arrangement alone, so no memory of the others is needed.
+// An arrangement is the group at each site. Read as digits, those give it a number. It's chosen if
+// it meets every limit. Of the chosen arrangements that the symmetry relates, the one with the
+// lowest number is kept, and stands for them all. That can be told from the arrangement alone, so
+// no memory of the others is needed.
 part proofs/arrangements
 
+import ./limits { Limit, meets, meets_after_swap }
 import ./symmetry { Symmetry, fits, swapped }
 
 const batch_size = 1024
@@ -12,7 +14,8 @@ const batch_size = 1024
 pub type Arrangements {
   pub readonly symmetry: Symmetry,
   pub readonly group_count: Int,
-  pub readonly full_count: Int,
+  pub readonly full_count: Int,  // chosen or not
+  pub readonly limits: List<Limit>,
 }
   claim @group_count >= 1 and @full_count == @group_count.power(@symmetry.site_count)
 
@@ -32,18 +35,28 @@ pub fn Totals.add(edit self, outputs: [Distinct]) {
 }
 
 // Returns none if the full count doesn't fit in an Int.
-pub fn Arrangements.of(take site_symmetry: Symmetry, group_count: Int) -> Arrangements? {
+pub fn Arrangements.of(
+  take site_symmetry: Symmetry,
+  group_count: Int,
+  take given: List<Limit> = [],
+) -> Arrangements? {
   require group_count >= 1
   claim if result is some(made) {
-    made.group_count == group_count and identical(made.symmetry, old site_symmetry)
+    made.group_count == group_count
+      and identical(made.symmetry, old site_symmetry)
+      and made.limits == old given
   }
 
   full_count = try group_count.checked_pow(site_symmetry.site_count)
-  Arrangements { symmetry: site_symmetry, group_count, full_count }
+  Arrangements { symmetry: site_symmetry, group_count, full_count, limits: given }
 }
 
 pub spec fn Arrangements.has(self, groups: [Int]) -> Bool {
   fits(groups, @symmetry.site_count, @group_count)
+}
+
+pub spec fn Arrangements.chooses(self, groups: [Int]) -> Bool {
+  @has(groups) and meets(groups, @limits)
 }
 
 pub spec fn Arrangements.relates(self, from: [Int], to: [Int]) -> Bool {
@@ -66,13 +79,21 @@ spec fn Arrangements.numbered(self, number: Int) -> [Int] {
   digits_of(number, @symmetry.site_count, @group_count)
 }
 
-// The numbers of the arrangements that the swaps turn this one into, with repeats.
+spec fn Arrangements.is_chosen(self, number: Int) -> Bool { meets(@numbered(number), @limits) }
+
+pub spec fn Arrangements.chosen_count(self) -> Int {
+  range_list(0, @full_count).count(number => @is_chosen(number))
+}
+
+// The numbers of the chosen arrangements that the swaps turn this one into, with repeats.
 spec fn Arrangements.images(self, number: Int) -> [Int] {
-  @symmetry.swaps.map(swap => value_of(swapped(@numbered(number), swap), @group_count))
+  @symmetry.swaps
+    .filter(swap => meets(swapped(@numbered(number), swap), @limits))
+    .map(swap => value_of(swapped(@numbered(number), swap), @group_count))
 }
 
 spec fn Arrangements.keeps(self, number: Int) -> Bool {
-  every image in @images(number) { number <= image }
+  @is_chosen(number) and every image in @images(number) { number <= image }
 }
 
 // How many arrangements this one stands for, which is 0 if it isn't kept.
@@ -118,21 +139,25 @@ fn number_after_swap(groups: [Int], swap: [Int], base: Int) -> Int {
   number
 }
 
-// Returns the arrangement with this number, or none if it's a duplicate of an earlier one.
-fn Arrangements.kept(self, number: Int) -> Distinct? {
+// Returns this chosen arrangement, or none if it's a duplicate of an earlier one.
+fn Arrangements.kept(self, number: Int, take groups: List<Int>) -> Distinct? {
   require 0 <= number < @full_count
+  proved require groups == @numbered(number) and @is_chosen(number)
   claim (result is not none) == @keeps(number)
   claim if result is some(found) {
     found.groups == @numbered(number) and found.stands_for == @weight(number)
   }
 
-  groups = digits(number, @symmetry.site_count, @group_count)
   var images = Set<Int>()
   for at, swap in @symmetry.swaps {
-    invariant every done in 0..at {
-      images.has(@images(number)[done]) and number <= @images(number)[done]
+    invariant every done in @symmetry.swaps[..at] {
+      if meets(swapped(groups, done), @limits) {
+        images.has(value_of(swapped(groups, done), @group_count))
+          and number <= value_of(swapped(groups, done), @group_count)
+      }
     }
 
+    if not meets_after_swap(groups, swap, @limits) { continue }
     image = number_after_swap(groups, swap, @group_count)
     if image < number { return none }
     images.add(image)
@@ -154,10 +179,13 @@ pub fn Arrangements.batch(self, from: Int) -> (List<Distinct>, Int) {
   claim @before(from) + result.0 == @before(result.1)
   claim @before(result.1).is_prefix_of(@outputs())
 
+  unmoved = symmetry.identity(@symmetry.site_count)
   var found = List<Distinct>()
   to = from + min(batch_size, @full_count - from)
   for number in from..to {
-    if @kept(number) is some(arrangement) { found.push(arrangement) }
+    groups = digits(number, @symmetry.site_count, @group_count)
+    if not meets_after_swap(groups, unmoved, @limits) { continue }
+    if @kept(number, groups) is some(arrangement) { found.push(arrangement) }
   }
 
   proof lists_join_up(self, to, @full_count)
@@ -199,37 +227,41 @@ pub proof fn no_duplicates(all: Arrangements, i: Int, j: Int) {
   }
 }
 
-// Every arrangement is related to an output.
+// Every chosen arrangement is related to an output.
 pub proof fn none_is_missing(all: Arrangements, groups: [Int]) {
-  require all.has(groups)
+  require all.chooses(groups)
   claim any output in all.outputs() { all.relates(groups, output.groups) }
 
   listed_are_the_kept(all, all.full_count)
   list_covers(all, all.outputs(), groups)
 }
 
-// An output's count is the number of arrangements that are related to it.
+// An output's count is the number of chosen arrangements that are related to it.
 pub proof fn each_count_is_right(all: Arrangements, at: Int) {
   spec outputs = all.outputs()
 
   require 0 <= at < outputs.size
 
   claim outputs[at].stands_for == range_list(0, all.full_count)
-    .count(other => all.relates(outputs[at].groups, all.numbered(other)))
+    .count(other => all.is_chosen(other) and all.relates(outputs[at].groups, all.numbered(other)))
 
   number = all.number_of(outputs[at])
   listed_are_the_kept(all, all.full_count)
   digits_read_back(outputs[at].groups, all.group_count)
   prove every other in range_list(0, all.full_count) {
-    all.images(number).has(other) == all.relates(outputs[at].groups, all.numbered(other))
+    all.images(number).has(other)
+      == (all.is_chosen(other) and all.relates(outputs[at].groups, all.numbered(other)))
   } by {
     images_are_the_related(all, number, other)
   }
 }
 
-// The numbers that the outputs stand for add up to the full count.
+// The numbers that the outputs stand for add up to the number chosen, which with no limits is all.
 pub proof fn counts_add_up(all: Arrangements) {
-  claim all.outputs().sum(each => each.stands_for) == all.group_count.power(all.symmetry.site_count)
+  claim all.outputs().sum(each => each.stands_for) == all.chosen_count()
+  claim if all.limits.is_empty() {
+    all.chosen_count() == all.group_count.power(all.symmetry.site_count)
+  }
 
   listed_are_the_kept(all, all.full_count)
   weights_count_lowest(all, all.full_count)

@@ -12,8 +12,31 @@ fn every_batch(all: Arrangements) -> List<Distinct> {
   joined
 }
 
-fn outputs(site_count: SiteCount, declared: [Swap], group_count: Int) -> List<Distinct> {
-  all = Arrangements.of(Symmetry(site_count, declared), group_count) else panic("it's small")
+// A limit as the ticket words it, with a mark for each group and site that it names.
+data Count { least: Int, most: Int, groups: List<Bool>, sites: List<Bool> }
+
+fn Count.limit(self) -> Limit { Limit.counting(@least, @most, @groups, @sites) }
+
+fn Count.allows(self, groups: [Int]) -> Bool {
+  var count = 0
+  for site, group in groups {
+    if @sites[site] and @groups[group] { count += 1 }
+  }
+
+  @least <= count <= @most
+}
+
+fn outputs(
+  site_count: SiteCount,
+  declared: [Swap],
+  group_count: Int,
+  counts: [Count] = [],
+) -> List<Distinct> {
+  all = Arrangements.of(
+    Symmetry(site_count, declared),
+    group_count,
+    counts.map(count => count.limit()),
+  ) else panic("it fits")
   every_batch(all)
 }
 
@@ -43,7 +66,12 @@ test "the largest count that fits works to its end, and a larger one is refused"
 }
 
 // Crosses off duplicates as one would by hand, by applying the declared swaps again and again.
-fn by_hand(site_count: Int, declared: [Swap], group_count: Int) -> List<Distinct> {
+fn by_hand(
+  site_count: Int,
+  declared: [Swap],
+  group_count: Int,
+  counts: [Count] = [],
+) -> List<Distinct> {
   var all: List<List<Int>> = [[]]
   for _ in 0..site_count {
     all = all.flat_map(start => List.filled_by(group_count, group => start + [Int(group)]))
@@ -51,11 +79,12 @@ fn by_hand(site_count: Int, declared: [Swap], group_count: Int) -> List<Distinct
 
   var crossed_off = Set<List<Int>>(), found = List<Distinct>()
   for groups in all {
+    if not counts.all(count => count.allows(groups)) { continue }
     var waiting: List<List<Int>> = [groups], stands_for = 0
     while waiting.pop() is some(next) {
       if crossed_off.has(next) { continue }
       crossed_off.add(next)
-      stands_for += 1
+      if counts.all(count => count.allows(next)) { stands_for += 1 }
       for swap in declared { waiting.push(swap.map(site => next[site])) }
     }
 
@@ -78,6 +107,32 @@ test "matches crossing off by hand" (
   var declared = List.filled(swap_count - 1, symmetry.identity(site_count))
   for edit swap in declared { rng.shuffle(edit swap) }
   expect outputs(site_count, declared, group_count) == by_hand(site_count, declared, group_count)
+}
+
+fn random_count(edit rng: random.Rng, site_count: Int, group_count: Int) -> Count {
+  is_everywhere = rng.below(2) == 0
+  var groups = List<Bool>(), sites = List<Bool>()
+  for _ in 0..group_count { groups.push(rng.below(2) == 0) }
+  for _ in 0..site_count { sites.push(is_everywhere or rng.below(2) == 0) }
+  least = if rng.below(2) == 0 { 0 } else { rng.below(sites.count(is_named => is_named) + 1) }
+  Count { least, most: least + rng.below(4), groups, sites }
+}
+
+test "matches crossing off by hand, under 600 draws of overlapping and lopsided limits" {
+  set_time_limit(120s)
+  var rng = random.new(1), empty = 0
+  for _ in 0..600 {
+    site_count = SiteCount(1 + rng.below(5))
+    group_count = 2 + rng.below(3)
+    var declared = List.filled(rng.below(3), symmetry.identity(site_count)), counts = List<Count>()
+    for edit swap in declared { rng.shuffle(edit swap) }
+    for _ in 0..=rng.below(4) { counts.push(random_count(edit rng, site_count, group_count)) }
+    found = outputs(site_count, declared, group_count, counts)
+    expect found == by_hand(site_count, declared, group_count, counts)
+    if found.is_empty() { empty += 1 }
+  }
+
+  expect 50 < empty < 300
 }
 
 test "the batches join up into the whole list" {
