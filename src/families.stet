@@ -5,6 +5,8 @@ import ./arrangements { Arrangements }
 import ./atoms { Atom }
 import ./crowding { Clearance }
 import ./groups { Group }
+import ./limit_lines
+import ./limits { Limit }
 import ./mistakes { Mistake }
 import ./sites { Site }
 import ./statements { Statement }
@@ -21,6 +23,7 @@ pub type Family {
   pub readonly groups: List<Group> = [],
   pub readonly twist_count: TwistCount = 12,
   pub readonly clearance: Clearance = 0.65,
+  limits: List<Limit> = [],  // private, since they mustn't change how a molecule is built
 }
   // These keep the molecules' names apart.
   claim every group in @groups { is_plain_name(group.name) }
@@ -36,18 +39,33 @@ pub fn parse(text: Str) -> Family {
   var family = Family {}
 
   // Statements may come in any order, but sites need the skeleton, and swaps need every site.
-  for statement in statements.parse(text).sorted_by(each => Int(each.keyword)) {
+  parsed = statements.parse(text)
+  for statement in parsed.sorted_by(each => Int(each.keyword)) {
     family.add(statement) catch mistake { fail mistake.on_line(statement.line) }
   }
 
   if family.sites.is_empty() { fail Mistake("there's no `site` line") }
   if family.groups.is_empty() { fail Mistake("there's no `group` line") }
+
+  // Limits need every site and every group.
+  site_names = family.sites.map(site => site.name)
+  group_names = family.groups.map(group => group.name)
+  for statement in parsed {
+    limit = limit_lines.parse(statement, site_names, group_names) catch mistake {
+      fail mistake.on_line(statement.line)
+    }
+
+    if limit is some(given) { family.limits.push(given) }
+  }
+
   family
 }
 
 pub fn Family.arrangements(self) -> Arrangements {
   claim if succeeds {
-    result.group_count == @groups.size and result.symmetry.site_count == @sites.size
+    result.group_count == @groups.size
+      and result.symmetry.site_count == @sites.size
+      and result.limits == @limits
   }
 
   // The symmetry has the file's swaps and their combinations, and nothing else.
@@ -59,7 +77,7 @@ pub fn Family.arrangements(self) -> Arrangements {
   }
 
   site_symmetry = Symmetry(@sites.size, @swaps.map(declared => declared.swap))
-  Arrangements.of(site_symmetry, @groups.size)
+  Arrangements.of(site_symmetry, @groups.size, @limits)
     else fail Mistake("{@groups.size} groups on {@sites.size} sites are too many to count")
 }
 
@@ -106,6 +124,7 @@ fn Family.add(edit self, statement: Statement) {
     :site => @add_site(statement)
     :swap => @swaps.push(DeclaredSwap { line: statement.line, swap: parse_swap(statement, @sites) })
     :group => @add_group(statement)
+    :count => {}  // Limits are read last.
     :twists => @twist_count = parse_twist_count(statement)
     :clearance => @clearance = parse_clearance(statement)
   }
@@ -120,7 +139,8 @@ fn Family.set_skeleton(edit self, statement: Statement) {
 }
 
 fn Family.add_site(edit self, statement: Statement) {
-  [name, "replaces", digits] = statement.words else fail statement.misuse()
+  [name, "replaces", digits, ..] = statement.words else fail statement.misuse()
+  if statement.words[3..] is not [] | ["takes", ..] { fail statement.misuse() }
   number = digits.to_int() else fail statement.misuse()
   if @skeleton.is_empty() { fail Mistake("there's no skeleton for this site to be on") }
   if @sites.size == symmetry.max_sites {

@@ -57,7 +57,8 @@ test "mistakes in the skeleton and its sites" {
   expect complaint("site a replaces 1") == "1: there's no skeleton for this site to be on"
   expect complaint("skeleton\nX 0 0 0\nC 0 0 1") == "1: only a group can have an X"
   expect complaint_about("skeleton") == "14: `skeleton` is already on line 1"
-  expect complaint_about("site c 2") == "14: expected `site NAME replaces ATOM_NUMBER`"
+  expect complaint_about("site c 2")
+    == "14: expected `site NAME replaces ATOM_NUMBER [takes GROUP ...]`"
   expect complaint_about("site c replaces {each(0, 4)}")
     == "14: the skeleton's atoms are numbered from 1 to 3"
   expect complaint_about("site a replaces 3") == "14: there's already a site a"
@@ -89,6 +90,75 @@ test "mistakes in groups" {
   expect complaint_about("group F\nX 0 0 0") == "14: group F has no atoms"
   expect complaint_about("group F\nF 0 0 1")
     == "14: group F needs one X line, for where the skeleton's atom would be"
+}
+
+fn names_with(lines: Str) -> Text {
+  family = parse("{lines}\n{water}")
+  family.arrangements().batch(0).0.map(each => family.molecule_name(each.groups)).join(" ")
+}
+
+test names_with {
+  "count 0 to 1 of Cl"                                       => "H-H H-Cl"
+  "count 0 to 0 of Cl"                                       => "H-H"
+  "count +1 to 007 of Cl"                                    => "H-Cl Cl-Cl"
+  "count 2 to 99999999999999999999 of Cl H"                  => "H-H H-Cl Cl-Cl"
+  "count 1 to 1 of Cl at (a)"                                => "Cl-H Cl-Cl"
+  "count 1 to 1 of Cl at( b a ) # either"                    => "H-Cl"
+  "count 1 to 2 of Cl\ncount 0 to 0 of Cl at (b)"            => "Cl-H"
+  "count 2 to 2 of at\ngroup at\nX 0 0 0\nAt 0 0 2"          => "at-at"
+  "count 2 to 2 of at at (a b)\ngroup at\nX 0 0 0\nAt 0 0 2" => "at-at"
+}
+
+test "mistakes in what a site takes" {
+  (ending, message) = each(
+    ("takes H Br", "there's no group Br"),
+    ("takes cl", "there's no group cl"),
+    ("takes Cl H Cl", "group Cl is in this list twice"),
+    ("takes", "expected `site NAME replaces ATOM_NUMBER [takes GROUP ...]`"),
+    ("H Cl", "expected `site NAME replaces ATOM_NUMBER [takes GROUP ...]`"),
+  )
+  expect complaint(water.replace("replaces 3", "replaces 3 {ending}")) == "6: {message}"
+}
+
+test complaint_about {
+  "count 0 to 1 of Cl Br"         => "14: there's no group Br"
+  "count 0 to 1 of Cl H Cl"       => "14: group Cl is in this list twice"
+  "count 0 to 1 of Cl at (a c)"   => "14: there's no site c"
+  "count 0 to 1 of Cl at (b a b)" => "14: site b is in this list twice"
+  "count -1 to 1 of Cl"           => "14: -1 isn't a whole number from 0 up"
+  "count 0 to 1.5 of Cl"          => "14: 1.5 isn't a whole number from 0 up"
+  "count + to two of Cl"          => "14: + isn't a whole number from 0 up"
+  "count 2 to 1 of Cl"            => "14: the least, 2, is above the most, 1"
+  "count 10 to 009 of Cl"         => "14: the least, 10, is above the most, 009"
+  "count 0 to 1 of Cl\nH 0 0 0"   => "15: atoms belong right below a `skeleton` or `group` line"
+}
+
+test "counts too large for an Int are still compared" {
+  huge = "9".repeat(20)
+  expect complaint_about("count {huge}0 to {huge}1 of Cl") == "accepted"
+  expect complaint_about("count {huge}1 to {huge}0 of Cl").starts_with("14: the least")
+}
+
+test "malformed counts" {
+  rest = each(
+    "",
+    "1 of Cl",
+    "0 - 1 of Cl",
+    "0 to 1 Cl H",
+    "0 to 1 of",
+    "0 to 1 of at (a)",
+    "0 to 1 of (Cl)",
+    "0 to 1 of Cl at",
+    "0 to 1 of Cl at ()",
+    "0 to 1 of Cl at a b",
+    "0 to 1 of Cl H (a)",
+    "0 to 1 of Cl at (a",
+    "0 to 1 of Cl at (a))",
+    "0 to 1 of Cl at (a) H",
+    "0 to 1 of Cl at (a) at (b)",
+  )
+  expect complaint_about("count {rest}")
+    == "14: expected `count LEAST to MOST of GROUP ... [at (SITE ...)]`"
 }
 
 test "the twists and the clearance can be set, once each" {

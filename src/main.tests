@@ -440,3 +440,128 @@ test "a file name's length is in bytes, with the longer of its two extensions" w
     expect run_command("write dyes -t job.{extension} -o out").exit_code == extra
   })
 }
+
+// Adds `takes` to the sites that replace these atoms.
+fn taking(family: Str, lists: [(Int, Text)]) -> Text {
+  var text = "{family}\n"
+  for (atom, groups) in lists {
+    text = text.replace("replaces {atom}\n", "replaces {atom} takes {groups}\n")
+  }
+
+  text
+}
+
+fn list_result(family: Str) -> CommandResult {
+  write_file("dyes", family)
+  run_command("list dyes")
+}
+
+const benzene = """
+  skeleton
+    C  1.395  0     0
+    C  0.698  1.208 0
+    C -0.697  1.208 0
+    C -1.395  0     0
+    C -0.698 -1.208 0
+    C  0.698 -1.208 0
+    H  2.48   0     0
+    H  1.24   2.148 0
+    H -1.24   2.148 0
+    H -2.48   0     0
+    H -1.24  -2.148 0
+    H  1.24  -2.148 0
+  site 1 replaces 7
+  site 2 replaces 8
+  site 3 replaces 9
+  site 4 replaces 10
+  site 5 replaces 11
+  site 6 replaces 12
+  swap (1 2 3 4 5 6)
+  swap (2 6)(3 5)
+  group H
+    X 0 0 0
+    H 0 0 1.085
+  """
+
+const hydroxyl = "\ngroup OH\nX 0 0 0\nO 0 0 1.36\nH 0.917 0 1.676\n"
+
+test "133 anthraquinones have up to two of four substituents" with scenarios {
+  family = """
+    {samples.anthraquinone}
+    count 0 to 2 of OH NH2 OMe NO2
+    group NH2
+      X  0     0 0
+      N  0     0 1.38
+      H  0.875 0 1.885
+      H -0.875 0 1.885
+    group OMe
+      X 0      0    0
+      O 0      0    1.36
+      C 1.254  0    2.027
+      H 1.816  0.89 1.744
+      H 1.093  0    3.105
+      H 1.816 -0.89 1.744
+    """
+  with_tool(() => {
+    expect write_result(family) == CommandResult {
+      stdout: "133 distinct of 481 arrangements\n133 written, 0 set aside as too crowded\n",
+    }
+  })
+}
+
+test "with one hydroxyl fixed, the trihydroxybenzenes stand for 3, 6 and 1" with scenarios {
+  with_tool(() => {
+    expect list_result(taking(benzene, [(7, "OH")]) + hydroxyl + "count 3 to 3 of OH")
+      == CommandResult {
+        stdout: "OH-H-H-H-OH-OH\t3\nOH-H-H-OH-H-OH\t6\nOH-H-OH-H-OH-H\t1\n",
+        stderr: "3 distinct of 10 arrangements\n",
+      }
+  })
+}
+
+test "limits may overlap, and count only some sites" with scenarios {
+  family = taking(samples.anthraquinone, [(11, "OH H"), (14, "OH H"), (15, "OH H"), (18, "H")])
+    + "count 1 to 1 of OH NO2 at (1 2 3 4)\ncount 1 to 1 of NO2 OH at (5 6 7 8)\ncount 1 to 9 of OH"
+  with_tool(() => {
+    expect list_result(family).stdout == """
+      H-H-H-OH-H-H-OH-H\t3
+      H-H-H-OH-H-H-NO2-H\t3
+      H-H-H-OH-H-OH-H-H\t3
+      H-H-H-OH-H-NO2-H-H\t3
+      H-H-H-OH-OH-H-H-H\t1
+      H-H-OH-H-H-H-OH-H\t2
+      H-H-OH-H-H-H-NO2-H\t4
+      H-H-OH-H-H-OH-H-H\t2
+      H-H-OH-H-H-NO2-H-H\t4
+      OH-H-H-H-OH-H-H-H\t1
+
+      """
+  })
+}
+
+test "the order goes by the group lines, and not by a limit's list" with scenarios {
+  family = taking(benzene, [(7, "Cl F"), (10, "H")])
+    + "count 4 to 4 of H"
+    + one_atom_group("F", 1.35)
+    + one_atom_group("Cl", 1.74)
+  with_tool(() => {
+    expect list_result(family).stdout == """
+      F-H-H-H-H-F\t2
+      F-H-H-H-H-Cl\t4
+      F-H-H-H-F-H\t2
+      F-H-H-H-Cl-H\t4
+      Cl-H-H-H-H-Cl\t2
+      Cl-H-H-H-Cl-H\t2
+
+      """
+  })
+}
+
+test "a limit with an unknown group is refused, and nothing is created" with scenarios {
+  with_tool(() => {
+    refusal = CommandResult { exit_code: 1, stderr: "molfam: dyes:25: there's no group NH2\n" }
+    expect write_result("{benzene}\ncount 0 to 2 of OH NH2{hydroxyl}") == refusal
+    expect run_command("list dyes") == refusal
+    expect scenarios.read_file("out/catalog.csv") is none
+  })
+}

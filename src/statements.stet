@@ -8,9 +8,10 @@ const max_coordinate = 1e8
 
 pub table Keyword | has_atoms: Bool | repeats: Bool | usage: Str {
   skeleton        | true            | false         | "skeleton [charge NUMBER]"
-  site            | false           | true          | "site NAME replaces ATOM_NUMBER"
+  site            | false           | true          | "site NAME replaces ATOM_NUMBER [takes GROUP ...]"
   swap            | false           | true          | "swap (SITE SITE ...) ..."
   group           | true            | true          | "group NAME [charge NUMBER]"
+  count           | false           | true          | "count LEAST to MOST of GROUP ... [at (SITE ...)]"
   twists          | false           | false         | "twists COUNT"
   clearance       | false           | false         | "clearance FRACTION"
 }
