@@ -7,6 +7,7 @@
 part proofs/arrangements
 
 import ./limits { Limit, meets, meets_after_swap }
+import ./numbering { digits, digits_of, digits_read_back, number_reads_back, value_of }
 import ./symmetry { Symmetry, fits, swapped }
 
 const batch_size = 1024
@@ -63,18 +64,6 @@ pub spec fn Arrangements.relates(self, from: [Int], to: [Int]) -> Bool {
   any swap in @symmetry.swaps { swapped(from, swap) == to }
 }
 
-spec fn value_of(digits: [Int], base: Int) -> Int {
-  last = digits.last() else return 0
-  value_of(digits[..digits.size - 1], base) * base + last
-}
-
-spec fn digits_of(value: Int, size: Int, base: Int) -> [Int] {
-  decreases size
-  claim if size >= 0 and base >= 1 and value >= 0 { fits(result, size, base) }
-
-  if size <= 0 or base < 1 { [] } else { digits_of(value / base, size - 1, base) + [value % base] }
-}
-
 spec fn Arrangements.numbered(self, number: Int) -> [Int] {
   digits_of(number, @symmetry.site_count, @group_count)
 }
@@ -114,21 +103,6 @@ spec fn Arrangements.listed(self, from: Int, to: Int) -> [Distinct] {
 
 // All that a command should give for this family.
 pub spec fn Arrangements.outputs(self) -> [Distinct] { @listed(0, @full_count) }
-
-fn digits(value: Int, size: Int, base: Int) -> List<Int> {
-  require value >= 0, size >= 0, base >= 1
-  claim result == digits_of(value, size, base)
-
-  var found = List.filled(size, 0), rest = value
-  for at in reverse 0..size {
-    invariant digits_of(rest, at, base) + found[at..] == digits_of(value, size, base)
-
-    found[at] = rest % base
-    rest /= base
-  }
-
-  found
-}
 
 fn number_after_swap(groups: [Int], swap: [Int], base: Int) -> Int {
   claim result == value_of(swapped(groups, swap), base)

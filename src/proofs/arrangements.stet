@@ -1,23 +1,6 @@
 // Why each arrangement is stood for by exactly one that's kept.
 part of arrangements
 
-proof fn number_reads_back(value: Int, size: Int, base: Int) {
-  require size >= 0, base >= 1, 0 <= value < base.power(size)
-  decreases size
-  claim value_of(digits_of(value, size, base), base) == value
-
-  if size > 0 { number_reads_back(value / base, size - 1, base) }
-}
-
-proof fn digits_read_back(items: [Int], base: Int) {
-  require base >= 1, fits(items, items.size, base)
-  decreases items.size
-  claim 0 <= value_of(items, base) < base.power(items.size)
-  claim digits_of(value_of(items, base), items.size, base) == items
-
-  if items.size > 0 { digits_read_back(items[..items.size - 1], base) }
-}
-
 proof fn distinct_members_are_counted(members: [Int], limit: Int) {
   require limit >= 0,
     members.all_distinct(member => member),
