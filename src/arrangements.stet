@@ -8,6 +8,7 @@ part proofs/arrangements
 
 import ./limits { Limit, meets, meets_after_swap }
 import ./numbering { digits, digits_of, digits_read_back, number_reads_back, value_of }
+import ./search { Search }
 import ./symmetry { Symmetry, fits, swapped }
 
 const batch_size = 1024
@@ -154,16 +155,28 @@ pub fn Arrangements.batch(self, from: Int) -> (List<Distinct>, Int) {
   claim @before(result.1).is_prefix_of(@outputs())
 
   unmoved = symmetry.identity(@symmetry.site_count)
-  var found = List<Distinct>()
-  to = from + min(batch_size, @full_count - from)
-  for number in from..to {
+  var found = List<Distinct>(), number = from
+  var finder = Search(@symmetry.site_count, @group_count, @limits)
+  for _ in 0..batch_size {
+    if number == @full_count { break }
     groups = digits(number, @symmetry.site_count, @group_count)
-    if not meets_after_swap(groups, unmoved, @limits) { continue }
-    if @kept(number, groups) is some(arrangement) { found.push(arrangement) }
+    if meets_after_swap(groups, unmoved, @limits) {
+      if @kept(number, groups) is some(arrangement) { found.push(arrangement) }
+      number += 1
+    } else {
+      number = finder.first(number) else @full_count
+    }
   }
 
-  proof lists_join_up(self, to, @full_count)
-  (found, to)
+  proof lists_join_up(self, number, @full_count)
+  (found, number)
+}
+
+pub fn Arrangements.chooses_any(self) -> Bool {
+  claim result == (@outputs().size > 0)
+
+  var finder = Search(@symmetry.site_count, @group_count, @limits)
+  finder.first(0) is not none
 }
 
 spec fn Arrangements.number_of(self, arrangement: Distinct) -> Int {

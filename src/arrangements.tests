@@ -37,7 +37,9 @@ fn outputs(
     group_count,
     counts.map(count => count.limit()),
   ) else panic("it fits")
-  every_batch(all)
+  found = every_batch(all)
+  expect all.chooses_any() == (found.size > 0)
+  found
 }
 
 test "benzene has ortho, meta and para isomers" {
@@ -133,6 +135,52 @@ test "matches crossing off by hand, under 600 draws of overlapping and lopsided 
   }
 
   expect 50 < empty < 300
+}
+
+// Names these groups of the largest family's 234, and these of its 8 sites.
+fn among_234(
+  least: Int,
+  most: Int,
+  groups: [Int],
+  sites: [Int] = [0, 1, 2, 3, 4, 5, 6, 7],
+) -> Count {
+  Count {
+    least,
+    most,
+    groups: List.filled_by(234, group => groups.has(group)),
+    sites: List.filled_by(8, site => sites.has(site)),
+  }
+}
+
+test "a small part of the largest family is found, however it's limited" {
+  hydrogen = each(0, 100, 233)
+  others = List.filled_by(234, group => Int(group)).filter(group => group != hydrogen)
+  (counts, chosen): (List<Count>, Int) = each(
+    ([among_234(0, 1, others)], 1 + 8 * 233),
+    ([among_234(7, 8, [hydrogen])], 1 + 8 * 233),
+    (List.filled_by(8, site => among_234(1, 1, [hydrogen, 7], [site])), 256),
+    ([among_234(4, 8, [hydrogen]), among_234(4, 8, [7])], 70),
+    ([among_234(5, 8, [hydrogen]), among_234(3, 3, [7], [5, 6, 7])], 1),
+  )
+  found = outputs(8, [[7, 6, 5, 4, 3, 2, 1, 0]], 234, counts)
+  expect found.sum(each => each.stands_for) == chosen
+}
+
+test "limits that only clash together are found to choose nothing, even at the last site" {
+  counts: List<Count> = each(
+    [among_234(1, 1, [3], [7]), among_234(1, 1, [4], [7])],
+    [among_234(1, 1, [3], [7]), among_234(0, 0, [3])],
+    [among_234(5, 8, [3]), among_234(4, 8, [4])],
+    [among_234(9, 9, [3])],
+  )
+  expect outputs(8, [], 234, counts) == []
+}
+
+test "the batches join up under a limit" {
+  declared: List<Swap> = [[1, 2, 3, 4, 5, 0]]
+  groups: List<Bool> = [false, true, false, true, false]
+  counts = [Count { least: 1, most: 2, groups, sites: [true, false, true, true, false, true] }]
+  expect outputs(6, declared, 5, counts) == by_hand(6, declared, 5, counts)
 }
 
 test "the batches join up into the whole list" {

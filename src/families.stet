@@ -77,8 +77,10 @@ pub fn Family.arrangements(self) -> Arrangements {
   }
 
   site_symmetry = Symmetry(@sites.size, @swaps.map(declared => declared.swap))
-  Arrangements.of(site_symmetry, @groups.size, @limits)
+  all = Arrangements.of(site_symmetry, @groups.size, @limits)
     else fail Mistake("{@groups.size} groups on {@sites.size} sites are too many to count")
+  if not all.chooses_any() { fail Mistake("no arrangement meets the limits") }
+  all
 }
 
 // A molecule is named by its groups, in the order of the sites.

@@ -3,10 +3,17 @@ import ./symmetry { swapped }
 
 // Each group has a weight at each site, and an arrangement meets the limit if its weights add up to
 // between `least` and `most`.
-pub data Limit {
-  least: Int,
-  most: Int,
-  weights: List<List<Size>>,  // by site, and then by group
+pub type Limit {
+  pub readonly least: Int,
+  pub readonly most: Int,
+  pub readonly weights: List<List<Size>>,  // by site, and then by group
+  heaviest: List<Int>,  // the most that the sites from each one on can weigh, and then 0
+}
+
+pub fn Limit.new(least: Int, most: Int, take weights: List<List<Size>>) -> Limit {
+  var heaviest = List.filled(weights.size + 1, 0)
+  for site, row in reverse weights { heaviest[site] = heaviest[site + 1] + (row.max() else 0) }
+  Limit { least, most, weights, heaviest }
 }
 
 pub spec fn Limit.weight(self, site: Int, group: Int) -> Int {
@@ -46,10 +53,15 @@ fn Limit.total_after_swap(self, groups: [Int], swap: [Int]) -> Int {
   total
 }
 
+// Whether the limit may still be met, if the sites before this one weigh `so_far`.
+pub fn Limit.is_in_reach(self, site: Int, so_far: Int) -> Bool {
+  so_far <= @most and so_far + @heaviest[site] >= @least
+}
+
 // Limits how many of the marked sites have one of the marked groups.
 pub fn Limit.counting(least: Int, most: Int, groups: [Bool], sites: [Bool]) -> Limit {
   weights = sites.map(
     is_counted => groups.map(is_named => Size(if is_counted and is_named { 1 } else { 0 }))
   )
-  Limit { least, most, weights }
+  Limit(least, most, weights)
 }

@@ -565,3 +565,17 @@ test "a limit with an unknown group is refused, and nothing is created" with sce
     expect scenarios.read_file("out/catalog.csv") is none
   })
 }
+
+test "limits that choose nothing are refused, and nothing is created" with scenarios {
+  family = taking(benzene, [(7, "OH"), (10, "OH")]) + hydroxyl + "count 0 to 1 of OH"
+  with_tool(() => {
+    refusal = CommandResult {
+      exit_code: 1,
+      stderr: "molfam: dyes: no arrangement meets the limits\n",
+    }
+
+    expect write_result(family) == refusal
+    expect run_command("list dyes") == refusal
+    expect scenarios.read_file("out/catalog.csv") is none
+  })
+}

@@ -38,6 +38,21 @@ test "$(ls large/inputs | wc -l)" -eq 98125
 (ulimit -t 60; "$PROGRAM" write "$(dirname "$0")/naphthalene.family" -t "$examples/gaussian.gjf" -o crowded > summary)
 grep -qx '939 written, 762 set aside as too crowded' summary
 
+# A small part of a huge family is quick, whether it's limited from below, from above or by site.
+seventeen=$(dirname "$0")/seventeen.family
+list_quickly() { (ulimit -t 3; "$PROGRAM" list "$@" 2> summary); }
+list_quickly "$seventeen" > below
+echo '1873 distinct of 7297 arrangements' | diff - summary
+substituents=$(awk '$1 == "group" && $2 != "H" { printf " %s", $2 }' "$seventeen")
+sed "s/^count .*/count 0 to 2 of$substituents/" "$seventeen" > above.family
+list_quickly above.family | diff below -
+sed '/^count/d; s/^site .*/& takes H OH NO2/' "$seventeen" > takes.family
+list_quickly takes.family > list
+echo '1701 distinct of 6561 arrangements' | diff - summary
+
+"$PROGRAM" write "$seventeen" -t "$examples/gaussian.gjf" -o part > summary
+printf '1873 distinct of 7297 arrangements\n1750 written, 123 set aside as too crowded\n' | diff - summary
+
 # Output that's lost has the same exit code for both commands.
 if [ -e /dev/full ]; then
   exit_code() { "$PROGRAM" "$@" > /dev/full 2> errors && echo 0 || echo $?; }
