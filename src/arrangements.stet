@@ -179,6 +179,12 @@ pub fn Arrangements.chooses_any(self) -> Bool {
   finder.first(0) is not none
 }
 
+// Returns the first chosen arrangement that meets one more limit.
+pub fn Arrangements.first_meeting(self, extra: Limit) -> List<Int>? {
+  var finder = Search(@symmetry.site_count, @group_count, @limits + [extra])
+  digits(try finder.first(0), @symmetry.site_count, @group_count)
+}
+
 spec fn Arrangements.number_of(self, arrangement: Distinct) -> Int {
   value_of(arrangement.groups, @group_count)
 }

@@ -579,3 +579,23 @@ test "limits that choose nothing are refused, and nothing is created" with scena
     expect scenarios.read_file("out/catalog.csv") is none
   })
 }
+
+test "a long name that isn't chosen doesn't stop a family from being written" with scenarios {
+  with_tool(() => {
+    expect write_result(long_named(126) + "\ncount 1 to 2 of H") == CommandResult {
+      stdout: "2 distinct of 3 arrangements\n2 written, 0 set aside as too crowded\n",
+    }
+  })
+}
+
+test "the refusal of long names describes a molecule that's chosen" with scenarios {
+  with_tool(() => {
+    expect write_result(long_named(250) + "\ncount 1 to 2 of H") == CommandResult {
+      exit_code: 1,
+      stderr: "molfam: dyes:13: with this group on 1 site, a file's name would be 256 bytes, "
+        + "and the limit is 255; shorten the groups' names\n",
+    }
+
+    expect scenarios.read_file("out/catalog.csv") is none
+  })
+}

@@ -1,10 +1,9 @@
 // What's written for one molecule: its file, and its row of the catalog.
-part proofs/outputs
-
 import ./arrangements { Arrangements, Distinct }
 import ./atoms
 import ./crowding { Clash }
 import ./families { Family }
+import ./limits { Limit }
 import ./mistakes { Mistake }
 import ./molecules { Molecule }
 import ./templates { Template }
@@ -81,18 +80,28 @@ pub fn refuse_long_names(family: Family, all: Arrangements, extension: Str) {
   proved require all.group_count == family.groups.size
   claim succeeds == file_names_fit(family, all, extension)
 
-  longest = family.groups.find_max_by(group => group.name.size) else panic("a family has a group")
-  proof longest_name_is_listed(family, all, longest)
-
-  // Each group's name is followed by a dash or the dot.
-  group = family.groups[longest]
-  size = all.symmetry.site_count * (group.name.size + 1) + max(extension.size, "xyz".size)
-  if size > max_file_name_bytes {
-    fail Mistake(
-      "with this group on every site, a file's name would be {size} bytes, "
-        + "and the limit is {max_file_name_bytes}; shorten the groups' names"
-    ).on_line(group.line)
+  // The longer extension counts, and so does its dot.
+  ending = 1 + max(extension.size, "xyz".size)
+  var worst = first_longer_than(max_file_name_bytes - ending, family, all) else return
+  while first_longer_than(family.molecule_name(worst).size, family, all) is some(longer) {
+    worst = longer
   }
+
+  group = worst.max_by(each => family.groups[each].name.size) else panic("a family has a site")
+  count = worst.count(each => each == group)
+  place = if count == worst.size { "every site" } else { count.with_noun("site", "sites") }
+  size = family.molecule_name(worst).size + ending
+  fail Mistake(
+    "with this group on {place}, a file's name would be {size} bytes, "
+      + "and the limit is {max_file_name_bytes}; shorten the groups' names"
+  ).on_line(family.groups[group].line)
+}
+
+// Returns the first chosen arrangement whose name has more bytes than this.
+fn first_longer_than(bytes: Int, family: Family, all: Arrangements) -> List<Int>? {
+  // Each group weighs its name and a dash, which is one dash too many.
+  sizes = family.groups.map(group => Size(group.name.size + 1))
+  all.first_meeting(Limit(bytes + 2, Int.max_value(), List.filled(all.symmetry.site_count, sizes)))
 }
 
 // `extension` is for a calculation input's name.
