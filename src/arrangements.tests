@@ -176,6 +176,12 @@ test "limits that only clash together are found to choose nothing, even at the l
   expect outputs(8, [], 234, counts) == []
 }
 
+test "a clash is found among a limit for each of 234 groups" {
+  counts = List.filled_by(234, group => among_234(0, 1, [group]))
+    + [among_234(1, 1, [3], [7]), among_234(1, 1, [4], [7])]
+  expect outputs(8, [], 234, counts) == []
+}
+
 test "the batches join up under a limit" {
   declared: List<Swap> = [[1, 2, 3, 4, 5, 0]]
   groups: List<Bool> = [false, true, false, true, false]

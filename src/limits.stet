@@ -36,11 +36,11 @@ pub spec fn meets(groups: [Int], limits: [Limit]) -> Bool {
 pub fn meets_after_swap(groups: [Int], swap: [Int], limits: [Limit]) -> Bool {
   claim result == meets(swapped(groups, swap), limits)
 
-  limits.all(limit => limit.least <= limit.total_after_swap(groups, swap) <= limit.most)
+  limits.all(limit => limit.is_met_after_swap(groups, swap))
 }
 
-fn Limit.total_after_swap(self, groups: [Int], swap: [Int]) -> Int {
-  claim result == @total(0, swapped(groups, swap))
+pub fn Limit.is_met_after_swap(self, groups: [Int], swap: [Int]) -> Bool {
+  claim result == (@least <= @total(0, swapped(groups, swap)) <= @most)
 
   var total = 0
   for site, source in swap {
@@ -50,7 +50,7 @@ fn Limit.total_after_swap(self, groups: [Int], swap: [Int]) -> Int {
     total += @weights[site][groups[source]]
   }
 
-  total
+  @least <= total <= @most
 }
 
 // Whether the limit may still be met, if the sites before this one weigh `so_far`.
