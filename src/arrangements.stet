@@ -157,17 +157,25 @@ pub fn Arrangements.batch(self, from: Int) -> (List<Distinct>, Int) {
   unmoved = symmetry.identity(@symmetry.site_count)
   var found = List<Distinct>(), number = from
   var finder = Search(@symmetry.site_count, @group_count, @limits)
-  for _ in 0..batch_size {
+  for step in 0..batch_size {
+    invariant from <= number <= @full_count and found == @listed(from, number)
+    invariant finder.is_about(@symmetry.site_count, @group_count, @limits)
+    invariant step == 0 or from < number
+
     if number == @full_count { break }
     groups = digits(number, @symmetry.site_count, @group_count)
+    prove swapped(groups, unmoved) == groups
     if meets_after_swap(groups, unmoved, @limits) {
       if @kept(number, groups) is some(arrangement) { found.push(arrangement) }
       number += 1
     } else {
-      number = finder.first(number) else @full_count
+      next = finder.first(number) else @full_count
+      proof unchosen_are_not_listed(self, from, number, next)
+      number = next
     }
   }
 
+  proof lists_join_up(self, from, number)
   proof lists_join_up(self, number, @full_count)
   (found, number)
 }
@@ -176,13 +184,34 @@ pub fn Arrangements.chooses_any(self) -> Bool {
   claim result == (@outputs().size > 0)
 
   var finder = Search(@symmetry.site_count, @group_count, @limits)
-  finder.first(0) is not none
+  first = finder.first(0)
+  proof unchosen_are_not_listed(self, 0, 0, first else @full_count)
+  if first is some(number) {
+    proof none_is_missing(self, @numbered(number))
+  }
+
+  first is not none
 }
 
 // Returns the first chosen arrangement that meets one more limit.
 pub fn Arrangements.first_meeting(self, extra: Limit) -> List<Int>? {
+  claim if result is some(groups) {
+    @chooses(groups) and meets(groups, [extra])
+  } else {
+    every each in @outputs() { not meets(each.groups, [extra]) }
+  }
+
   var finder = Search(@symmetry.site_count, @group_count, @limits + [extra])
-  digits(try finder.first(0), @symmetry.site_count, @group_count)
+  first = finder.first(0)
+  prove every at in 0..@outputs().size {
+    if first is none { not meets(@outputs()[at].groups, [extra]) }
+  } by {
+    each_is_chosen(self, at)
+    digits_read_back(@outputs()[at].groups, @group_count)
+    prove if first is none { not finder.accepts(@number_of(@outputs()[at])) }
+  }
+
+  digits(try first, @symmetry.site_count, @group_count)
 }
 
 spec fn Arrangements.number_of(self, arrangement: Distinct) -> Int {
@@ -205,6 +234,29 @@ spec fn Arrangements.are_listed(self, list: [Distinct], from: Int, to: Int) -> B
         any each in list { @number_of(each) == number }
       }
     }
+}
+
+// Every output meets every limit.
+pub proof fn each_is_chosen(all: Arrangements, at: Int) {
+  require 0 <= at < all.outputs().size
+  claim all.chooses(all.outputs()[at].groups)
+
+  listed_are_the_kept(all, all.full_count)
+  digits_read_back(all.outputs()[at].groups, all.group_count)
+}
+
+// No chosen arrangement that's related to an output comes before it.
+pub proof fn each_is_first(all: Arrangements, at: Int, groups: [Int]) {
+  spec outputs = all.outputs()
+
+  require 0 <= at < outputs.size, all.chooses(groups), all.relates(outputs[at].groups, groups)
+
+  claim value_of(outputs[at].groups, all.group_count) <= value_of(groups, all.group_count)
+
+  listed_are_the_kept(all, all.full_count)
+  digits_read_back(outputs[at].groups, all.group_count)
+  digits_read_back(groups, all.group_count)
+  images_are_the_related(all, all.number_of(outputs[at]), value_of(groups, all.group_count))
 }
 
 // No two outputs are related by a symmetry.

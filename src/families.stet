@@ -68,6 +68,8 @@ pub fn Family.arrangements(self) -> Arrangements {
       and result.limits == @limits
   }
 
+  claim if succeeds { result.outputs().size > 0 }
+
   // The symmetry has the file's swaps and their combinations, and nothing else.
   claim if succeeds {
     (every declared in @swaps { symmetry.includes(result.symmetry.swaps, declared.swap) })

@@ -44,3 +44,17 @@ pub proof fn digits_read_back(items: [Int], base: Int) {
 
   if items.size > 0 { digits_read_back(items[..items.size - 1], base) }
 }
+
+pub proof fn first_digit_splits_off(first: Int, rest: Int, size: Int, base: Int) {
+  require size >= 0, 0 <= first < base, 0 <= rest < base.power(size)
+  decreases size
+  claim digits_of(first * base.power(size) + rest, size + 1, base)
+    == [first] + digits_of(rest, size, base)
+
+  if size > 0 {
+    value = first * base.power(size) + rest
+    prove value == (first * base.power(size - 1)) * base + rest
+    prove value / base == first * base.power(size - 1) + rest / base and value % base == rest % base
+    first_digit_splits_off(first, rest / base, size - 1, base)
+  }
+}

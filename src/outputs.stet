@@ -1,4 +1,6 @@
 // What's written for one molecule: its file, and its row of the catalog.
+part proofs/outputs
+
 import ./arrangements { Arrangements, Distinct }
 import ./atoms
 import ./crowding { Clash }
@@ -6,6 +8,7 @@ import ./families { Family }
 import ./limits { Limit }
 import ./mistakes { Mistake }
 import ./molecules { Molecule }
+import ./symmetry { swapped }
 import ./templates { Template }
 
 const max_file_name_bytes = 255
@@ -83,6 +86,7 @@ pub fn refuse_long_names(family: Family, all: Arrangements, extension: Str) {
   // The longer extension counts, and so does its dot.
   ending = 1 + max(extension.size, "xyz".size)
   var worst = first_longer_than(max_file_name_bytes - ending, family, all) else return
+  proof an_output_is_as_long(family, all, worst)
   while first_longer_than(family.molecule_name(worst).size, family, all) is some(longer) {
     worst = longer
   }
@@ -99,9 +103,31 @@ pub fn refuse_long_names(family: Family, all: Arrangements, extension: Str) {
 
 // Returns the first chosen arrangement whose name has more bytes than this.
 fn first_longer_than(bytes: Int, family: Family, all: Arrangements) -> List<Int>? {
+  proved require all.group_count == family.groups.size
+  claim if result is some(groups) {
+    all.chooses(groups) and family.name_of(groups).size > bytes
+  } else {
+    every each in all.outputs() { family.name_of(each.groups).size <= bytes }
+  }
+
   // Each group weighs its name and a dash, which is one dash too many.
   sizes = family.groups.map(group => Size(group.name.size + 1))
-  all.first_meeting(Limit(bytes + 2, Int.max_value(), List.filled(all.symmetry.site_count, sizes)))
+  is_longer = Limit(bytes + 2, Int.max_value(), List.filled(all.symmetry.site_count, sizes))
+  prove weighs_names(is_longer, family, all.symmetry.site_count)
+  prove every at in 0..all.outputs().size {
+    limits.meets(all.outputs()[at].groups, [is_longer])
+      == (family.name_of(all.outputs()[at].groups).size > bytes)
+  } by {
+    arrangements.each_is_chosen(all, at)
+    name_is_weighed(is_longer, family, all, all.outputs()[at].groups)
+  }
+
+  first = all.first_meeting(is_longer)
+  if first is some(groups) {
+    proof name_is_weighed(is_longer, family, all, groups)
+  }
+
+  first
 }
 
 // `extension` is for a calculation input's name.

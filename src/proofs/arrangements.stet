@@ -1,4 +1,4 @@
-// Why each arrangement is stood for by exactly one that's kept.
+// Why each chosen arrangement is stood for by exactly one that's kept.
 part of arrangements
 
 proof fn distinct_members_are_counted(members: [Int], limit: Int) {
@@ -67,14 +67,15 @@ proof fn images_are_in_range(all: Arrangements, number: Int) {
 
 proof fn images_are_the_related(all: Arrangements, a: Int, b: Int) {
   require 0 <= a < all.full_count, 0 <= b < all.full_count
-  claim all.images(a).has(b) == all.relates(all.numbered(a), all.numbered(b))
+  claim all.images(a).has(b) == (all.is_chosen(b) and all.relates(all.numbered(a), all.numbered(b)))
 
   swaps = all.symmetry.swaps
   number_reads_back(b, all.symmetry.site_count, all.group_count)
-  prove every at in 0..swaps.size {
-    (all.images(a)[at] == b) == (swapped(all.numbered(a), swaps[at]) == all.numbered(b))
+  prove every swap in swaps {
+    (value_of(swapped(all.numbered(a), swap), all.group_count) == b)
+      == (swapped(all.numbered(a), swap) == all.numbered(b))
   } by {
-    digits_read_back(swapped(all.numbered(a), swaps[at]), all.group_count)
+    digits_read_back(swapped(all.numbered(a), swap), all.group_count)
   }
 }
 
@@ -86,19 +87,25 @@ spec fn least(numbers: [Int]) -> Int {
   if numbers.size == 1 { last } else { min(least(numbers[..numbers.size - 1]), last) }
 }
 
-// The number of the arrangement that stands for this one.
-spec fn Arrangements.lowest(self, number: Int) -> Int { least(@images(number)) }
+// The number of the arrangement that stands for this one. If it isn't chosen, that's past them all.
+spec fn Arrangements.lowest(self, number: Int) -> Int {
+  if @is_chosen(number) { least(@images(number)) } else { @full_count }
+}
 
 proof fn lowest_is_kept(all: Arrangements, number: Int) {
-  require 0 <= number < all.full_count
+  require 0 <= number < all.full_count, all.is_chosen(number)
   claim 0 <= all.lowest(number) < all.full_count and all.keeps(all.lowest(number))
   claim all.relates(all.numbered(number), all.numbered(all.lowest(number)))
 
   lowest = all.lowest(number)
+  symmetry.identity_moves_nothing(all.numbered(number))
+  images_are_the_related(all, number, number)
   images_are_in_range(all, number)
   images_are_the_related(all, number, lowest)
   prove every image in all.images(lowest) { lowest <= image } by {
+    images_are_in_range(all, lowest)
     images_are_the_related(all, lowest, image)
+    images_are_the_related(all, number, image)
     relation_is_transitive(all, all.numbered(number), all.numbered(lowest), all.numbered(image))
   }
 }
@@ -126,7 +133,7 @@ proof fn kept_are_unrelated(all: Arrangements, a: [Int], b: [Int]) {
 }
 
 proof fn list_covers(all: Arrangements, list: [Distinct], groups: [Int]) {
-  require all.has(groups), all.are_listed(list, 0, all.full_count)
+  require all.chooses(groups), all.are_listed(list, 0, all.full_count)
   claim any each in list { all.relates(groups, each.groups) }
 
   number = value_of(groups, all.group_count)
@@ -143,7 +150,7 @@ proof fn stands_for_its_own(all: Arrangements, number: Int, other: Int) {
   claim (all.lowest(other) == number) == (all.keeps(number) and all.images(number).has(other))
 
   lowest = all.lowest(other)
-  lowest_is_kept(all, other)
+  if all.is_chosen(other) { lowest_is_kept(all, other) }
   images_are_the_related(all, number, other)
   if lowest == number {
     relation_is_symmetric(all, all.numbered(other), all.numbered(number))
@@ -191,10 +198,12 @@ proof fn weights_count_lowest(all: Arrangements, limit: Int) {
 proof fn every_lowest_is_in_range(all: Arrangements) {
   claim range_list(0, all.full_count).count(other => all.lowest(other) < 0) == 0
   claim range_list(0, all.full_count).count(other => all.lowest(other) < all.full_count)
-    == all.full_count
+    == all.chosen_count()
 
-  prove every other in 0..all.full_count { 0 <= all.lowest(other) < all.full_count } by {
-    lowest_is_kept(all, other)
+  prove every other in 0..all.full_count {
+    0 <= all.lowest(other) and (all.lowest(other) < all.full_count) == all.is_chosen(other)
+  } by {
+    if all.is_chosen(other) { lowest_is_kept(all, other) }
   }
 }
 
@@ -219,9 +228,12 @@ proof fn lists_join_up(all: Arrangements, middle: Int, to: Int) {
   if middle < to { lists_join_up(all, middle, to - 1) }
 }
 
-pub proof fn output_is_an_arrangement(all: Arrangements, at: Int) {
-  require 0 <= at < all.outputs().size
-  claim all.has(all.outputs()[at].groups)
+proof fn unchosen_are_not_listed(all: Arrangements, from: Int, middle: Int, to: Int) {
+  require 0 <= from <= middle <= to, every number in middle..to { not all.is_chosen(number) }
+  decreases to
+  claim all.listed(from, to) == all.listed(from, middle)
+
+  if middle < to { unchosen_are_not_listed(all, from, middle, to - 1) }
 }
 
 pub proof fn outputs_differ(all: Arrangements, i: Int, j: Int) {

@@ -147,3 +147,41 @@ proof fn combinations_are_closed(swaps: [Swap], steps: [Swap], site_count: Int) 
 
   prove every step in steps { includes(swaps, step) } by { identity_moves_nothing(step) }
 }
+
+proof fn sum_covers(swap: [Int], size: Int, weight: fn(Int) -> Int) {
+  require size >= 0, every site in 0..size { swap.has(site) }
+  require every site in swap { weight(site) >= 0 }
+  decreases size
+  claim range_list(0, size).sum(weight)
+    <= swap.sum(site => if site < size { weight(site) } else { 0 })
+
+  if size > 0 {
+    sum_covers(swap, size - 1, weight)
+    sum_gains(swap, size - 1, weight)
+  }
+}
+
+proof fn sum_gains(swap: [Int], last: Int, weight: fn(Int) -> Int) {
+  require every site in swap { weight(site) >= 0 }
+  decreases swap.size
+  claim swap.sum(site => if site < last + 1 { weight(site) } else { 0 })
+    >= swap.sum(site => if site < last { weight(site) } else { 0 })
+      + if swap.has(last) { weight(last) } else { 0 }
+
+  if swap.size > 0 { sum_gains(swap[..swap.size - 1], last, weight) }
+}
+
+// Each swap can be undone, so it keeps every item.
+pub proof fn swap_loses_nothing(all: Symmetry, swap: [Int], items: [Int], weight: fn(Int) -> Int) {
+  require includes(all.swaps, swap), items.size == all.site_count
+  require every item in items { weight(item) >= 0 }
+  claim swapped(items, swap).sum(weight) >= items.sum(weight)
+
+  if all.swaps.first_where(back => swapped(swap, back) == range_list(0, items.size)) is some(back) {
+    prove every site in 0..items.size {
+      swapped(swap, back)[site] == site and swap[back[site]] == site
+    }
+
+    sum_covers(swap, items.size, site => weight(items.get(site) else 0))
+  }
+}
