@@ -164,7 +164,6 @@ pub fn Arrangements.batch(self, from: Int) -> (List<Distinct>, Int) {
 
     if number == @full_count { break }
     groups = digits(number, @symmetry.site_count, @group_count)
-    prove swapped(groups, unmoved) == groups
     if meets_after_swap(groups, unmoved, @limits) {
       if @kept(number, groups) is some(arrangement) { found.push(arrangement) }
       number += 1
@@ -175,7 +174,6 @@ pub fn Arrangements.batch(self, from: Int) -> (List<Distinct>, Int) {
     }
   }
 
-  proof lists_join_up(self, from, number)
   proof lists_join_up(self, number, @full_count)
   (found, number)
 }
@@ -208,7 +206,6 @@ pub fn Arrangements.first_meeting(self, extra: Limit) -> List<Int>? {
   } by {
     each_is_chosen(self, at)
     digits_read_back(@outputs()[at].groups, @group_count)
-    prove if first is none { not finder.accepts(@number_of(@outputs()[at])) }
   }
 
   digits(try first, @symmetry.site_count, @group_count)

@@ -14,8 +14,9 @@ pub fn print(family: Family, all: Arrangements) -> Totals {
   var totals = Totals {}, from = 0
   while from < all.full_count {
     invariant 0 <= from <= all.full_count
-    invariant io.printed() == lines(family, all.before(from))
-    invariant totals.are_of(all.before(from))
+
+    // What's printed and counted is just the outputs before this batch.
+    invariant io.printed() == lines(family, all.before(from)) and totals.are_of(all.before(from))
 
     (batch, next) = all.batch(from)
     print_batch(family, batch)

@@ -51,10 +51,5 @@ pub proof fn first_digit_splits_off(first: Int, rest: Int, size: Int, base: Int)
   claim digits_of(first * base.power(size) + rest, size + 1, base)
     == [first] + digits_of(rest, size, base)
 
-  if size > 0 {
-    value = first * base.power(size) + rest
-    prove value == (first * base.power(size - 1)) * base + rest
-    prove value / base == first * base.power(size - 1) + rest / base and value % base == rest % base
-    first_digit_splits_off(first, rest / base, size - 1, base)
-  }
+  if size > 0 { first_digit_splits_off(first, rest / base, size - 1, base) }
 }

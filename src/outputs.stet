@@ -122,12 +122,7 @@ fn first_longer_than(bytes: Int, family: Family, all: Arrangements) -> List<Int>
     name_is_weighed(is_longer, family, all, all.outputs()[at].groups)
   }
 
-  first = all.first_meeting(is_longer)
-  if first is some(groups) {
-    proof name_is_weighed(is_longer, family, all, groups)
-  }
-
-  first
+  all.first_meeting(is_longer)
 }
 
 // `extension` is for a calculation input's name.

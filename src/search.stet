@@ -56,9 +56,7 @@ pub fn Search.first(edit self, from: Int) -> Int? {
 
     start = Start { site: 0, totals: List.filled(@tracked.size, 0) }
     answer = @first_ending(start, number)
-    prove every skipped in number..(answer else end) { not @accepts(skipped) } by {
-      prove not start.works_with(digits_of(skipped, @site_count, @group_count), @tracked)
-    }
+    prove every skipped in number..(answer else end) { not @accepts(skipped) }
 
     number = try answer
     groups = digits(number, @site_count, @group_count)
@@ -86,13 +84,10 @@ fn Search.first_ending(edit self, start: Start, from: Int) -> Int? {
   if @dead_ends.has(start) { return none }
 
   place_value = @group_count.pow(@site_count - start.site - 1)
-  prove end == @group_count * place_value and place_value >= 1
   for group in from / place_value..@group_count {
-    invariant @is_about(old @site_count, old @group_count, old @limits) and @tracked == old @tracked
     invariant start.fails_with(@tracked, size, @group_count, from, group * place_value)
 
     skipped = group * place_value
-    prove from < skipped + place_value <= end
     rest_from = max(from - skipped, 0)
     next = start.followed_by(group, @tracked)
     rest = if next is some(longer) { @first_ending(longer, rest_from) } else { none }

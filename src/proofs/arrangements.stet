@@ -99,11 +99,9 @@ proof fn lowest_is_kept(all: Arrangements, number: Int) {
 
   lowest = all.lowest(number)
   symmetry.identity_moves_nothing(all.numbered(number))
-  images_are_the_related(all, number, number)
   images_are_in_range(all, number)
   images_are_the_related(all, number, lowest)
   prove every image in all.images(lowest) { lowest <= image } by {
-    images_are_in_range(all, lowest)
     images_are_the_related(all, lowest, image)
     images_are_the_related(all, number, image)
     relation_is_transitive(all, all.numbered(number), all.numbered(lowest), all.numbered(image))

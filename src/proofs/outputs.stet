@@ -48,7 +48,6 @@ proof fn an_output_is_as_long(family: Family, all: Arrangements, chosen: [Int]) 
     family.name_of(swapped(chosen, swap)).size >= family.name_of(chosen).size
   } by {
     name_size_is_a_sum(family, chosen)
-    name_size_is_a_sum(family, swapped(chosen, swap))
     symmetry.swap_loses_nothing(
       all.symmetry,
       swap,

@@ -178,10 +178,6 @@ pub proof fn swap_loses_nothing(all: Symmetry, swap: [Int], items: [Int], weight
   claim swapped(items, swap).sum(weight) >= items.sum(weight)
 
   if all.swaps.first_where(back => swapped(swap, back) == range_list(0, items.size)) is some(back) {
-    prove every site in 0..items.size {
-      swapped(swap, back)[site] == site and swap[back[site]] == site
-    }
-
     sum_covers(swap, items.size, site => weight(items.get(site) else 0))
   }
 }
