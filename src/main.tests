@@ -407,6 +407,26 @@ test "both hydrogens that a group puts on a site's N get the quarter off" with s
   expect outcomes("{family}\nclearance 0.75") == ["inputs/H.gjf", "inputs/H2.gjf"]
 }
 
+test "methylammonium is written, from one group with both an H and a C on a site's N"
+    with scenarios {
+  family = """
+    skeleton
+      N  0     0      0
+      H  0     0      1.01
+      H  0.952 0     -0.337
+      H -0.476 0.825 -0.337
+    site a replaces 2
+    group HMe charge 1
+      X  0      0      0
+      H  0      0      1.01
+      C  1.414  0     -0.5
+      H  1.414  0     -1.59
+      H  1.928  0.89  -0.137
+      H  1.928 -0.89  -0.137
+    """
+  expect outcomes(family) == ["inputs/HMe.gjf"]
+}
+
 // Its longest molecule has a name of twice this many letters, and a dash.
 fn long_named(letters: Int) -> Text {
   "{methane}\nsite b replaces 3\nswap (a b){hydrogen_group(1.09)}"

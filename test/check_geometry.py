@@ -247,6 +247,32 @@ def check_family(name, text, distinct):
     ), run
 
 
+def check_part(name, text, limits, is_chosen):
+    """Limits give the first chosen of each set, just as it's built with no limits and no swaps."""
+    def write(out, text):
+        pathlib.Path("family").write_text(text)
+        command = [os.environ["PROGRAM"], "write", "family", "-t", "job.gjf", "-o", out]
+        summary = subprocess.run(command, check=True, capture_output=True, text=True).stdout
+        return summary, list(csv.DictReader((out / "catalog.csv").read_text().splitlines()))
+
+    family, whole, part = Family(text), pathlib.Path(f"{name}-whole"), pathlib.Path(f"{name}-part")
+    expected, covered = [], set()
+    for row in write(whole, re.sub("swap .*", "", text))[1]:
+        chosen = tuple(row["name"].split("-"))
+        if is_chosen(chosen) and chosen not in covered:
+            related = set(filter(is_chosen, family.related(chosen)))
+            expected.append(row | {"stands_for": str(len(related))})
+            covered |= related
+
+    summary, rows = write(part, f"{text}\n{limits}")
+    assert rows == expected, name
+    assert summary.startswith(f"{len(rows)} distinct of {len(covered)} arrangements\n"), summary
+    assert set(part.glob("*/*")) == {part / row["file"] for row in rows}, name
+    assert {row["too_close"] == "" for row in rows} == {True, False}, name
+    for row in rows:
+        assert (part / row["file"]).read_bytes() == (whole / row["file"]).read_bytes(), (name, row)
+
+
 def tumbled(text, rng):
     """The same family, with the skeleton and each group turned and moved at random."""
     lines = []
@@ -265,6 +291,13 @@ def tumbled(text, rng):
 # This clearance is strict enough that some of the example's molecules are set aside.
 example = (HERE.parent / "examples" / "anthraquinone.family").read_text()
 check_family("dyes", f"{example}\nclearance 0.88\n", 1701)
+
+check_part(
+    "dyes",
+    f"{example}\nclearance 0.88\n",
+    "count 1 to 1 of OH at (2)\ncount 3 to 9 of H\ncount 1 to 2 of NO2 OH at (8 6 1)",
+    lambda g: g[1] == "OH" and g.count("H") >= 3 and 1 <= 3 - [g[0], g[5], g[7]].count("H") <= 2,
+)
 
 # The numbers of distinct molecules are by Burnside's lemma.
 counts = {
