@@ -17,11 +17,11 @@ arrangements it stands for. `write` creates a folder, which has to be new or emp
 | `set-aside/NAME.xyz` | A molecule that stayed too crowded, with the pair named on its title line |
 | `catalog.csv` | For every molecule: groups, count, formula, charge, multiplicity, twists, file and any crowded pair |
 
-If any molecule's file name would be over 255 bytes, with the input's extension or with `.xyz`,
-`write` refuses the family before it builds or creates anything. Shorten the groups' names.
+If any of these molecules' file names would be over 255 bytes, with the input's extension or with
+`.xyz`, `write` refuses the family before it builds or creates anything. Shorten the groups' names.
 
-It exits with 0 even if molecules were set aside, 1 for a mistake in a file, 2 for a wrong option or
-a file that can't be read, and 3 if the output can't be written.
+It exits with 0 even if molecules were set aside, 1 for a mistake in a file or if nothing is chosen,
+2 for a wrong option or a file that can't be read, and 3 if the output can't be written.
 
 ## The family file
 
@@ -66,6 +66,47 @@ mirror would count diastereomers as duplicates.
 
 A group gets one warning, which names the pair if both hold. It's still used, since a counter-ion may
 be meant. **This won't catch every typo,** such as one that leaves a bond at a wrong angle.
+
+## Choosing part of a family
+
+Two kinds of limit go in the family file. An arrangement is *chosen* if it meets all of them.
+
+- `takes GROUP ...`, at the end of a `site` line, lists the only groups that the site may have.
+  Without it, a site takes every group.
+- `count LEAST to MOST of GROUP ...` limits how many sites have any of those groups, both ends
+  included. If it ends with `at (SITE ...)`, only those sites are counted. MOST may exceed the
+  number of sites. There can be any number of these lines, in any place, and they may overlap.
+
+H is an ordinary group, and the order of the names in a limit doesn't matter.
+examples/phenols.family is benzene with the groups H, OH and Cl, and these limits:
+
+    site 1 replaces 7 takes OH
+    count 1 to 1 of OH
+    count 2 to 2 of Cl
+    count 1 to 2 of H at (2 6)
+
+That gives the dichlorophenols other than 2,6-dichlorophenol:
+
+    $ tmp/molfam list examples/phenols.family
+    OH-H-H-H-Cl-Cl	2
+    OH-H-H-Cl-H-Cl	2
+    OH-H-H-Cl-Cl-H	2
+    OH-H-Cl-H-H-Cl	2
+    OH-H-Cl-H-Cl-H	1
+    5 distinct of 9 arrangements
+
+Limits needn't be symmetric, so keep the skeleton's swaps as they are. Of each set of related
+arrangements, you get the first that's chosen, going by the order of the `site` and `group` lines.
+It stands for just the chosen ones in its set, and those counts add up to the number chosen, which
+is the 9 above. A molecule has the same file and twists as it would with no limits.
+
+The arrangements that aren't chosen are skipped, so a small part of a huge family is quick: 7,297 of
+seven billion are listed in well under a second. Each chosen one is still tried against every
+combination of the swaps.
+
+Both commands exit with 1, and create nothing, if no arrangement is chosen or a limit has a mistake:
+an unknown name, a name that's twice in one list, an empty list, a bound that isn't a whole number
+from 0 up, or LEAST above MOST.
 
 ## The template
 
@@ -119,17 +160,26 @@ few conditions on calls, such as that a swap names each site once. One that fail
 
 Proved:
 - The symmetry has every declared swap and every combination of them, and no other swap.
-- No two of the distinct arrangements are related by it, and every arrangement is related to one of
-  them. Each one's count is the number that are related to it, and those add up to groups ^ sites.
+- Each of the distinct arrangements meets every limit, and is the first that does among those that
+  the symmetry relates to it. A `count` counts just its own groups at its own sites.
+- No two of them are related, and every chosen arrangement is related to one of them, so the
+  skipping misses none. Each one's count is the number of chosen ones that are related to it. Those
+  add up to the number chosen, which with no limits is groups ^ sites.
 - `list` prints just those arrangements, each once and in order, with its name and its count.
 - `write` hands over a file for each of them once, and then a catalog with a row for each, in order.
   Its totals of written and set-aside molecules count just those.
+- Both commands' totals are the number of those arrangements, and the number chosen.
 - No two of them share a name or a file, even on a disk that ignores case.
 - The check of file names refuses a family just if one of them would be over 255 bytes, with either
   extension, and `write` never starts to save such a family.
 
-Only tested: reading the family file, the warnings about swaps and groups, the command line and the
-closing messages.
+Only tested:
+- Reading the family file, which includes turning `takes` and `count` into limits.
+- The warnings about swaps and groups, the command line, the wording of the closing messages, the
+  refusal when nothing is chosen, and the size and line in the refusal of long names.
+- That skipping is quick.
+- That limits never change a molecule. test/check_geometry.py compares the files and rows of part of
+  a family with the whole one's.
 
 ### What's in a file
 

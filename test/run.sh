@@ -19,6 +19,10 @@ test "$(awk -F, 'NR > 1 {
     if (site % 4 < 2 && $(site + 1) == "OH") { all++; pointing += twists[site] == "0" }
 } END { print all, pointing }' dyes/catalog.csv)" = '2268 2268'
 
+# This is README.md's example of limits.
+"$PROGRAM" list "$examples/phenols.family" > list 2>&1
+sed -n '/list examples.phenols/,/distinct of/s/^    //p' "$examples/../README.md" | tail -n +2 | diff - list
+
 # A large family: five groups on all eight sites, written to a folder that exists but is empty.
 cat "$examples/anthraquinone.family" - > large.family <<END
 group F
