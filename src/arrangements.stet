@@ -115,7 +115,7 @@ fn number_after_swap(groups: [Int], swap: [Int], base: Int) -> Int {
 }
 
 // Returns this chosen arrangement, or none if it's a duplicate of an earlier one.
-fn Arrangements.kept(self, number: Int, take groups: List<Int>) -> Distinct? {
+fn Arrangements.kept(self, number: Int, groups: [Int]) -> Distinct? {
   require 0 <= number < @full_count
   proved require groups == @numbered(number) and @is_chosen(number)
   claim (result is not none) == @keeps(number)
@@ -155,7 +155,7 @@ pub fn Arrangements.batch(self, from: Int) -> (List<Distinct>, Int) {
   claim @before(result.1).is_prefix_of(@outputs())
 
   unmoved = symmetry.identity(@symmetry.site_count)
-  var found = List<Distinct>(), number = from
+  var found = List<Distinct>(), number = from, groups = List.filled(@symmetry.site_count, 0)
   var finder = Search(@symmetry.site_count, @group_count, @limits)
   for step in 0..batch_size {
     invariant from <= number <= @full_count and found == @listed(from, number)
@@ -163,7 +163,7 @@ pub fn Arrangements.batch(self, from: Int) -> (List<Distinct>, Int) {
     invariant step == 0 or from < number
 
     if number == @full_count { break }
-    groups = digits(number, @symmetry.site_count, @group_count)
+    numbering.write_digits(edit groups, number, @group_count)
     if meets_after_swap(groups, unmoved, @limits) {
       if @kept(number, groups) is some(arrangement) { found.push(arrangement) }
       number += 1

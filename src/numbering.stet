@@ -17,15 +17,22 @@ pub fn digits(value: Int, size: Int, base: Int) -> List<Int> {
   require value >= 0, size >= 0, base >= 1
   claim result == digits_of(value, size, base)
 
-  var found = List.filled(size, 0), rest = value
-  for at in reverse 0..size {
-    invariant digits_of(rest, at, base) + found[at..] == digits_of(value, size, base)
+  var found = List.filled(size, 0)
+  write_digits(edit found, value, base)
+  found
+}
+
+pub fn write_digits(edit found: [Int], value: Int, base: Int) {
+  require value >= 0, base >= 1
+  claim found == digits_of(value, found.size, base)
+
+  var rest = value
+  for at in reverse 0..found.size {
+    invariant digits_of(rest, at, base) + found[at..] == digits_of(value, found.size, base)
 
     found[at] = rest % base
     rest /= base
   }
-
-  found
 }
 
 pub proof fn number_reads_back(value: Int, size: Int, base: Int) {
