@@ -1,13 +1,17 @@
 # Notes
 
 ## Open questions about the spec
-None.
+- **What should an `also` line do if its molecule is already an output?** The limits may choose it,
+  or an earlier `also` line may ask for it, under the same name or one that the swaps relate to it.
+  The ticket adds every line's molecule under its own name, but that would break rule 1, and for the
+  same name rule 10. So such a line adds nothing, and gets a warning with the name that the molecule
+  is listed under. We could refuse the family instead.
 
 ## Rules that must always hold
 1. We never get the same molecule twice: no two outputs are related by the declared swaps, alone or
-   in any combination.
+   in any combination. That includes those that `also` lines add.
 2. No molecule is missing: every chosen arrangement is stood for by exactly one output, and the
-   numbers that the outputs stand for add up to the number chosen.
+   numbers that the outputs stand for add up to the number chosen, plus one for each that's added.
 3. Each file has exactly the expected atoms: the skeleton's, less the replaced ones, and each
    chosen group's.
 4. A group keeps its shape and its hand, and points along its site's bond.
@@ -21,26 +25,34 @@ None.
    hydrogen stayed in the skeleton, came with its N or O in a group, or was put on a site.
 10. A catalog row describes its own molecule and file, and no two molecules share a file.
 11. A site on a metal keeps every rule that other sites do.
-12. Every output meets every `takes` and `count` limit.
+12. Every output meets every `takes` and `count` limit, unless an `also` line added it.
 13. Those limits never change a molecule: the same name has the same file and twists, with or
-    without them.
+    without them, and whether it's chosen or added.
 14. A family with no `takes` or `count` gets the same list and files as before there were any, byte
     for byte.
+15. Every molecule that an `also` line asks for is among the outputs: under that name, unless an
+    earlier output is the same molecule.
+16. The molecules that the limits choose keep their names, order, counts and files, whatever the
+    `also` lines say.
+17. A family with no `also` line gets the same list and files as before there were any, byte for
+    byte.
 
 ## Other rules
 - Of related arrangements, the first that's chosen is kept, going by the order of the sites and
   groups in the file.
 - A limit has to spell a name as its `group` or `site` line does, in the same case. `at` starts a
   list of sites only before a `(`, so a group may be called `at`.
+- An `also` line has to spell its groups in the same case too. If it has both an unknown group and
+  the wrong number of groups, the message names the unknown one.
 - LEAST and MOST are digits, as many as you like, and may have a `+`. A LEAST above the number of
   sites isn't a mistake in its line, but nothing is chosen.
 - The warnings are about the whole family, even a group that no chosen arrangement has. A family
   with nothing chosen is refused before any warning.
-- The refusal of long names gives the size of the longest chosen file name, and the line of the
-  longest group in it.
+- The refusal of long names gives the size of the longest file name, chosen or added, and the line
+  of the longest group in it.
 - A file lists the skeleton's remaining atoms in their order, and then each site's group. A crowded
   pair is numbered as in that file, and is the pair that's furthest inside its limit.
-- Molecules that are set aside stay in the catalog, and count toward the number chosen.
+- Molecules that are set aside stay in the catalog, and count toward both totals.
 - Two atoms are bonded if they're nearer than 0.6 times the sum of their van der Waals radii. A
   hydrogen is bonded only to the nearest such atom: one of the skeleton's if it's in the skeleton,
   and otherwise one of its group's, or its site's atom.
