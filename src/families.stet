@@ -8,6 +8,7 @@ import ./groups { Group }
 import ./limit_lines
 import ./limits { Limit }
 import ./mistakes { Mistake }
+import ./references { Reference }
 import ./sites { Site }
 import ./statements { Statement }
 import ./symmetry { Swap, Symmetry }
@@ -23,7 +24,10 @@ pub type Family {
   pub readonly groups: List<Group> = [],
   pub readonly twist_count: TwistCount = 12,
   pub readonly clearance: Clearance = 0.65,
-  limits: List<Limit> = [],  // private, since they mustn't change how a molecule is built
+
+  // These are private, since they mustn't change how a molecule is built.
+  limits: List<Limit> = [],
+  references: List<Reference> = [],
 }
   // These keep the molecules' names apart.
   claim every group in @groups { is_plain_name(group.name) }
@@ -47,15 +51,19 @@ pub fn parse(text: Str) -> Family {
   if family.sites.is_empty() { fail Mistake("there's no `site` line") }
   if family.groups.is_empty() { fail Mistake("there's no `group` line") }
 
-  // Limits need every site and every group.
+  // Limits and references need every site and every group.
   site_names = family.sites.map(site => site.name)
   group_names = family.groups.map(group => group.name)
   for statement in parsed {
-    limit = limit_lines.parse(statement, site_names, group_names) catch mistake {
+    {
+      if statement.keyword == :also {
+        family.references.push(references.parse(statement, site_names.size, group_names))
+      } else if limit_lines.parse(statement, site_names, group_names) is some(limit) {
+        family.limits.push(limit)
+      }
+    } catch mistake {
       fail mistake.on_line(statement.line)
     }
-
-    if limit is some(given) { family.limits.push(given) }
   }
 
   family
@@ -128,7 +136,7 @@ fn Family.add(edit self, statement: Statement) {
     :site => @add_site(statement)
     :swap => @swaps.push(DeclaredSwap { line: statement.line, swap: parse_swap(statement, @sites) })
     :group => @add_group(statement)
-    :count => {}  // Limits are read last.
+    :count | :also => {}  // These are read last.
     :twists => @twist_count = parse_twist_count(statement)
     :clearance => @clearance = parse_clearance(statement)
   }

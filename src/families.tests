@@ -161,6 +161,30 @@ test "malformed counts" {
     == "14: expected `count LEAST to MOST of GROUP ... [at (SITE ...)]`"
 }
 
+test "`also` lines are kept in order, wherever they are" {
+  family = parse("also Cl-H # first\n{water}\nalso H-also\ngroup also\nX 0 0 0\nF 0 0 1.4")
+  expect family.references
+    == [Reference { line: 1, groups: [1, 0] }, Reference { line: 15, groups: [0, 2] }]
+}
+
+test "mistakes in `also` lines" {
+  usage = "expected `also GROUP-GROUP-...`"
+  (rest, message): (Str, Str) = each(
+    ("", usage),
+    ("H Cl", usage),
+    ("H-Cl Cl-Cl", usage),
+    ("H-Cl-", usage),
+    ("H--Cl", usage),
+    ("-H", usage),
+    ("Cl", "Cl has 1 group, but the family has 2 sites"),
+    ("H-H-Cl", "H-H-Cl has 3 groups, but the family has 2 sites"),
+    ("H-Br", "there's no group Br"),
+    ("H-cl", "there's no group cl"),
+    ("H-H-Br", "there's no group Br"),
+  )
+  expect complaint_about("also {rest}") == "14: {message}"
+}
+
 test "the twists and the clearance can be set, once each" {
   family = parse("{water}\ntwists 36\nclearance 0.7")
   expect family.twist_count == 36 and family.clearance == 0.7

@@ -619,3 +619,32 @@ test "the refusal of long names describes a molecule that's chosen" with scenari
     expect scenarios.read_file("out/catalog.csv") is none
   })
 }
+
+const chlorine = "\ngroup Cl\nX 0 0 0\nCl 0 0 1.74\n"
+
+test "an `also` line with a mistake is refused, and nothing is created" with scenarios {
+  (name, message) = each(
+    ("NO2-H-H-H-H-H", "there's no group NO2"),
+    ("Cl-Cl-H-H-H", "Cl-Cl-H-H-H has 5 groups, but the family has 6 sites"),
+  )
+  with_tool(() => {
+    refusal = CommandResult { exit_code: 1, stderr: "molfam: dyes:26: {message}\n" }
+    expect write_result("{benzene}\ncount 1 to 1 of Cl\nalso {name}{chlorine}") == refusal
+    expect run_command("list dyes") == refusal
+    expect scenarios.read_file("out/catalog.csv") is none
+  })
+}
+
+test "limits that choose nothing are refused, even with an `also` line" with scenarios {
+  family = taking(benzene, [(7, "Cl")]) + "count 0 to 0 of Cl\nalso H-H-H-H-H-H" + chlorine
+  with_tool(() => {
+    refusal = CommandResult {
+      exit_code: 1,
+      stderr: "molfam: dyes: no arrangement meets the limits\n",
+    }
+
+    expect write_result(family) == refusal
+    expect run_command("list dyes") == refusal
+    expect scenarios.read_file("out/catalog.csv") is none
+  })
+}

@@ -12,6 +12,7 @@ pub table Keyword | has_atoms: Bool | repeats: Bool | usage: Str {
   swap            | false           | true          | "swap (SITE SITE ...) ..."
   group           | true            | true          | "group NAME [charge NUMBER]"
   count           | false           | true          | "count LEAST to MOST of GROUP ... [at (SITE ...)]"
+  also            | false           | true          | "also GROUP-GROUP-..."
   twists          | false           | false         | "twists COUNT"
   clearance       | false           | false         | "clearance FRACTION"
 }
