@@ -11,7 +11,7 @@ import ./numbering { digits, digits_of, digits_read_back, number_reads_back, val
 import ./search { Search }
 import ./symmetry { Symmetry, fits, swapped }
 
-const batch_size = 1024
+pub const batch_size = 1024
 
 pub type Arrangements {
   pub readonly symmetry: Symmetry,
@@ -102,7 +102,7 @@ spec fn Arrangements.listed(self, from: Int, to: Int) -> [Distinct] {
   earlier + [Distinct { groups: @numbered(to - 1), stands_for: @weight(to - 1) }]
 }
 
-// All that a command should give for this family.
+// All that the limits give for this family.
 pub spec fn Arrangements.outputs(self) -> [Distinct] { @listed(0, @full_count) }
 
 fn number_after_swap(groups: [Int], swap: [Int], base: Int) -> Int {
@@ -209,6 +209,19 @@ pub fn Arrangements.first_meeting(self, extra: Limit) -> List<Int>? {
   }
 
   digits(try first, @symmetry.site_count, @group_count)
+}
+
+// Returns the groups of the output that's related to this arrangement, which needn't be chosen.
+pub fn Arrangements.output_for(self, groups: [Int]) -> List<Int>? {
+  var lowest = @full_count
+  for swap in @symmetry.swaps {
+    if meets_after_swap(groups, swap, @limits) {
+      lowest = min(lowest, number_after_swap(groups, swap, @group_count))
+    }
+  }
+
+  if lowest == @full_count { return none }
+  digits(lowest, @symmetry.site_count, @group_count)
 }
 
 spec fn Arrangements.number_of(self, arrangement: Distinct) -> Int {

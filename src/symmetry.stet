@@ -103,7 +103,7 @@ fn with_inverses(declared: [Swap], site_count: SiteCount) -> List<Swap> {
   declared + declared.map(swap => inverse(swap, site_count))
 }
 
-fn combine(first: [Int], second: [Int]) -> Swap {
+pub fn combine(first: [Int], second: [Int]) -> Swap {
   claim result == swapped(first, second)
 
   second.map(site => first[site])
