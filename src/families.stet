@@ -9,6 +9,7 @@ import ./limit_lines
 import ./limits { Limit }
 import ./mistakes { Mistake }
 import ./references { Reference }
+import ./rosters { Roster }
 import ./sites { Site }
 import ./statements { Statement }
 import ./symmetry { Swap, Symmetry }
@@ -91,6 +92,12 @@ pub fn Family.arrangements(self) -> Arrangements {
     else fail Mistake("{@groups.size} groups on {@sites.size} sites are too many to count")
   if not all.chooses_any() { fail Mistake("no arrangement meets the limits") }
   all
+}
+
+pub fn Family.roster(self) -> Roster {
+  claim if succeeds { result.series.group_count == @groups.size }
+
+  Roster(@arrangements(), @references)
 }
 
 // A molecule is named by its groups, in the order of the sites.

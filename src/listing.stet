@@ -1,19 +1,20 @@
 // Prints a family's distinct arrangements, with how many each stands for.
 import io
-import ./arrangements { Arrangements, Distinct, Totals }
+import ./arrangements { Distinct, Totals }
 import ./families { Family }
+import ./rosters { Roster }
 
 spec fn lines(family: Family, list: [Distinct]) -> [u8] {
   list.flat_map(each => family.name_of(each.groups) + "\t" + signed_decimal(each.stands_for) + "\n")
 }
 
-pub fn print(family: Family, all: Arrangements) -> Totals {
+pub fn print(family: Family, all: Roster) -> Totals {
   claim if succeeds { io.printed() == lines(family, all.outputs()) }
   claim if succeeds { result.are_of(all.outputs()) }
 
   var totals = Totals {}, from = 0
-  while from < all.full_count {
-    invariant 0 <= from <= all.full_count
+  while from < all.end() {
+    invariant 0 <= from <= all.end()
 
     // What's printed and counted is just the outputs before this batch.
     invariant io.printed() == lines(family, all.before(from)) and totals.are_of(all.before(from))

@@ -3,11 +3,12 @@ import cli
 import file_trees
 import io
 import system
-import ./arrangements { Arrangements, Totals }
+import ./arrangements { Totals }
 import ./families { Family }
 import ./listing
 import ./mistakes { Mistake }
 import ./outputs
+import ./rosters { Roster }
 import ./saving
 import ./templates
 import ./warnings
@@ -51,12 +52,12 @@ fn warn(file: cli.File, doubts: [Mistake]) {
   for doubt in doubts { io.print_error("molfam: warning: {describe(file, doubt)}") }
 }
 
-fn read_family(file: cli.File) -> (Family, Arrangements) {
+fn read_family(file: cli.File) -> (Family, Roster) {
   // Comments may be in an older encoding, such as Windows-1250.
   text = read_file(file).utf8_lossy()
   family = families.parse(text) catch mistake { fail mistake_in(file, mistake) }
-  all = family.arrangements() catch mistake { fail mistake_in(file, mistake) }
-  warn(file, warnings.about_family(family))
+  all = family.roster() catch mistake { fail mistake_in(file, mistake) }
+  warn(file, warnings.about_family(family) + warnings.about_repeats(family, all))
   (family, all)
 }
 

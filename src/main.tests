@@ -648,3 +648,153 @@ test "limits that choose nothing are refused, even with an `also` line" with sce
     expect scenarios.read_file("out/catalog.csv") is none
   })
 }
+
+fn phenols(chlorines: Int, lines: Str) -> Text {
+  taking(benzene, [(7, "OH")])
+    + "count 1 to 1 of OH\ncount {chlorines} to {chlorines} of Cl\n{lines}"
+    + hydroxyl
+    + chlorine
+}
+
+test "phenol is listed after the dichlorophenols" with scenarios {
+  with_tool(() => {
+    expect list_result(phenols(2, "also OH-H-H-H-H-H")) == CommandResult {
+      stdout: """
+        OH-H-H-H-Cl-Cl\t2
+        OH-H-H-Cl-H-Cl\t2
+        OH-H-H-Cl-Cl-H\t2
+        OH-H-Cl-H-H-Cl\t2
+        OH-H-Cl-H-Cl-H\t1
+        OH-Cl-H-H-H-Cl\t1
+        OH-H-H-H-H-H\t1
+
+        """,
+      stderr: "7 distinct of 11 arrangements\n",
+    }
+  })
+}
+
+test "added molecules keep their names, and the order of their lines" with scenarios {
+  family = "also OH-OH-H-OH-H-H-H-H  # purpurin\n"
+    + samples.anthraquinone.cut_text("group H").0
+    + "count 7 to 7 of H"
+    + hydrogen_group(1.085)
+    + hydroxyl
+    + "group NH2\nX 0 0 0\nN 0 0 1.38\nH 0.875 0 1.885\nH -0.875 0 1.885\n"
+    + "also H-H-H-H-H-H-H-H\nalso NH2-H-H-NH2-H-H-H-H"
+  with_tool(() => {
+    expect list_result(family) == CommandResult {
+      stdout: """
+        H-H-H-H-H-H-H-OH\t4
+        H-H-H-H-H-H-H-NH2\t4
+        H-H-H-H-H-H-OH-H\t4
+        H-H-H-H-H-H-NH2-H\t4
+        OH-OH-H-OH-H-H-H-H\t1
+        H-H-H-H-H-H-H-H\t1
+        NH2-H-H-NH2-H-H-H-H\t1
+
+        """,
+      stderr: "7 distinct of 19 arrangements\n",
+    }
+  })
+}
+
+test "chlorobenzene ends the chlorophenols' catalog" with scenarios {
+  with_tool(() => {
+    expect write_result(phenols(1, "also Cl-H-H-H-H-H")) == CommandResult {
+      stdout: "4 distinct of 6 arrangements\n4 written, 0 set aside as too crowded\n",
+    }
+
+    expect scenarios.read_file("out/catalog.csv")?.lines().last()
+      == "Cl-H-H-H-H-H,Cl,H,H,H,H,H,1,C6H5Cl,0,1,0 0 0 0 0 0,inputs/Cl-H-H-H-H-H.gjf,"
+    expect scenarios.read_file("out/inputs/Cl-H-H-H-H-H.gjf") is not none
+  })
+}
+
+test "an added molecule that's crowded is set aside, with its pair named" with scenarios {
+  family = """
+    {benzene}
+    count 1 to 1 of tBu
+    also tBu-tBu-tBu-H-H-H
+    also tBu-H-tBu-H-tBu-H
+    group tBu
+      X  0      0     0
+      C  0      0     1.53
+      C  1.447  0     2.057
+      C -0.724  1.253 2.057
+      C -0.724 -1.253 2.057
+      H  1.965  0.89  1.698
+      H  1.438  0     3.147
+      H  1.965 -0.89  1.698
+      H -1.753  1.257 1.698
+      H -0.719  1.245 3.147
+      H -0.211  2.147 1.698
+      H -0.211 -2.147 1.698
+      H -0.719 -1.245 3.147
+      H -1.753 -1.257 1.698
+    """
+  with_tool(() => {
+    expect write_result(family) == CommandResult {
+      stdout: "3 distinct of 8 arrangements\n2 written, 1 set aside as too crowded\n",
+    }
+  })
+
+  expect outcomes(family) == [
+    "inputs/H-H-H-H-H-tBu.gjf",
+    "set-aside/tBu-tBu-tBu-H-H-H.xyz H14 (site 1) and H27 (site 2) are 0.755 A apart but need 1.560",
+    "inputs/tBu-H-tBu-H-tBu-H.gjf",
+  ]
+}
+
+test "a molecule that's already an output isn't added again, and gets a warning" with scenarios {
+  (name, listed_as) = each(
+    ("OH-H-H-H-H-Cl", "OH-H-H-H-H-Cl"),  // the limits give this very name
+    ("OH-Cl-H-H-H-H", "OH-H-H-H-H-Cl"),  // chosen, but not the first of its set
+    ("H-H-Cl-OH-H-H", "OH-H-H-H-H-Cl"),  // outside the limits until it's turned
+    ("Cl-H-H-H-H-H", "Cl-H-H-H-H-H"),    // the earlier line, repeated
+    ("H-H-H-H-H-Cl", "Cl-H-H-H-H-H"),    // the earlier line, turned
+  )
+  warning =
+    "molfam: warning: dyes:28: {name} isn't added, since it's already listed as {listed_as}\n"
+  with_tool(() => {
+    without = list_result(phenols(1, "also Cl-H-H-H-H-H"))
+    expect list_result(phenols(1, "also Cl-H-H-H-H-H\nalso {name}"))
+      == CommandResult { stdout: without.stdout, stderr: warning + without.stderr }
+    expect run_command("write dyes -t job.gjf -o out") == CommandResult {
+      stdout: "4 distinct of 6 arrangements\n4 written, 0 set aside as too crowded\n",
+      stderr: warning,
+    }
+  })
+}
+
+test "with no limits, an `also` line adds nothing" with scenarios {
+  with_tool(() => {
+    expect list_result("{samples.water}\nalso Cl-H").stdout == run_command("list water").stdout
+  })
+}
+
+test "the limit on file names covers added molecules" with scenarios {
+  long = "F".repeat(125)
+  family = "{benzene}\ncount 6 to 6 of H\ngroup {long}\nX 0 0 0\nF 0 0 1.35\n"
+    + "also {long}-H-H-H-H-H\nalso {long}-{long}-H-H-H-H"
+  with_tool(() => {
+    expect write_result(family) == CommandResult {
+      exit_code: 1,
+      stderr: "molfam: dyes:26: with this group on 2 sites, a file's name would be 263 bytes, "
+        + "and the limit is 255; shorten the groups' names\n",
+    }
+
+    expect scenarios.read_file("out/catalog.csv") is none
+    listed = run_command("list dyes")
+    expect listed.exit_code == 0 and listed.stdout.lines().size == 3
+  })
+}
+
+test "an added molecule's file name can be exactly 255 bytes" with scenarios {
+  extra = each(0, 1)
+  letters = 249 + extra
+  with_tool(() => {
+    family = long_named(letters) + "\ncount 2 to 2 of H\nalso {"F".repeat(letters)}-H"
+    expect write_result(family).exit_code == extra
+  })
+}

@@ -8,6 +8,7 @@ import ./families { Family }
 import ./limits { Limit }
 import ./mistakes { Mistake }
 import ./molecules { Molecule }
+import ./rosters { Roster }
 import ./symmetry { swapped }
 import ./templates { Template }
 
@@ -72,22 +73,21 @@ pub spec fn path_for(name: [u8], extension: [u8], is_set_aside: Bool) -> [u8] {
 }
 
 // Whether a disk can hold each molecule's file name, be it written or set aside.
-pub spec fn file_names_fit(family: Family, all: Arrangements, extension: [u8]) -> Bool {
+pub spec fn file_names_fit(family: Family, all: Roster, extension: [u8]) -> Bool {
   every each in all.outputs() {
     path_for(family.name_of(each.groups), extension, false).size <= "inputs/".size + 255
       and path_for(family.name_of(each.groups), extension, true).size <= "set-aside/".size + 255
   }
 }
 
-pub fn refuse_long_names(family: Family, all: Arrangements, extension: Str) {
-  proved require all.group_count == family.groups.size
+pub fn refuse_long_names(family: Family, all: Roster, extension: Str) {
+  proved require all.series.group_count == family.groups.size
   claim succeeds == file_names_fit(family, all, extension)
 
   // The longer extension counts, and so does its dot.
   ending = 1 + max(extension.size, "xyz".size)
-  var worst = first_longer_than(max_file_name_bytes - ending, family, all) else return
-  proof an_output_is_as_long(family, all, worst)
-  while first_longer_than(family.molecule_name(worst).size, family, all) is some(longer) {
+  var worst = any_longer_than(max_file_name_bytes - ending, family, all) else return
+  while any_longer_than(family.molecule_name(worst).size, family, all) is some(longer) {
     worst = longer
   }
 
@@ -99,6 +99,20 @@ pub fn refuse_long_names(family: Family, all: Arrangements, extension: Str) {
     "with this group on {place}, a file's name would be {size} bytes, "
       + "and the limit is {max_file_name_bytes}; shorten the groups' names"
   ).on_line(family.groups[group].line)
+}
+
+// Returns a chosen or added arrangement whose name has more bytes than this.
+fn any_longer_than(bytes: Int, family: Family, all: Roster) -> List<Int>? {
+  proved require all.series.group_count == family.groups.size
+  claim (result is none)
+    == every each in all.outputs() { family.name_of(each.groups).size <= bytes }
+
+  if first_longer_than(bytes, family, all.series) is some(chosen) {
+    proof an_output_is_as_long(family, all.series, chosen)
+    return chosen
+  }
+
+  all.added.first_where(each => family.molecule_name(each.groups).size > bytes)?.groups
 }
 
 // Returns the first chosen arrangement whose name has more bytes than this.

@@ -2,7 +2,7 @@ import random
 import ./samples
 
 fn refusal(family: Family) -> Text {
-  refuse_long_names(family, family.arrangements(), "gjf") catch mistake {
+  refuse_long_names(family, family.roster(), "gjf") catch mistake {
     return "{mistake.line else 0}: {mistake.message.cut_text(", and").0}"
   }
 

@@ -44,6 +44,12 @@ fn related_among(seen: Set<List<Int>>, groups: [Int], series: Arrangements) -> L
 // has one.
 pub fn Roster.end(self) -> Int { @series.full_count + @added.size }
 
+// The outputs whose positions are below this one.
+pub spec fn Roster.before(self, position: Int) -> [Distinct] {
+  if position <= @series.full_count { return @series.before(position) }
+  @series.outputs() + @added.first_items(position - @series.full_count)
+}
+
 // Returns the next few outputs from this position on, and where the next batch starts.
 pub fn Roster.batch(self, from: Int) -> (List<Distinct>, Int) {
   require 0 <= from < @end()

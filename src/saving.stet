@@ -3,9 +3,10 @@ import csv
 import file_trees { TreeWriter }
 import parallel
 import system
-import ./arrangements { Arrangements, Totals }
+import ./arrangements { Totals }
 import ./families { Family }
 import ./outputs { Output }
+import ./rosters { Roster }
 import ./templates { Template }
 
 pub data Tally { written: Int = 0, set_aside: Int = 0, totals: Totals = Totals {} }
@@ -17,7 +18,7 @@ spec fn Tally.counts(self, saved: [Output]) -> Bool {
 pub fn save_family(
   folder: Path,
   family: Family,
-  all: Arrangements,
+  all: Roster,
   template: Template,
   extension: Str,
 ) -> Tally {
@@ -49,7 +50,7 @@ spec fn catalog_of(header: [Text], saved: [Output]) -> [u8] {
 fn add_files(
   edit tree: TreeWriter,
   family: Family,
-  all: Arrangements,
+  all: Roster,
   template: Template,
   extension: Str,
 ) -> Tally {
@@ -77,8 +78,8 @@ fn add_files(
   header = outputs.catalog_header(family)
   catalog.write_row(header)
   var from = 0
-  while from < all.full_count {
-    invariant 0 <= from <= all.full_count
+  while from < all.end() {
+    invariant 0 <= from <= all.end()
     invariant add_file.calls.size == all.before(from).size <= expected.size
     invariant tally.counts(expected[..all.before(from).size])
     invariant tally.totals.are_of(all.before(from))

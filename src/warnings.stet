@@ -4,6 +4,7 @@ import ./atoms { Atom, Element, label }
 import ./families { Family }
 import ./groups { Group }
 import ./mistakes { Mistake }
+import ./rosters { Roster }
 import ./templates { Template }
 
 // How much a distance may differ from its image's, in a skeleton that's only roughly symmetric.
@@ -94,6 +95,16 @@ fn stray_atom(group: Group) -> Text? {
   }
 
   "{label(with_x, try is_joined.find(false))} isn't joined to X by a chain of bonds"
+}
+
+// Whoever asked for a molecule by name will look for it under that name, and at the end.
+pub fn about_repeats(family: Family, all: Roster) -> List<Mistake> {
+  all.repeats.map(repeat => {
+    name = family.molecule_name(repeat.reference.groups)
+    Mistake(
+      "{name} isn't added, since it's already listed as {family.molecule_name(repeat.listed_as)}"
+    ).on_line(repeat.reference.line)
+  })
 }
 
 pub fn about_template(family: Family, template: Template) -> List<Mistake> {
