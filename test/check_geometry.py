@@ -248,7 +248,8 @@ def check_family(name, text, distinct):
 
 
 def check_part(name, text, limits, is_chosen):
-    """Limits give the first chosen of each set, just as it's built with no limits and no swaps."""
+    """Limits give the first chosen of each set, and `also` lines then add what isn't there yet.
+    Each molecule is just as it's built with no limits and no swaps."""
     def write(out, text):
         pathlib.Path("family").write_text(text)
         command = [os.environ["PROGRAM"], "write", "family", "-t", "job.gjf", "-o", out]
@@ -257,20 +258,36 @@ def check_part(name, text, limits, is_chosen):
 
     family, whole, part = Family(text), pathlib.Path(f"{name}-whole"), pathlib.Path(f"{name}-part")
     expected, covered = [], set()
-    for row in write(whole, re.sub("swap .*", "", text))[1]:
+    every_row = write(whole, re.sub("swap .*", "", text))[1]
+    for row in every_row:
         chosen = tuple(row["name"].split("-"))
         if is_chosen(chosen) and chosen not in covered:
             related = set(filter(is_chosen, family.related(chosen)))
             expected.append(row | {"stands_for": str(len(related))})
             covered |= related
 
-    summary, rows = write(part, f"{text}\n{limits}")
-    assert rows == expected, name
-    assert summary.startswith(f"{len(rows)} distinct of {len(covered)} arrangements\n"), summary
-    assert set(part.glob("*/*")) == {part / row["file"] for row in rows}, name
-    assert {row["too_close"] == "" for row in rows} == {True, False}, name
-    for row in rows:
-        assert (part / row["file"]).read_bytes() == (whole / row["file"]).read_bytes(), (name, row)
+    def check(out, lines, expected, total):
+        summary, rows = write(out, f"{text}\n{lines}")
+        assert rows == expected, out
+        assert summary.startswith(f"{len(rows)} distinct of {total} arrangements\n"), summary
+        assert set(out.glob("*/*")) == {out / row["file"] for row in rows}, out
+        assert {row["too_close"] == "" for row in rows} == {True, False}, out
+        for row in rows:
+            assert (out / row["file"]).read_bytes() == (whole / row["file"]).read_bytes(), (out, row)
+
+    check(part, limits, expected, len(covered))
+
+    # Many of these are already there, under the same name or another.
+    asked = random.Random(1).choices(every_row, k=4000)
+    added, listed = [], {tuple(row["name"].split("-")) for row in expected}
+    for row in asked:
+        groups = tuple(row["name"].split("-"))
+        if listed.isdisjoint(family.related(groups)):
+            added.append(row | {"stands_for": "1"})
+            listed.add(groups)
+
+    lines = limits + "".join(f"\nalso {row['name']}" for row in asked)
+    check(pathlib.Path(f"{name}-also"), lines, expected + added, len(covered) + len(added))
 
 
 def tumbled(text, rng):

@@ -57,6 +57,14 @@ echo '1701 distinct of 6561 arrangements' | diff - summary
 "$PROGRAM" write "$seventeen" -t "$examples/gaussian.gjf" -o part > summary
 printf '1873 distinct of 7297 arrangements\n1750 written, 123 set aside as too crowded\n' | diff - summary
 
+# So are many `also` lines. These ask for the 98,125 above, of which the 133 that have at most two
+# substituents are already chosen.
+awk -F, 'NR > 1 { print "also", $1 }' large/catalog.csv | cat "$seventeen" - > also.family
+(ulimit -t 20; "$PROGRAM" list also.family > list 2> summary)
+test "$(tail -n 1 summary)" = '99865 distinct of 105289 arrangements'
+test "$(grep -c 'already listed as' summary)" -eq 133
+head -n 1873 list | diff below -
+
 # Output that's lost has the same exit code for both commands.
 if [ -e /dev/full ]; then
   exit_code() { "$PROGRAM" "$@" > /dev/full 2> errors && echo 0 || echo $?; }
