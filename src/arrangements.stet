@@ -213,13 +213,31 @@ pub fn Arrangements.first_meeting(self, extra: Limit) -> List<Int>? {
 
 // Returns the groups of the output that's related to this arrangement, which needn't be chosen.
 pub fn Arrangements.output_for(self, groups: [Int]) -> List<Int>? {
+  proved require @has(groups)
+  claim if result is some(found) {
+    @relates(groups, found) and any each in @outputs() { each.groups == found }
+  } else {
+    every each in @outputs() { not @relates(groups, each.groups) }
+  }
+
+  spec number = value_of(groups, @group_count)
+  proof digits_read_back(groups, @group_count)
+  proof images_are_in_range(self, number)
   var lowest = @full_count
-  for swap in @symmetry.swaps {
+  for at, swap in @symmetry.swaps {
+    invariant lowest == @full_count or @images(number).has(lowest)
+    invariant every done in @symmetry.swaps[..at] {
+      if meets(swapped(groups, done), @limits) {
+        lowest <= value_of(swapped(groups, done), @group_count)
+      }
+    }
+
     if meets_after_swap(groups, swap, @limits) {
       lowest = min(lowest, number_after_swap(groups, swap, @group_count))
     }
   }
 
+  proof lowest_image_is_the_output(self, number, lowest)
   if lowest == @full_count { return none }
   digits(lowest, @symmetry.site_count, @group_count)
 }

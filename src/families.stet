@@ -36,6 +36,10 @@ pub type Family {
     every i in 0..j { not @groups[i].name.equals_no_case_ascii(@groups[j].name) }
   }
 
+  claim every reference in @references {
+    symmetry.fits(reference.groups, @sites.size, @groups.size)
+  }
+
 spec fn is_plain_name(name: [u8]) -> Bool {
   every c in name { c is 'a'..='z' | 'A'..='Z' | '0'..='9' | '_' }
 }
@@ -95,7 +99,11 @@ pub fn Family.arrangements(self) -> Arrangements {
 }
 
 pub fn Family.roster(self) -> Roster {
-  claim if succeeds { result.series.group_count == @groups.size }
+  claim if succeeds {
+    identical(result.series, @arrangements())
+      and result.series.group_count == @groups.size
+      and result.added == rosters.added_for(@references, result.series)
+  }
 
   Roster(@arrangements(), @references)
 }
@@ -138,6 +146,8 @@ pub proof fn names_differ(family: Family, a: [Int], b: [Int]) {
 }
 
 fn Family.add(edit self, statement: Statement) {
+  proved require @references.is_empty()
+
   match statement.keyword {
     :skeleton => @set_skeleton(statement)
     :site => @add_site(statement)
@@ -158,6 +168,8 @@ fn Family.set_skeleton(edit self, statement: Statement) {
 }
 
 fn Family.add_site(edit self, statement: Statement) {
+  proved require @references.is_empty()  // They have a group for each site so far.
+
   [name, "replaces", digits, ..] = statement.words else fail statement.misuse()
   if statement.words[3..] is not [] | ["takes", ..] { fail statement.misuse() }
   number = digits.to_int() else fail statement.misuse()

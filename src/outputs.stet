@@ -191,8 +191,8 @@ pub fn Output.new(
 }
 
 // Two of a family's outputs never share a file, even on a disk that ignores case.
-pub proof fn paths_differ(family: Family, all: Arrangements, extension: Str, i: Int, j: Int) {
-  require all.group_count == family.groups.size
+pub proof fn paths_differ(family: Family, all: Roster, extension: Str, i: Int, j: Int) {
+  require all.series.group_count == family.groups.size
 
   spec list = all.outputs()
 
@@ -207,6 +207,6 @@ pub proof fn paths_differ(family: Family, all: Arrangements, extension: Str, i: 
     }
   }
 
-  arrangements.outputs_differ(all, i, j)
+  rosters.no_duplicates(all, i, j)
   families.names_differ(family, list[i].groups, list[j].groups)
 }

@@ -12,13 +12,46 @@ pub type Roster {
   pub readonly added: List<Distinct>,
   pub readonly repeats: List<Repeat>,
 }
+  claim are_new(@added, @series)
+
+// Whether each is related to none of the series' outputs, and to none that's before it.
+spec fn are_new(added: [Distinct], series: Arrangements) -> Bool {
+  every at, each in added {
+    series.has(each.groups)
+      and each.stands_for == 1
+      and not is_among(each.groups, series.outputs(), series)
+      and not is_among(each.groups, added[..at], series)
+  }
+}
+
+// Whether the list has this molecule, under any of its names.
+pub spec fn is_among(groups: [Int], list: [Distinct], series: Arrangements) -> Bool {
+  any each in list { series.relates(groups, each.groups) }
+}
+
+// Each line in turn adds its molecule, under its own name, unless that's already there.
+pub spec fn added_for(asked: [Reference], series: Arrangements) -> [Distinct] {
+  last = asked.last() else return []
+  earlier = added_for(asked[..asked.size - 1], series)
+  if is_among(last.groups, series.outputs() + earlier, series) { return earlier }
+  earlier + [Distinct { groups: last.groups, stands_for: 1 }]
+}
 
 // All that a command should give for this family.
 pub spec fn Roster.outputs(self) -> [Distinct] { @series.outputs() + @added }
 
 pub fn Roster.new(take series: Arrangements, asked: [Reference]) -> Roster {
+  proved require every reference in asked { series.has(reference.groups) }
+  claim identical(result.series, old series) and result.added == added_for(asked, result.series)
+
+  // No molecule that was asked for is left out.
+  claim every reference in asked { is_among(reference.groups, result.outputs(), result.series) }
+
   var added = List<Distinct>(), repeats = List<Repeat>(), seen = Set<List<Int>>()
-  for reference in asked {
+  for at, reference in asked {
+    invariant added == added_for(asked[..at], series) and are_new(added, series)
+    invariant seen.keys() == added.map(each => each.groups)
+
     groups = reference.groups
     if (series.output_for(groups) else related_among(seen, groups, series)) is some(listed_as) {
       repeats.push(Repeat { reference, listed_as })
@@ -28,10 +61,13 @@ pub fn Roster.new(take series: Arrangements, asked: [Reference]) -> Roster {
     }
   }
 
+  proof none_is_left_out(asked, series)
   Roster { series, added, repeats }
 }
 
 fn related_among(seen: Set<List<Int>>, groups: [Int], series: Arrangements) -> List<Int>? {
+  claim (result is not none) == any other in seen { series.relates(groups, other) }
+
   for swap in series.symmetry.swaps {
     image = combine(groups, swap)
     if seen.has(image) { return image }
@@ -53,8 +89,52 @@ pub spec fn Roster.before(self, position: Int) -> [Distinct] {
 // Returns the next few outputs from this position on, and where the next batch starts.
 pub fn Roster.batch(self, from: Int) -> (List<Distinct>, Int) {
   require 0 <= from < @end()
+  claim from < result.1 <= @end()
+  claim @before(from) + result.0 == @before(result.1)
+  claim @before(result.1).is_prefix_of(@outputs())
 
   if from < @series.full_count { return @series.batch(from) }
   found = @added[from - @series.full_count..].first_items(batch_size)
   (copy found, from + found.size)
+}
+
+// No two outputs are related by a symmetry, be they chosen or added.
+pub proof fn no_duplicates(all: Roster, i: Int, j: Int) {
+  spec outputs = all.outputs()
+
+  require 0 <= i < j < outputs.size
+
+  claim all.series.has(outputs[i].groups) and all.series.has(outputs[j].groups)
+  claim not all.series.relates(outputs[i].groups, outputs[j].groups)
+  claim not all.series.relates(outputs[j].groups, outputs[i].groups)
+  claim outputs[i].groups != outputs[j].groups
+
+  if i < all.series.outputs().size { arrangements.each_is_chosen(all.series, i) }
+  if j < all.series.outputs().size { arrangements.each_is_chosen(all.series, j) }
+  arrangements.no_duplicates(all.series, j, i)
+  symmetry.identity_moves_nothing(outputs[j].groups)
+  if all.series.relates(outputs[i].groups, outputs[j].groups) {
+    arrangements.relation_is_symmetric(all.series, outputs[i].groups, outputs[j].groups)
+  }
+}
+
+// The numbers that the outputs stand for add up to the number chosen, and one for each that's
+// added.
+pub proof fn counts_add_up(all: Roster) {
+  claim all.outputs().sum(each => each.stands_for) == all.series.chosen_count() + all.added.size
+
+  arrangements.counts_add_up(all.series)
+}
+
+proof fn none_is_left_out(asked: [Reference], series: Arrangements) {
+  require every reference in asked { series.has(reference.groups) }
+  decreases asked.size
+  claim every reference in asked {
+    is_among(reference.groups, series.outputs() + added_for(asked, series), series)
+  }
+
+  if asked.last() is some(last) {
+    none_is_left_out(asked[..asked.size - 1], series)
+    symmetry.identity_moves_nothing(last.groups)
+  }
 }

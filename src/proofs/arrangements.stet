@@ -29,7 +29,7 @@ proof fn members_are_counted(members: [Int], repeated: [Int], limit: Int) {
   distinct_members_are_counted(members, limit)
 }
 
-proof fn relation_is_symmetric(all: Arrangements, a: [Int], b: [Int]) {
+pub proof fn relation_is_symmetric(all: Arrangements, a: [Int], b: [Int]) {
   require all.has(a), all.relates(a, b)
   claim all.has(b) and all.relates(b, a)
 
@@ -142,6 +142,39 @@ proof fn list_covers(all: Arrangements, list: [Distinct], groups: [Int]) {
   }
 }
 
+// `lowest` is the lowest of the images, or past them all if there are none.
+proof fn lowest_image_is_the_output(all: Arrangements, number: Int, lowest: Int) {
+  require 0 <= number < all.full_count, every image in all.images(number) { lowest <= image }
+  require lowest == all.full_count or all.images(number).has(lowest)
+  claim if lowest == all.full_count {
+    every each in all.outputs() { not all.relates(all.numbered(number), each.groups) }
+  } else {
+    all.relates(all.numbered(number), all.numbered(lowest))
+      and any each in all.outputs() { each.groups == all.numbered(lowest) }
+  }
+
+  images_are_in_range(all, number)
+  listed_are_the_kept(all, all.full_count)
+  if lowest == all.full_count {
+    prove every each in all.outputs() { not all.relates(all.numbered(number), each.groups) } by {
+      digits_read_back(each.groups, all.group_count)
+      images_are_the_related(all, number, all.number_of(each))
+    }
+  } else {
+    images_are_the_related(all, number, lowest)
+    prove every image in all.images(lowest) { lowest <= image } by {
+      images_are_in_range(all, lowest)
+      images_are_the_related(all, lowest, image)
+      images_are_the_related(all, number, image)
+      relation_is_transitive(all, all.numbered(number), all.numbered(lowest), all.numbered(image))
+    }
+
+    if all.outputs().first_where(each => all.number_of(each) == lowest) is some(found) {
+      digits_read_back(found.groups, all.group_count)
+    }
+  }
+}
+
 // A kept arrangement stands for just those whose lowest image it is.
 proof fn stands_for_its_own(all: Arrangements, number: Int, other: Int) {
   require 0 <= number < all.full_count, 0 <= other < all.full_count
@@ -232,15 +265,4 @@ proof fn unchosen_are_not_listed(all: Arrangements, from: Int, middle: Int, to: 
   claim all.listed(from, to) == all.listed(from, middle)
 
   if middle < to { unchosen_are_not_listed(all, from, middle, to - 1) }
-}
-
-pub proof fn outputs_differ(all: Arrangements, i: Int, j: Int) {
-  spec outputs = all.outputs()
-
-  require 0 <= i < j < outputs.size
-
-  claim all.has(outputs[i].groups) and all.has(outputs[j].groups)
-  claim outputs[i].groups != outputs[j].groups
-
-  listed_are_the_kept(all, all.full_count)
 }
