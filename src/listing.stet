@@ -14,8 +14,6 @@ pub fn print(family: Family, all: Roster) -> Totals {
 
   var totals = Totals {}, from = 0
   while from < all.end() {
-    invariant 0 <= from <= all.end()
-
     // What's printed and counted is just the outputs before this batch.
     invariant io.printed() == lines(family, all.before(from)) and totals.are_of(all.before(from))
 

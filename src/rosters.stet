@@ -112,7 +112,6 @@ pub proof fn no_duplicates(all: Roster, i: Int, j: Int) {
   if i < all.series.outputs().size { arrangements.each_is_chosen(all.series, i) }
   if j < all.series.outputs().size { arrangements.each_is_chosen(all.series, j) }
   arrangements.no_duplicates(all.series, j, i)
-  symmetry.identity_moves_nothing(outputs[j].groups)
   if all.series.relates(outputs[i].groups, outputs[j].groups) {
     arrangements.relation_is_symmetric(all.series, outputs[i].groups, outputs[j].groups)
   }

@@ -163,7 +163,6 @@ proof fn lowest_image_is_the_output(all: Arrangements, number: Int, lowest: Int)
   } else {
     images_are_the_related(all, number, lowest)
     prove every image in all.images(lowest) { lowest <= image } by {
-      images_are_in_range(all, lowest)
       images_are_the_related(all, lowest, image)
       images_are_the_related(all, number, image)
       relation_is_transitive(all, all.numbered(number), all.numbered(lowest), all.numbered(image))
