@@ -108,6 +108,33 @@ Both commands exit with 1, and create nothing, if no arrangement is chosen or a 
 an unknown name, a name that's twice in one list, an empty list, a bound that isn't a whole number
 from 0 up, or LEAST above MOST.
 
+## Adding reference molecules
+
+An `also` line adds one molecule, whatever `takes` and `count` say. It gives the name as `list`
+spells it: a group for each site, in the order of the sites. There can be any number of these lines,
+in any place. In examples/phenols.family, these would add phenol and chlorobenzene:
+
+    also OH-H-H-H-H-H
+    also Cl-H-H-H-H-H
+
+The added molecules come last, in the order of their lines. Each stands for 1, and adds one to both
+totals, so that list would end:
+
+    OH-H-H-H-H-H	1
+    Cl-H-H-H-H-H	1
+    7 distinct of 11 arrangements
+
+Each has the file and twists that its name would get if the limits chose it, and is set aside if
+it's crowded. The 255-byte limit on file names covers it too.
+
+**You never get the same molecule twice.** If the limits or an earlier `also` line already give it,
+under that name or one that the swaps relate to it, the line adds nothing. A warning then gives the
+name that the molecule is listed under.
+
+Both commands exit with 1, and create nothing, if the line hasn't exactly one name, or the name has
+an unknown group, or too few or too many groups. Limits that choose nothing are refused even if
+there are `also` lines.
+
 ## The template
 
 Any text, with `{{coordinates}}` on a line of its own. It can also have `{{name}}`, `{{formula}}`,
@@ -160,26 +187,31 @@ few conditions on calls, such as that a swap names each site once. One that fail
 
 Proved:
 - The symmetry has every declared swap and every combination of them, and no other swap.
-- Each of the distinct arrangements meets every limit, and is the first that does among those that
-  the symmetry relates to it. A `count` counts just its own groups at its own sites.
+- Each of the distinct arrangements that the limits give meets every limit, and is the first that
+  does among those that the symmetry relates to it. A `count` counts just its own groups at its own
+  sites.
 - No two of them are related, and every chosen arrangement is related to one of them, so the
   skipping misses none. Each one's count is the number of chosen ones that are related to it. Those
   add up to the number chosen, which with no limits is groups ^ sites.
-- `list` prints just those arrangements, each once and in order, with its name and its count.
+- `also` lines leave those as they are. After them, each line in turn adds its own arrangement, with
+  a count of 1, just if no earlier output is related to it. So every molecule that's asked for is
+  among the outputs, perhaps under a related name, and no two outputs are related, chosen or added.
+- `list` prints just those outputs, each once and in order, with its name and its count.
 - `write` hands over a file for each of them once, and then a catalog with a row for each, in order.
   Its totals of written and set-aside molecules count just those.
-- Both commands' totals are the number of those arrangements, and the number chosen.
-- No two of them share a name or a file, even on a disk that ignores case.
+- Both commands' totals are the number of outputs, and the number chosen plus the number added.
+- No two outputs share a name or a file, even on a disk that ignores case.
 - The check of file names refuses a family just if one of them would be over 255 bytes, with either
   extension, and `write` never starts to save such a family.
 
 Only tested:
-- Reading the family file, which includes turning `takes` and `count` into limits.
-- The warnings about swaps and groups, the command line, the wording of the closing messages, the
-  refusal when nothing is chosen, and the size and line in the refusal of long names.
+- Reading the family file, which includes turning `takes` and `count` into limits, and an `also`
+  line's name into its groups.
+- The warnings about swaps, groups and `also` lines, the command line, the wording of the closing
+  messages, the refusal when nothing is chosen, and the size and line in the refusal of long names.
 - That skipping is quick.
-- That limits never change a molecule. test/check_geometry.py compares the files and rows of part of
-  a family with the whole one's.
+- That limits and `also` lines never change a molecule. test/check_geometry.py compares the files
+  and rows of part of a family, with and without added molecules, with the whole one's.
 
 ### What's in a file
 

@@ -23,6 +23,11 @@ test "$(awk -F, 'NR > 1 {
 "$PROGRAM" list "$examples/phenols.family" > list 2>&1
 sed -n '/list examples.phenols/,/distinct of/s/^    //p' "$examples/../README.md" | tail -n +2 | diff - list
 
+# And this is its example of `also` lines.
+sed -n 's/^    also /also /p' "$examples/../README.md" | cat "$examples/phenols.family" - > also.family
+"$PROGRAM" list also.family 2>&1 | tail -n 3 > list
+sed -n '/that list would end/,/distinct of/s/^    //p' "$examples/../README.md" | diff - list
+
 # A large family: five groups on all eight sites, written to a folder that exists but is empty.
 cat "$examples/anthraquinone.family" - > large.family <<END
 group F
