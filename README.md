@@ -179,37 +179,39 @@ computed, so these are starting geometries.
 
 ## What's proved, and what's only tested
 
-The proofs hold for every family and template, once those have been read. They don't promise that a
-run succeeds. Indexes and arithmetic that aren't proved safe are checked at run time, and so are a
-few conditions on calls, such as that a swap names each site once. One that fails stops the run.
+The proofs hold for every family and template, once the program has read them. Reading them, and the
+command line, is only tested. The proofs don't promise that a run succeeds: some indexes, sums and
+other conditions are checked as it runs, and a check that fails stops it.
 
 ### Which molecules there are
 
+Two arrangements are *related* if your swaps, alone or combined, turn one into the other. **The
+proofs take your swaps on trust.** A wrong swap can drop real isomers, and the warning about it is
+only tested, and misses some (see REVIEWS.md).
+
 Proved:
-- The symmetry has every declared swap and every combination of them, and no other swap.
-- Each of the distinct arrangements that the limits give meets every limit, and is the first that
-  does among those that the symmetry relates to it. A `count` counts just its own groups at its own
-  sites.
-- No two of them are related, and every chosen arrangement is related to one of them, so the
-  skipping misses none. Each one's count is the number of chosen ones that are related to it. Those
-  add up to the number chosen, which with no limits is groups ^ sites.
-- `also` lines leave those as they are. After them, each line in turn adds its own arrangement, with
-  a count of 1, just if no earlier output is related to it. So every molecule that's asked for is
-  among the outputs, perhaps under a related name, and no two outputs are related, chosen or added.
-- `list` prints just those outputs, each once and in order, with its name and its count.
-- `write` hands over a file for each of them once, and then a catalog with a row for each, in order.
-  Its totals of written and set-aside molecules count just those.
-- Both commands' totals are the number of outputs, and the number chosen plus the number added.
-- No two outputs share a name or a file, even on a disk that ignores case.
-- The check of file names refuses a family just if one of them would be over 255 bytes, with either
-  extension, and `write` never starts to save such a family.
+- The program uses your swaps and every combination of them, and no other swap.
+- Of each set of related arrangements, the limits give exactly one output if any is chosen, and
+  otherwise none. It's the first chosen one, so it meets every limit.
+- A `count` line counts just its own groups at its own sites.
+- Each of those outputs stands for the number of chosen arrangements in its set. These add up to the
+  number chosen, which with no limits is groups ^ sites.
+- `also` lines leave those outputs as they are. Each line in turn adds its molecule at the end, with
+  a count of 1, unless an earlier output is related to it. So every molecule that you ask for is
+  there, perhaps under a related name.
+- No two outputs are related. Nor do two share a name or a file, even on a disk that ignores case.
+- `list` prints just the outputs, each once and in order, with its name and its count.
+- `write` makes one file for each output, and a catalog with a row for each, in order.
+- The totals are worked out rightly: the number of outputs, the number chosen plus the number added,
+  and the numbers written and set aside.
+- `write` refuses a family for long names just if a file's name would be over 255 bytes, with either
+  extension. It never starts to save such a family.
 
 Only tested:
-- Reading the family file, which includes turning `takes` and `count` into limits, and an `also`
-  line's name into its groups.
-- The warnings about swaps, groups and `also` lines, the command line, the wording of the closing
-  messages, the refusal when nothing is chosen, and the size and line in the refusal of long names.
-- That skipping is quick.
+- Turning `takes` and `count` into limits, and an `also` line's name into its groups.
+- Every warning and message, including the lines that print the totals, and the refusal when nothing
+  is chosen.
+- That a small part of a huge family is quick.
 - That limits and `also` lines never change a molecule. test/check_geometry.py compares the files
   and rows of part of a family, with and without added molecules, with the whole one's.
 
@@ -226,36 +228,37 @@ Proved:
   of electrons allows.
 
 Only tested:
-- Reading the template, and that `{{coordinates}}` has its line to itself.
+- That `{{coordinates}}` has its line to itself.
 - Where the atoms are: that a group keeps its shape and its hand, and points along its bond.
-- The elements' symbols, the digits of a coordinate, working out a formula, and how the twists and
-  the crowded pair are worded.
+- That a file's coordinates are the ones that were checked for crowding, rounded to six places.
+- The elements' symbols, and working out a formula.
+- That the catalog gives the twists that were used, and that a reason for setting a molecule aside
+  gives the right atoms and distances.
 
 test/check_geometry.py rechecks every file and row of five families, with none of the program's
 code. They have chiral groups, charges, bent skeletons, and sites on C, N, O and Pt.
 
 ### Crowding and twists
 
-Proved, of the distances that the program measures before it rounds the coordinates:
-- A molecule is set aside just when some pair is inside its limit, and the pair that it picks is one
-  of those. Only the other molecules are filled into the template.
-- It's set aside only if, at every combination of the family's twists, some group is too close to
-  the skeleton or to another group. A group that was found to be linear isn't twisted.
-- No pair goes without a limit, unless it's within the skeleton, or within a group and the atom that
-  it's attached to. Each limit is the full one or a quarter less.
-- If a hydrogen was found to be on N or O, any limit that it has against N or O is just a quarter
-  less than the full one, wherever in the molecule the two are. Any other pair gets the quarter just
-  if both were found to be bonded to the same site's atom.
-- Given the room that was measured for each twist, no combination leaves more at the tightest spot
-  than the one that the search finds, in whole percents and up to the 20% to spare. So it never buys
-  flatness or a hydrogen bond with room.
-- Given that room, and the flat twists and possible hydrogen bonds that were found, no combination
-  with 20% to spare beats the search's by the three counts.
+Measuring a molecule, and finding its bonds and flat twists, is only tested. Taking those as right,
+this is proved of the molecule before its coordinates are rounded:
+- A molecule is set aside just when some pair is inside its limit, and the pair that's picked is one
+  of those. Only the other molecules get a calculation input.
+- It's set aside only if every combination of the family's twists leaves some group too close to the
+  skeleton or to another group. A linear group isn't twisted.
+- Every pair has a limit, unless it's within the skeleton, or within a group and the atom that it's
+  attached to.
+- The limit is a quarter less for a polar hydrogen against N or O, and for two atoms bonded to the
+  same site's atom. The quarter comes off only once, and every other pair has the full limit.
+- The search for twists finds a combination with the most room at its tightest spot, in whole
+  percents and up to the 20% to spare. So it never gives up that room for flatness or a hydrogen
+  bond.
+- No combination with 20% to spare beats that one by the three counts under "Twists".
 
 Only tested:
-- The radii, the twists' angles, turning a group by one, measuring a distance, and the percentage of
-  room, apart from whether it's under 100. Also that the pair that's picked is the furthest inside
-  its limit.
+- The radii, the twists' angles, turning a group, telling whether it's linear, measuring a distance,
+  and how much room a pair has to spare or lacks.
+- That the pair that's picked is the furthest inside its limit.
 - That a molecule gets the very combination that the search finds, and how long the search takes.
 - Finding each site's atom, what's bonded to it, and the hydrogens on N or O. A slow model works out
   every limit again, and another test moves a hydrogen from a group to the skeleton and to a site,
@@ -269,5 +272,5 @@ Only tested:
 Proved: the program changes files only by having Stet's library save a new folder, and never lets
 it replace a folder that has anything in it, or skip syncing.
 
-Only tested: that the bytes that are handed over reach their files, and that the folder appears
+Only tested: that the contents described above reach the disk unchanged, and that the folder appears
 whole or not at all, under crashes, disk faults and two runs at once.
