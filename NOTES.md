@@ -1,11 +1,7 @@
 # Notes
 
 ## Open questions about the spec
-- **What should an `also` line do if its molecule is already an output?** The limits may choose it,
-  or an earlier `also` line may ask for it, under the same name or one that the swaps relate to it.
-  The ticket adds every line's molecule under its own name, but that would break rule 1, and for the
-  same name rule 10. So such a line adds nothing, and gets a warning with the name that the molecule
-  is listed under. We could refuse the family instead.
+None.
 
 ## Rules that must always hold
 1. We never get the same molecule twice: no two outputs are related by the declared swaps, alone or
