@@ -274,6 +274,20 @@ test "a hydroxyl beside a carbonyl lies flat and points at it" {
     | "0 180 0 0" | "0 180 180 0"
 }
 
+test "a Cl beside one carbonyl doesn't turn a hydroxyl away from the other" {
+  // With these two atoms exchanged, a twist of 0 points the hydroxyl away.
+  var lines = anthraquinone_with([5, 8]).lines().map(line => "{line}")
+  places = ["# 6", "# 23"].map(
+    end => lines.find_where(line => line.ends_with(end)) else panic("the atoms are numbered")
+  )
+  lines.swap(places[0], places[1])
+  family = families.parse("{lines.join("\n")}\ngroup Cl\nX 0 0 0\nCl 0 0 1.74")
+  chlorine = 3
+  molecule = build(family, [hydroxyl, chlorine])
+  expect molecule.twist_degrees == [180.0, 0.0] and molecule.clash is none
+  expect molecule.members[23].atom.distance(family.skeleton[19]).to_fixed(2) == "1.58"
+}
+
 test "a hydroxyl points at a neighboring group's oxygen" {
   benzene = with_example_groups("""
     skeleton
