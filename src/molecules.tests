@@ -151,8 +151,12 @@ fn expect_as_modeled(family: Family, chosen: [Int]) {
 
   verdict = twist_model.judge(family, molecule.members, molecule.twist_degrees)
   others = twist_model.judge_all(family, chosen, molecule)
-  expect verdict.rank() == others.map(other => other.rank()).max()
-  expect (molecule.clash is none) == others.any(other => other.room >= 100)
+  expect verdict.room() == others.map(other => other.room()).max()
+  expect (molecule.clash is none) == others.any(other => other.room() >= 100)
+  if molecule.clash is none {
+    rivals = others.filter(other => other.is_as_roomy_as(verdict))
+    expect verdict.counts == rivals.map(other => other.counts).max()
+  }
 }
 
 test "no combination of twists beats the chosen one, or saves a molecule that's set aside" {

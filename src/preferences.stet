@@ -116,6 +116,13 @@ pub fn Preferences.choose(self, rooms: Rooms) -> Choice {
     if rooms.leaves(other, rooms.site_count, ample) { @score(other) <= @score(result) }
   }
 
+  // Unless the molecule is set aside, nor does any that's at least as roomy for every pair of parts.
+  claim if rooms.leaves(result, rooms.site_count, twists.enough) {
+    every other: Choice {
+      if rooms.is_as_roomy(other, result) { @score(other) <= @score(result) }
+    }
+  }
+
   allowed = rooms.promising(twists.all_twists, ample) else return rooms.roomiest()
   first = rooms.first_leaving(allowed, ample) else return rooms.roomiest()
   @improved(rooms, allowed, 0, Scored { choice: first, score: @score(first) }).choice

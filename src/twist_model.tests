@@ -5,16 +5,25 @@ import ./crowding { Member }
 import ./families { Family }
 import ./molecules { Molecule }
 
-// `room` is a percentage, up to 120.
-pub data Verdict { room: Int, flat_groups: Int, bonded: Int, bonded_to_skeleton: Int }
+pub data Verdict {
+  rooms: List<Int>,   // between every two parts, as percentages up to 120
+  counts: List<Int>,  // the three counts, in order
+}
 
-// Higher is better. Without 20% to spare, only the room counts.
-pub fn Verdict.rank(self) -> List<Int> {
-  if @room < 120 { [@room] } else { [@room, @flat_groups, @bonded, @bonded_to_skeleton] }
+pub fn Verdict.room(self) -> Int { @rooms.min() else panic("a molecule has two parts") }
+
+pub fn Verdict.is_as_roomy_as(self, other: Verdict) -> Bool {
+  for pair, room in @rooms {
+    if room < other.rooms[pair] { return false }
+  }
+
+  true
 }
 
 pub fn judge(family: Family, members: [Member], twist_degrees: [F64]) -> Verdict {
-  var room = 120, bonded = Set<Int>(), bonded_to_skeleton = Set<Int>()
+  skeleton = family.sites.size  // Its number as a part comes after the groups'.
+  var rooms = List.filled((skeleton + 1).pow(2), 120)
+  var bonded = Set<Int>(), bonded_to_skeleton = Set<Int>()
   roles = members.map(member => Role(family, members, member))
   may_bond = members.map(member => member.site is not some(site) or is_flat(twist_degrees[site]))
   for a, first in roles {
@@ -24,8 +33,9 @@ pub fn judge(family: Family, members: [Member], twist_degrees: [F64]) -> Verdict
       needs_no_spare = (first.is_polar and second.atom.element != 1)
         or (second.is_polar and first.atom.element != 1)
       if distance < limit or not needs_no_spare {
-        room = min(
-          room,
+        pair = (first.site else skeleton) * (skeleton + 1) + (second.site else skeleton)
+        rooms[pair] = min(
+          rooms[pair],
           (100.0 * (distance / limit)).floor().to_int() else panic("a distance is finite"),
         )
       }
@@ -41,12 +51,7 @@ pub fn judge(family: Family, members: [Member], twist_degrees: [F64]) -> Verdict
     }
   }
 
-  Verdict {
-    room,
-    flat_groups: twist_degrees.count(is_flat),
-    bonded: bonded.size,
-    bonded_to_skeleton: bonded_to_skeleton.size,
-  }
+  Verdict { rooms, counts: [twist_degrees.count(is_flat), bonded.size, bonded_to_skeleton.size] }
 }
 
 // What an atom's limits depend on.

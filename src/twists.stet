@@ -52,6 +52,17 @@ pub spec fn Rooms.leaves(self, choice: Choice, size: Int, wanted: Int) -> Bool {
   }
 }
 
+// Whether a choice has real twists, that leave at least the room that the other does between every
+// two groups, and between each group and the skeleton.
+pub spec fn Rooms.is_as_roomy(self, choice: Choice, other: Choice) -> Bool {
+  every site in 0..@site_count {
+    choice[site] < @twist_counts[site] and every earlier in 0..site + 1 {
+      @between[site][earlier][choice[site]][choice[earlier]]
+        >= @between[site][earlier][other[site]][other[earlier]]
+    }
+  }
+}
+
 // Finds the first choice of allowed twists that leaves this much room everywhere.
 pub fn Rooms.first_leaving(self, allowed: Allowed, wanted: Int) -> Choice? {
   claim if result is some(choice) {
