@@ -14,9 +14,10 @@ None.
 5. No calculation input has atoms that are too close. Such a molecule is set aside with the pair
    named, but only if no combination of the twists makes room.
 6. A run never damages earlier results, and never leaves half a family that looks whole.
-7. When a molecule can have 20% to spare, no such combination of twists beats the chosen one by
-   README.md's three counts, whatever the order of the sites.
-8. Neither flatness nor a hydrogen bond ever breaks rule 5.
+7. If a molecule gets an input, no combination of twists beats its own by README.md's three counts
+   while leaving at least as much room between every two groups, and between each group and the
+   skeleton, whatever the order of the sites.
+8. Flatness and hydrogen bonds never cost room at the tightest spot, or set a molecule aside.
 9. Where a hydrogen on N or O has a limit against another atom, that limit is the same whether the
    hydrogen stayed in the skeleton, came with its N or O in a group, or was put on a site.
 10. A catalog row describes its own molecule and file, and no two molecules share a file.
@@ -24,14 +25,14 @@ None.
 12. Every output meets every `takes` and `count` limit, unless an `also` line added it.
 13. Those limits never change a molecule: the same name has the same file and twists, with or
     without them, and whether it's chosen or added.
-14. A family with no `takes` or `count` gets the same list and files as before there were any, byte
-    for byte.
+14. A family with no `takes` or `count` gets the same list and files as if the program had no such
+    limits, byte for byte.
 15. Every molecule that an `also` line asks for is among the outputs: under that name, unless an
     earlier output is the same molecule.
 16. The molecules that the limits choose keep their names, order, counts and files, whatever the
     `also` lines say.
-17. A family with no `also` line gets the same list and files as before there were any, byte for
-    byte.
+17. A family with no `also` line gets the same list and files as if the program had no such lines,
+    byte for byte.
 
 ## Other rules
 - Of related arrangements, the first that's chosen is kept, going by the order of the sites and

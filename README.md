@@ -169,7 +169,9 @@ the skeleton or in a flat group, and the pair has a limit. It counts once, howev
 has. Any remaining tie is settled the same way on every run.
 
 If no combination leaves 20%, the groups take the twists that leave the most room at the tightest
-spot.
+spot. The three counts still apply wherever they cost no room: unless the molecule is set aside, no
+other combination beats its twists by them while leaving at least as much room between every two
+groups, and between each group and the skeleton. Room is in whole percents, up to the 20%.
 
 A twist is measured by the group's first atom that's off the bond's line. **So list an atom that
 should lie in the plane first,** such as a methoxy group's C before its hydrogens.
@@ -253,7 +255,9 @@ this is proved of the molecule before its coordinates are rounded:
 - The search for twists finds a combination with the most room at its tightest spot, in whole
   percents and up to the 20% to spare. So it never gives up that room for flatness or a hydrogen
   bond.
-- No combination with 20% to spare beats that one by the three counts under "Twists".
+- No combination with 20% to spare beats that one by the three counts under "Twists". Unless the
+  molecule is set aside, nor does any that leaves at least as much room between every two groups,
+  and between each group and the skeleton.
 
 Only tested:
 - The radii, the twists' angles, turning a group, telling whether it's linear, measuring a distance,

@@ -1,8 +1,10 @@
-// Chooses among the combinations of twists that leave ample room, by a rule of thumb.
+// Chooses among the combinations of twists that leave the most room, by a rule of thumb.
 part proofs/preferences
 
 import ./symmetry { max_sites }
-import ./twists { Allowed, Choice, Room, Rooms, SiteIndex, Twist, ample, is_within, max_twists }
+import ./twists {
+  Allowed, Choice, PairRooms, Room, Rooms, SiteIndex, Twist, ample, is_within, max_twists,
+}
 
 // A group is flat at 0 degrees, and at 180 if that's one of its twists.
 const max_flat = 2
@@ -97,7 +99,6 @@ fn Preferences.ceiling(self, allowed: Allowed) -> Score {
   @tally(flats)
 }
 
-// If no choice has ample room, only the room counts.
 pub fn Preferences.choose(self, rooms: Rooms) -> Choice {
   require @flat_counts.size == rooms.site_count
   claim rooms.leaves(result, rooms.site_count, 0)
@@ -116,16 +117,21 @@ pub fn Preferences.choose(self, rooms: Rooms) -> Choice {
     if rooms.leaves(other, rooms.site_count, ample) { @score(other) <= @score(result) }
   }
 
-  // Unless the molecule is set aside, nor does any that's at least as roomy for every pair of parts.
+  // Unless the molecule is set aside, nor does any that's as roomy for every pair of parts.
   claim if rooms.leaves(result, rooms.site_count, twists.enough) {
     every other: Choice {
       if rooms.is_as_roomy(other, result) { @score(other) <= @score(result) }
     }
   }
 
-  allowed = rooms.promising(twists.all_twists, ample) else return rooms.roomiest()
-  first = rooms.first_leaving(allowed, ample) else return rooms.roomiest()
-  @improved(rooms, allowed, 0, Scored { choice: first, score: @score(first) }).choice
+  first = rooms.first_leaving(twists.all_twists, twists.everywhere(ample)) else rooms.roomiest()
+  wanted = rooms.left_by(first)
+  is_set_aside = wanted.any(row => row.any(room => room < twists.enough))
+  if is_set_aside { return first }
+
+  // One search is enough, since whatever is as roomy as its answer is as roomy as `first`.
+  allowed = rooms.promising(twists.all_twists, wanted) else panic("`first` leaves this much room")
+  @improved(rooms, wanted, allowed, 0, Scored { choice: first, score: @score(first) }).choice
 }
 
 // How far a group is turned doesn't change the score. So each flat twist is a kind of its own, and
@@ -165,38 +171,45 @@ spec fn Preferences.is_settled(self, allowed: Allowed, size: Int) -> Bool {
 
 data Scored { choice: Choice, score: Score }
 
-// Whether this choice has ample room, and its own score.
-spec fn Preferences.is_candidate(self, rooms: Rooms, scored: Scored) -> Bool {
-  rooms.leaves(scored.choice, rooms.site_count, ample) and scored.score == @score(scored.choice)
+// Whether this choice has this much room, and its own score.
+spec fn Preferences.is_candidate(self, rooms: Rooms, wanted: PairRooms, scored: Scored) -> Bool {
+  rooms.meets(scored.choice, rooms.site_count, wanted) and scored.score == @score(scored.choice)
 }
 
-// Returns the best choice of allowed twists with ample room, or `known` if none beats it (branch
-// and bound). It tries each kind of twist at this site and the later ones.
-fn Preferences.improved(self, rooms: Rooms, allowed: Allowed, site: Int, known: Scored) -> Scored {
+// Returns the best choice of allowed twists with this much room, or `known` if none beats it
+// (branch and bound). It tries each kind of twist at this site and the later ones.
+fn Preferences.improved(
+  self,
+  rooms: Rooms,
+  wanted: PairRooms,
+  allowed: Allowed,
+  site: Int,
+  known: Scored,
+) -> Scored {
   proved require 0 <= site <= rooms.site_count and @flat_counts.size == rooms.site_count
-  proved require @is_candidate(rooms, known) and @is_settled(allowed, site)
-  claim @is_candidate(rooms, result) and known.score <= result.score
+  proved require @is_candidate(rooms, wanted, known) and @is_settled(allowed, site)
+  claim @is_candidate(rooms, wanted, result) and known.score <= result.score
   claim every other: Choice {
-    if rooms.admits(allowed, other, ample) { @score(other) <= result.score }
+    if rooms.admits(allowed, other, wanted) { @score(other) <= result.score }
   }
 
   if @ceiling(allowed) <= known.score { return known }
   if site == rooms.site_count {
-    choice = rooms.first_leaving(allowed, ample) else return known
+    choice = rooms.first_leaving(allowed, wanted) else return known
     return Scored { choice, score: @score(choice) }
   }
 
   var best = known
   for kind in 0..@flat_counts[site] + 1 {
     invariant every other: Choice {
-      if rooms.admits(allowed, other, ample) and @kind(site, other[site]) < kind {
+      if rooms.admits(allowed, other, wanted) and @kind(site, other[site]) < kind {
         @score(other) <= best.score
       }
     }
 
     var narrowed = @only_kind(allowed, site, kind)
-    if rooms.narrow_around(edit narrowed, site, ample) {
-      best = @improved(rooms, narrowed, site + 1, best)
+    if rooms.narrow_around(edit narrowed, site, wanted) {
+      best = @improved(rooms, wanted, narrowed, site + 1, best)
     }
   }
 

@@ -20,7 +20,7 @@ test "one group turns, if that lets two others lie flat" {
   expect choose(rooms)[..3] == [2, 0, 0]
 }
 
-test "without ample room, flatness doesn't count" {
+test "flatness never costs room" {
   var rooms = open_rooms(1, 3)
   for twist, room in [118, 118, 119] { rooms.between[0][0][twist][twist] = u8(room) }
   expect choose(rooms)[0] == 2
@@ -59,4 +59,11 @@ test "a hydrogen with two partners counts once" {
     [forked[0], forked[1]],
     [bond(:flat_group(1, 1), :flat_group(0, 0))],
   ])[..2] == [0, 1]
+}
+
+test "a tight spot elsewhere costs no hydrogen bond, unless the molecule is set aside" {
+  (room, twist) = each((119, 1), (100, 1), (99, 0))
+  var rooms = open_rooms(2, 2)
+  for flat in 0..2 { rooms.between[1][1][flat][flat] = u8(room) }
+  expect choose(rooms, [[bond(:flat_group(0, 1), :skeleton)]])[..2] == [twist, 0]
 }

@@ -30,6 +30,12 @@ pub spec fn is_within(choice: Choice, allowed: Allowed, size: Int) -> Bool {
 // The room between two groups, for each twist of one and of the other.
 pub type RoomTable = [[Room; max_twists]; max_twists]
 
+// A room for every two groups, as `rooms[site][earlier]`. A group that's paired with itself has its
+// room against the skeleton.
+pub type PairRooms = [[Room; max_sites]; max_sites]
+
+pub fn everywhere(room: Room) -> PairRooms { [[room; max_sites]; max_sites] }
+
 pub data Rooms {
   site_count: SiteCount,
   twist_counts: [TwistCount; max_sites] = [1; max_sites],
@@ -43,11 +49,36 @@ fn Rooms.room(self, choice: Choice, site: SiteIndex, earlier: SiteIndex) -> Room
   @between[site][earlier][choice[site]][choice[earlier]]
 }
 
+pub fn Rooms.left_by(self, choice: Choice) -> PairRooms {
+  claim every site in 0..max_sites {
+    every earlier in 0..max_sites {
+      result[site][earlier]
+        == if earlier <= site < @site_count { @room(choice, site, earlier) } else { ample }
+    }
+  }
+
+  var left = everywhere(ample)
+  for site in 0..@site_count {
+    for earlier in 0..site + 1 { left[site][earlier] = @room(choice, site, earlier) }
+  }
+
+  left
+}
+
 // Whether the first `size` sites have real twists, that leave at least this much room everywhere.
 pub spec fn Rooms.leaves(self, choice: Choice, size: Int, wanted: Int) -> Bool {
   size <= max_sites and every site in 0..size {
     choice[site] < @twist_counts[site] and every earlier in 0..site + 1 {
       @between[site][earlier][choice[site]][choice[earlier]] >= wanted
+    }
+  }
+}
+
+// The same, where each pair has a room of its own to meet.
+pub spec fn Rooms.meets(self, choice: Choice, size: Int, wanted: PairRooms) -> Bool {
+  size <= max_sites and every site in 0..size {
+    choice[site] < @twist_counts[site] and every earlier in 0..site + 1 {
+      @between[site][earlier][choice[site]][choice[earlier]] >= wanted[site][earlier]
     }
   }
 }
@@ -63,13 +94,13 @@ pub spec fn Rooms.is_as_roomy(self, choice: Choice, other: Choice) -> Bool {
   }
 }
 
-// Finds the first choice of allowed twists that leaves this much room everywhere.
-pub fn Rooms.first_leaving(self, allowed: Allowed, wanted: Int) -> Choice? {
+// Finds the first choice of allowed twists that leaves this much room.
+pub fn Rooms.first_leaving(self, allowed: Allowed, wanted: PairRooms) -> Choice? {
   claim if result is some(choice) {
-    is_within(choice, allowed, @site_count) and @leaves(choice, @site_count, wanted)
+    is_within(choice, allowed, @site_count) and @meets(choice, @site_count, wanted)
   } else {
     every other: Choice {
-      if is_within(other, allowed, @site_count) { not @leaves(other, @site_count, wanted) }
+      if is_within(other, allowed, @site_count) { not @meets(other, @site_count, wanted) }
     }
   }
 
@@ -95,7 +126,7 @@ pub fn Rooms.roomiest(self) -> Choice {
       or every other: Choice { not @leaves(other, @site_count, impossible) }
 
     wanted = (possible + impossible) / 2
-    if @first_leaving(all_twists, wanted) is some(choice) {
+    if @first_leaving(all_twists, everywhere(Room(wanted))) is some(choice) {
       best = choice
       possible = wanted
     } else {
@@ -115,9 +146,9 @@ type Sites = [Bool; max_sites]
 type Search = found(Choice) | blocked(Sites)
 
 // Whether no choice leaves this much room, of those with allowed twists at the blamed sites.
-spec fn Rooms.is_blocked(self, allowed: Allowed, blamed: Sites, wanted: Int) -> Bool {
+spec fn Rooms.is_blocked(self, allowed: Allowed, blamed: Sites, wanted: PairRooms) -> Bool {
   every choice: Choice {
-    if @is_allowed_at(choice, allowed, blamed) { not @leaves(choice, @site_count, wanted) }
+    if @is_allowed_at(choice, allowed, blamed) { not @meets(choice, @site_count, wanted) }
   }
 }
 
@@ -129,13 +160,21 @@ spec fn Rooms.is_allowed_at(self, choice: Choice, allowed: Allowed, sites: Sites
 
 // Whether each allowed twist of the later sites has room against the skeleton, and against the
 // first `size` sites' groups.
-spec fn Rooms.can_follow(self, allowed: Allowed, start: Choice, size: Size, wanted: Int) -> Bool {
+spec fn Rooms.can_follow(
+  self,
+  allowed: Allowed,
+  start: Choice,
+  size: Size,
+  wanted: PairRooms,
+) -> Bool {
   every site in size..@site_count {
     every twist in 0..max_twists {
       if allowed[site][twist] {
         twist < @twist_counts[site]
-          and @between[site][site][twist][twist] >= wanted
-          and every earlier in 0..size { @between[site][earlier][twist][start[earlier]] >= wanted }
+          and @between[site][site][twist][twist] >= wanted[site][site]
+          and every earlier in 0..size {
+            @between[site][earlier][twist][start[earlier]] >= wanted[site][earlier]
+          }
       }
     }
   }
@@ -144,11 +183,11 @@ spec fn Rooms.can_follow(self, allowed: Allowed, start: Choice, size: Size, want
 // Tries to twist this site and the later ones. Each twist first rules out what it can of theirs, so
 // a hopeless row or ring of groups is seen at once. And it backs up past any site whose twist did
 // nothing to those that are to blame, so they don't cost every twist of the others.
-fn Rooms.search(self, allowed: Allowed, start: Choice, site: Int, wanted: Int) -> Search {
+fn Rooms.search(self, allowed: Allowed, start: Choice, site: Int, wanted: PairRooms) -> Search {
   proved require 0 <= site <= @site_count
-  proved require @leaves(start, site, wanted) and @can_follow(allowed, start, site, wanted)
+  proved require @meets(start, site, wanted) and @can_follow(allowed, start, site, wanted)
   claim if result is :found(choice) {
-    @leaves(choice, @site_count, wanted) and every at in 0..@site_count {
+    @meets(choice, @site_count, wanted) and every at in 0..@site_count {
       if at < site { choice[at] == start[at] } else { allowed[at][choice[at]] }
     }
   }
@@ -161,7 +200,7 @@ fn Rooms.search(self, allowed: Allowed, start: Choice, site: Int, wanted: Int) -
   for twist in 0..@twist_counts[site] {
     invariant blamed[site] and every other: Choice {
       if @is_allowed_at(other, allowed, blamed) and other[site] < twist {
-        not @leaves(other, @site_count, wanted)
+        not @meets(other, @site_count, wanted)
       }
     }
 
@@ -244,8 +283,8 @@ fn Rooms.room_around(self, choice: Choice, site: SiteIndex) -> Room {
 }
 
 // Whether this choice leaves this much room, and has only twists that are allowed.
-pub spec fn Rooms.admits(self, allowed: Allowed, choice: Choice, wanted: Int) -> Bool {
-  is_within(choice, allowed, @site_count) and @leaves(choice, @site_count, wanted)
+pub spec fn Rooms.admits(self, allowed: Allowed, choice: Choice, wanted: PairRooms) -> Bool {
+  is_within(choice, allowed, @site_count) and @meets(choice, @site_count, wanted)
 }
 
 pub spec fn is_subset(fewer: Allowed, more: Allowed) -> Bool {
@@ -258,7 +297,7 @@ pub spec fn is_subset(fewer: Allowed, more: Allowed) -> Bool {
 
 // Those of the allowed twists that may be part of a choice with this much room, or none if it's
 // plain that none is.
-pub fn Rooms.promising(self, allowed: Allowed, wanted: Int) -> Allowed? {
+pub fn Rooms.promising(self, allowed: Allowed, wanted: PairRooms) -> Allowed? {
   claim every choice: Choice {
     if @admits(allowed, choice, wanted) {
       result is some(kept) and is_within(choice, kept, @site_count)
@@ -274,7 +313,7 @@ pub fn Rooms.promising(self, allowed: Allowed, wanted: Int) -> Allowed? {
     for twist in 0..max_twists {
       kept[site][twist] = allowed[site][twist]
         and twist < @twist_counts[site]
-        and @between[site][site][twist][twist] >= wanted
+        and @between[site][site][twist][twist] >= wanted[site][site]
     }
   }
 
@@ -301,10 +340,10 @@ pub spec fn Rooms.narrows(
   before: Allowed,
   after: Allowed,
   changed: SiteIndex,
-  wanted: Int,
+  wanted: PairRooms,
 ) -> Bool {
   is_subset(after, before) and every choice: Choice {
-    if @leaves(choice, @site_count, wanted)
+    if @meets(choice, @site_count, wanted)
         and before[changed][choice[changed]]
         and @was_allowed(choice, before, after) {
       every site in 0..@site_count { after[site][choice[site]] == before[site][choice[site]] }
@@ -314,12 +353,17 @@ pub spec fn Rooms.narrows(
 
 // Rules out the twists that have this much room with none of this site's, and whatever follows from
 // that (arc consistency). Returns false if that leaves a site with no twist.
-pub fn Rooms.narrow_around(self, edit allowed: Allowed, changed: SiteIndex, wanted: Int) -> Bool {
+pub fn Rooms.narrow_around(
+  self,
+  edit allowed: Allowed,
+  changed: SiteIndex,
+  wanted: PairRooms,
+) -> Bool {
   proved require changed < @site_count
   claim @narrows(old allowed, allowed, changed, wanted)
   claim result or every choice: Choice {
     if (old allowed)[changed][choice[changed]] and @was_allowed(choice, old allowed, allowed) {
-      not @leaves(choice, @site_count, wanted)
+      not @meets(choice, @site_count, wanted)
     }
   }
 
@@ -350,7 +394,7 @@ fn Rooms.drop_unpartnered(
   edit allowed: Allowed,
   site: SiteIndex,
   other: SiteIndex,
-  wanted: Int,
+  wanted: PairRooms,
 ) -> Bool {
   proved require site < @site_count and other < @site_count and site != other
   claim @narrows(old allowed, allowed, other, wanted)
@@ -379,14 +423,16 @@ fn Rooms.has_partner(
   site: SiteIndex,
   twist: Twist,
   other: SiteIndex,
-  wanted: Int,
+  wanted: PairRooms,
 ) -> Bool {
   claim result == any partner in 0..@twist_counts[other] {
-    allowed[other][partner] and @pair_room(site, twist, other, partner) >= wanted
+    allowed[other][partner]
+      and @pair_room(site, twist, other, partner) >= wanted[max(site, other)][min(site, other)]
   }
 
+  least = wanted[max(site, other)][min(site, other)]
   for partner in 0..@twist_counts[other] {
-    if allowed[other][partner] and @pair_room(site, twist, other, partner) >= wanted { return true }
+    if allowed[other][partner] and @pair_room(site, twist, other, partner) >= least { return true }
   }
 
   false
