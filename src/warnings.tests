@@ -75,6 +75,69 @@ test "a swap of benzene's para sites is doubted just if no mirror or rotation ke
   expect doubted(text) == if fits { 0 } else { 1 }
 }
 
+// A skeleton with a site at each end of the x axis, so that its sites don't say how it's turned
+// about that. Each other atom has a twin at the far end, which may be turned the wrong way.
+fn two_ended_family(edit rng: random.Rng) -> Text {
+  var skeleton: List<Atom> = [
+    samples.atom("H", 6.1, 0, 0),
+    samples.atom("H", -6.1, 0, 0),
+    samples.atom("C", 5, 0, 0),
+    samples.atom("C", -5, 0, 0),
+  ]
+  (hand, turn) = ([1, -1][rng.below(2)], rng.below(8))
+  roughness = [0.0, 0.1, 0.2][rng.below(3)]
+  size = 6 + 2 * rng.below(3)
+  while skeleton.size < size {
+    symbol = ["F", "F", "F", "O", "H"][rng.below(5)]
+    (x, radius) = ([0.3, 1.2, 3.8][rng.below(3)], [0.3, 0.7, 1.3][rng.below(3)])
+    step = rng.below(8)
+    twin_step = if rng.below(3) == 0 { rng.below(8) } else { turn + hand * step }
+    twins = [(x, step), (-x, twin_step)].map(((along, steps)) => {
+      angle = (45.0 * F64(steps)).to_radians()
+      xyz = [along, radius * angle.cos(), radius * angle.sin()].map(
+        exact => exact + roughness * (rng.float() - 0.5)
+      )
+      samples.atom(symbol, xyz[0], xyz[1], xyz[2])
+    })
+
+    atoms.refuse_overlap(skeleton + twins) catch _ { continue }
+    skeleton += twins
+  }
+
+  rng.shuffle(edit skeleton[2..])
+  "skeleton\n{skeleton.map(atom => atom.line()).join("\n")}"
+    + "\nsite a replaces 1\nsite b replaces 2\nswap (a b)\ngroup F\nX 0 0 0\nF 0 0 1.4"
+}
+
+// The rule for a swap of the first two atoms, by trying every pairing.
+fn fits_as_modeled(skeleton: [Atom]) -> Bool {
+  counted =
+    List.filled_by(skeleton.size, at => Int(at)).filter(at => at < 2 or skeleton[at].element != 1)
+  kinds = counted.map(at => {
+    bonded = atoms.neighbors(skeleton, at).map(other => skeleton[other])
+    (skeleton[at].element, atoms.formula(bonded))
+  })
+
+  places = List.filled_by(counted.size, at => Int(at))
+  var orders: List<List<Int>> = [[1, 0]]
+  for from in 2..counted.size {
+    orders = orders.flat_map(start => {
+      places.filter(to => kinds[to] == kinds[from] and not start.has(to)).map(to => start + [to])
+    })
+  }
+
+  distances = counted.map(a => counted.map(b => skeleton[a].distance(skeleton[b])))
+  orders.any(to => {
+    places.all(a => places.all(b => (distances[a][b] - distances[to[a]][to[b]]).abs() <= 0.15))
+  })
+}
+
+test "a swap is doubted just if no one pairing of the atoms keeps every distance" {
+  var rng = random.new(each(0..1500))
+  text = two_ended_family(edit rng)
+  expect doubted(text) == if fits_as_modeled(families.parse(text).skeleton) { 0 } else { 1 }
+}
+
 // The first of the groups is on line 14.
 fn doubts_about(groups: Str) -> List<Text> {
   about_family(families.parse("{samples.water}\n{groups}"))
