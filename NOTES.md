@@ -33,6 +33,7 @@ None.
     `also` lines say.
 17. A family with no `also` line gets the same list and files as if the program had no such lines,
     byte for byte.
+18. A swap that doesn't fit always gets a warning, and no warning changes the list.
 
 ## Other rules
 - Of related arrangements, the first that's chosen is kept, going by the order of the sites and
@@ -56,9 +57,8 @@ None.
 - At and Ts count as halogens, and Og as a noble gas, so none of them is a metal.
 - A ligand that stays in the skeleton, too far from a site's metal to count as bonded, gets no
   quarter off for being on that metal.
-- A swap gets a warning unless each of the skeleton's atoms has a match: one of its element, bonded
-  to the same elements, at the same distances from the swapped sites to within 0.15 Å. A hydrogen
-  needs a match only if it's a site.
+- To move a site as a swap says, a pairing has to move both the atom that's replaced and the one
+  that holds it, even if that one is a hydrogen.
 - A group is bonded by its atom nearest to X, which has to be 0.5 to 3.5 Å away. That length is the
   same at every site. That atom counts as bonded to the site's, even if it's a hydrogen that's also
   on one of its group's atoms.

@@ -52,7 +52,9 @@ first listed is taken. A metal is any element but H, B, C, N, O, Si, P, S, As, S
 and the noble gases. This only finds the site's atom, and makes no bond for any other rule.
 
 Combinations of the swaps are found for you. One that doesn't fit the coordinates is obeyed, with a
-warning.
+warning. A swap fits only if one pairing of the skeleton's atoms moves the sites as it says, and
+keeps every distance between two atoms to within 0.15 Å. The pairing is one to one, between atoms of
+one element that are bonded to the same elements. Hydrogens that aren't sites are left out.
 
 A swap never changes a group's hand. **If you have chiral groups, declare only rotations,** since a
 mirror would count diastereomers as duplicates.
@@ -188,8 +190,9 @@ other conditions are checked as it runs, and a check that fails stops it.
 ### Which molecules there are
 
 Two arrangements are *related* if your swaps, alone or combined, turn one into the other. **The
-proofs take your swaps on trust.** A wrong swap can drop real isomers, and the warning about it is
-only tested, and misses some (see REVIEWS.md).
+proofs take your swaps on trust.** A wrong swap can drop real isomers, so heed the warning about
+it. Any pairing that the search finds is proved to keep every distance. Which atoms may be paired,
+and that it never misses a pairing, is only tested, against a model that tries them all.
 
 Proved:
 - The program uses your swaps and every combination of them, and no other swap.

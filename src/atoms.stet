@@ -4,6 +4,9 @@ import ./mistakes { Mistake }
 
 pub type Point = vectors.Vec3<F64>
 
+// Lengths that are equal as the file gives them can differ by this much as floats.
+pub const rounding = 1e-9
+
 // An atomic number.
 pub type Element = Int where 1 <= it <= 118
 

@@ -5,9 +5,6 @@ import ./mistakes { Mistake }
 
 const longest_bond_to_metal = 3.0
 
-// Lengths that are equal as the file gives them can differ by this much as floats.
-const rounding = 1e-9
-
 // Atoms are given by their positions in the skeleton's list.
 pub type Site {
   pub readonly name: Text,
@@ -44,7 +41,7 @@ pub fn Site.new(name: Str, skeleton: [Atom], replaced: Int) -> Site {
 fn holding_metal(skeleton: [Atom], ligand: Int) -> Int? {
   var distances = skeleton.map(atom => atom.distance(skeleton[ligand]))
   distances[ligand] = F64.infinity()
-  reach = min(try distances.min(), longest_bond_to_metal) + rounding
+  reach = min(try distances.min(), longest_bond_to_metal) + atoms.rounding
   nearest = try distances.find_where(distance => distance <= reach)
   if skeleton[nearest].is_metal() { nearest } else { none }
 }

@@ -4,11 +4,9 @@ import ./atoms { Atom, Element, label }
 import ./families { Family }
 import ./groups { Group }
 import ./mistakes { Mistake }
+import ./pairings { Move }
 import ./rosters { Roster }
 import ./templates { Template }
-
-// How much a distance may differ from its image's, in a skeleton that's only roughly symmetric.
-const tolerance = 0.15
 
 // As a fraction of two atoms' van der Waals radii together.
 const shortest_likely_bond = 0.3
@@ -25,23 +23,27 @@ fn about_swaps(family: Family) -> List<Mistake> {
   })
 }
 
-// A rotation or a mirror takes each atom to one of its own kind, at the same distances from the
-// swapped sites. Where a hydrogen is matters only if it's a site, since a methyl group turns
-// freely.
+// A rotation or a mirror takes each atom to one of its own kind, and keeps every distance. Where a
+// hydrogen is matters only if it's a site, since a methyl group turns freely.
 fn fits_skeleton(family: Family, swap: [Int]) -> Bool {
   skeleton = family.skeleton
   kinds = List.filled_by(skeleton.size, index => kind_of(skeleton, index))
-  for index, atom in skeleton {
-    if atom.is_hydrogen() and not family.sites.any(site => site.replaced == index) { continue }
-    var has_image = false
-    for at, other in skeleton {
-      if kinds[at] == kinds[index] and is_image(family, swap, atom, other) { has_image = true }
+  given = site_moves(family, swap)
+  var possible = List<List<Move>>()
+  for from, atom in skeleton {
+    if atom.is_hydrogen() and not family.sites.any(site => site.replaced == from) { continue }
+    var moves = List<Move>()
+    for to, other in skeleton {
+      move = Move { from: atom.position, to: other.position }
+      if kinds[to] == kinds[from] and given.all(each => pairings.keep_distance(move, each)) {
+        moves.push(move)
+      }
     }
 
-    if not has_image { return false }
+    possible.push(moves)
   }
 
-  true
+  pairings.find(possible) is not none
 }
 
 data Kind { element: Element, bonded_to: List<Element> }
@@ -51,16 +53,20 @@ fn kind_of(skeleton: [Atom], index: Int) -> Kind {
   Kind { element: skeleton[index].element, bonded_to }
 }
 
-fn is_image(family: Family, swap: [Int], atom: Atom, image: Atom) -> Bool {
+// A swap moves both ends of each site's bond.
+fn site_moves(family: Family, swap: [Int]) -> List<Move> {
+  var moves = List<Move>()
   for index, to in family.sites {
     from = family.sites[swap[index]]
     for (before, after) in [(from.anchor, to.anchor), (from.replaced, to.replaced)] {
-      change = image.distance(family.skeleton[after]) - atom.distance(family.skeleton[before])
-      if change.abs() > tolerance { return false }
+      moves.push(Move {
+        from: family.skeleton[before].position,
+        to: family.skeleton[after].position,
+      })
     }
   }
 
-  true
+  moves
 }
 
 // A mistyped coordinate would waste every job that has this group.

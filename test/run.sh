@@ -70,6 +70,25 @@ test "$(tail -n 1 summary)" = '99865 distinct of 105289 arrangements'
 test "$(grep -c 'already listed as' summary)" -eq 133
 head -n 1873 list | diff below -
 
+# A swap is checked quickly on a tube of 2,400 atoms, whose sites are on its axis. Turning its last
+# ring by half a step spoils the swap, and changes no distance to a site.
+tube() {
+  awk -v turn="$1" 'BEGIN {
+    print "skeleton\nH 0 0 -3.1\nH 0 0 255\nC 0 0 -2\nC 0 0 253.9"
+    for (ring = 0; ring < 120; ring++)
+      for (step = 0; step < 20; step++) {
+        angle = (step + (ring == 119) * turn) * atan2(0, -1) / 10
+        printf "C %.3f %.3f %.3f\n", 4.5 * cos(angle), 4.5 * sin(angle), 1 + 2.1 * ring
+      }
+    print "site a replaces 1\nsite b replaces 2\nswap (a b)\ngroup F\nX 0 0 0\nF 0 0 1.4"
+  }' > tube.family
+  list_quickly tube.family > list
+}
+tube 0
+echo '1 distinct of 1 arrangements' | diff - summary
+tube 0.5
+grep -q "tube.family:2408: this swap isn't a symmetry" summary
+
 # Output that's lost has the same exit code for both commands.
 if [ -e /dev/full ]; then
   exit_code() { "$PROGRAM" "$@" > /dev/full 2> errors && echo 0 || echo $?; }
