@@ -81,6 +81,76 @@ test "alizarin is flat, whichever of its sites is listed first" {
   expect build(family, [hydroxyl, hydroxyl]).is_flat()
 }
 
+// To two decimal places, so its first three atoms aren't quite in line.
+const phenylethynyl = """
+  group CCPh
+    X -2.82 -2.85 0.25
+    C -3.14 -3.6 1.42
+    C -3.41 -4.23 2.41
+    C -3.73 -4.97 3.58
+    C -2.71 -5.55 4.35
+    C -3.03 -6.28 5.49
+    C -4.36 -6.44 5.88
+    C -5.38 -5.86 5.11
+    C -5.06 -5.13 3.97
+    H -1.68 -5.42 4.05
+    H -2.24 -6.72 6.09
+    H -4.6 -7 6.77
+    H -6.41 -5.99 5.41
+    H -5.85 -4.69 3.37
+  """
+
+fn Molecule.is_near_plane(self, reach: F64) -> Bool {
+  @atoms().all(atom => atom.position.z.abs() <= reach)
+}
+
+test "a phenylethynyl with rounded coordinates lies flat" {
+  molecule = build(families.parse("{anthraquinone_with([2])}\n{phenylethynyl}"), [3])
+  expect molecule.is_near_plane(0.1) and molecule.clash is none
+}
+
+test "two of them that can't twist lie flat, and collide" {
+  text = "{anthraquinone_with([1, 8])}\ntwists 1\n{phenylethynyl}"
+  molecule = build(families.parse(text), [3, 3])
+  expect molecule.is_near_plane(0.1) and molecule.clash is not none
+}
+
+test "a phenyl lies flat on a site that's 0.02 Å out of line" {
+  text = """
+    skeleton
+      C 1.395 0 0
+      C 0.698 1.208 0
+      C -0.697 1.208 0
+      C -1.395 0 0
+      C -0.698 -1.208 0
+      C 0.698 -1.208 0
+      H 1.24 2.148 0
+      H -1.24 2.148 0
+      H -2.48 0 0
+      H -1.24 -2.148 0
+      H 1.24 -2.148 0
+      C 2.825 0 0
+      C 4.03 0 0
+      H 5.09 0 0.02
+    site a replaces 14
+    group Ph
+      X 0 0 0
+      C 0 0 1.43
+      C 1.208 0 2.127
+      C 1.208 0 3.522
+      C 0 0 4.22
+      C -1.208 0 3.523
+      C -1.208 0 2.127
+      H 2.148 0 1.585
+      H 2.148 0 4.065
+      H 0 0 5.305
+      H -2.148 0 4.065
+      H -2.148 0 1.585
+    """
+  molecule = build(families.parse(text), [0])
+  expect molecule.is_near_plane(0.25) and molecule.clash is none
+}
+
 fn with_example_groups(skeleton: Str) -> Text {
   (_, some(groups)) = anthraquinone.cut_text("\ngroup") else panic("the example has groups")
   "{skeleton}\ngroup{groups}"
