@@ -151,6 +151,41 @@ test "a phenyl lies flat on a site that's 0.02 Å out of line" {
   expect molecule.is_near_plane(0.25) and molecule.clash is none
 }
 
+// A carbon that's this far from the z axis, on any side.
+fn carbon_off_axis(edit rng: random.Rng, offset: F64, z: F64) -> Atom {
+  angle = (360.0 * rng.float()).to_radians()
+  samples.atom("C", offset * angle.cos(), offset * angle.sin(), z)
+}
+
+// A chain that follows the z axis, give or take 0.3 Å, and then turns aside. It's in any order.
+fn crooked_chain(edit rng: random.Rng, start: F64, step: F64) -> List<Atom> {
+  length = rng.below(4)
+  var offsets = [0.0] + List.filled_by(length, _ => [0.0, 0.005, 0.02, 0.1, 0.299][rng.below(5)])
+  offsets.push([0.301, 0.9][rng.below(2)])
+  var chain = List.filled_by(
+    offsets.size,
+    at => carbon_off_axis(edit rng, offsets[at], start + step * F64(at)),
+  )
+  rng.shuffle(edit chain)
+  chain
+}
+
+test "atoms that are nearly in line with a bond never tilt its group" {
+  var rng = random.new(each(0..300))
+  [skeleton, group] = [(0.0, -1.4), (1.4, 1.4)].map(
+    ((start, step)) => crooked_chain(edit rng, start, step).map(atom => atom.line()).join("\n")
+  ) else panic("there are two chains")
+  text = "skeleton\nH 0 0 1.1\n{skeleton}\nsite a replaces 1\ntwists 1\ngroup g\nX 0 0 0\n{group}"
+  sides = build(families.parse(text), [0])
+    .atoms()
+    .map(atom => atom.position.xy())
+    .filter(side => side.length() > 0.3)
+
+  // The two chains turn to opposite sides.
+  expect sides.size == 2
+  expect samples.is_near(sides[0].dot(sides[1]), -sides[0].length() * sides[1].length())
+}
+
 fn with_example_groups(skeleton: Str) -> Text {
   (_, some(groups)) = anthraquinone.cut_text("\ngroup") else panic("the example has groups")
   "{skeleton}\ngroup{groups}"
