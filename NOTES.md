@@ -67,9 +67,11 @@ None.
   full limit against that N's other neighbors.
 - A message about a group numbers its atoms from 1, leaving out X. Of several pairs that are too
   near, the warning names the one whose later atom is listed first.
-- At a twist of 0, the group's first atom off the bond's line is opposite the first neighbor of the
-  site's atom. If no neighbor is off that line, as on a metal that has only long bonds, it's
-  opposite the skeleton's first atom that is. A linear group isn't twisted, so it counts as flat.
+- At a twist of 0, the atom that a group is measured by is opposite the first neighbor of the site's
+  atom that's more than 0.3 Å from the bond's line. If no neighbor is, as on an alkyne or a metal
+  that has only long bonds, it's opposite the skeleton's first atom that is.
+- A group is linear if all its atoms are within 0.01 Å of its bond's line. It isn't twisted, so it
+  counts as flat.
 - Elements outside the main groups, or past radium, have a van der Waals radius of 2 Å.
 - A group's name has only ASCII letters, digits and `_`, and names can't differ only by case.
 - An empty output folder is replaced by the new one, and can lose its group's right to write.

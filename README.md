@@ -175,8 +175,10 @@ spot. The three counts still apply wherever they cost no room: unless the molecu
 other combination beats its twists by them while leaving at least as much room between every two
 groups, and between each group and the skeleton. Room is in whole percents, up to the 20%.
 
-A twist is measured by the group's first atom that's off the bond's line. **So list an atom that
-should lie in the plane first,** such as a methoxy group's C before its hydrogens.
+A twist is measured by the group's first atom that's more than 0.3 Å from the bond's line, so that
+rounded coordinates don't tilt it. **So list an atom that should lie in the plane first,** such as a
+methoxy group's C before its hydrogens. The skeleton's atom that it's measured from has the same
+limit. If a group or the skeleton has no atom that far out, its first that's over 0.01 Å out is used.
 
 This is a rule of thumb, which doesn't promise the lowest conformer. No bond bends and no energy is
 computed, so these are starting geometries.

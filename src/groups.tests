@@ -45,6 +45,16 @@ test "a twist starts opposite the site's landmark" {
   expect not hydroxyl.is_linear()
 }
 
+test "an atom within 0.3 Å of the bond's line sets the twist only if none is further out" {
+  (first, second, landmark) = each((0.3, 0.9, 2), (0.301, 0.9, 1), (0.02, 0.3, 1), (0.005, 0.3, 2))
+  given = [atom("C", 1.4, 1, 1), atom("C", 2.6, 1.0 + first, 1), atom("H", 3.7, 1, 1.0 + second)]
+  group = Group("g", 1, 0, vectors.vec3(0.0, 1.0, 1.0), given)
+  bond = Frame(origin, vectors.vec3(0.0, 0.0, 1.0), [vectors.vec3(each(0.02, 1.2), 0.0, -0.7)])
+  at = group.placed(bond, 0)[landmark].position
+  expect at.x < 0.0 and is_near(at.y, 0)
+  expect not group.is_linear()
+}
+
 test "a linear group fits a linear skeleton" {
   cyano = Group("CN", 1, 0, origin, [atom("C", 1.4, 0, 0), atom("N", 2.6, 0, 0)])
   bond = Frame(origin, vectors.vec3(-1.0, 0.0, 0.0), [vectors.vec3(1.2, 0.0, 0.0)])

@@ -47,7 +47,7 @@ test "a nitro group beside the carbonyl has to twist out of the plane" {
 }
 
 test "two groups on one atom make room for each other" {
-  hooks = "{water}\ngroup hook\nX 0 0 0\nO 0 0 1.4\nH 0.1 0 2.3\nH -1.4 0 1.1"
+  hooks = "{water}\ngroup hook\nX 0 0 0\nO 0 0 1.4\nH 0.4 0 2.3\nH -1.4 0 1.1"
   expect build(families.parse(hooks), [2, 2]).clash is none
 
   // With no twist, the tips of the two hooks meet.

@@ -120,8 +120,9 @@ def check_group(family, site, group, placed, twist):
         assert abs(volume(*old) - volume(*new)) < 10 * ROUNDING
 
     def first_side(atoms):
-        sides = (cross(axis, minus(atom.at, anchor)) for atom in atoms)
-        return next((side for side in sides if math.hypot(*side) > 0.01), None)
+        sides = [cross(axis, minus(atom.at, anchor)) for atom in atoms]
+        off_line = (side for least in (0.3, 0.01) for side in sides if math.hypot(*side) > least)
+        return next(off_line, None)
 
     own = first_side(placed)
     skeleton = family.skeleton.atoms
