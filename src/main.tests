@@ -599,6 +599,27 @@ const benzene = """
 
 const hydroxyl = "\ngroup OH\nX 0 0 0\nO 0 0 1.36\nH 0.917 0 1.676\n"
 
+test "an impossible charge is refused, and nothing is created" with scenarios {
+  one_site = benzene.cut_text("site 2").0
+  (family, message): (Text, Str) = each(
+    (
+      "# A typo for charge 1\n" + one_site.replace("skeleton", "skeleton charge 100") + hydroxyl,
+      "2: the skeleton's charge can be at most 41, which leaves no electrons on the atoms that stay",
+    ),
+    (
+      "{one_site}group proton charge 1\nX 0 0 0\nH 0 0 1.085"
+        + hydroxyl.replace("OH", "OH charge 10"),
+      "18: group OH's charge can be at most 9, which leaves it no electrons",
+    ),
+  )
+  with_tool(() => {
+    refusal = CommandResult { exit_code: 1, stderr: "molfam: dyes:{message}\n" }
+    expect write_result(family) == refusal
+    expect run_command("list dyes") == refusal
+    expect scenarios.read_file("out/catalog.csv") is none
+  })
+}
+
 test "133 anthraquinones have up to two of four substituents" with scenarios {
   family = """
     {samples.anthraquinone}
