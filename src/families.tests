@@ -1,3 +1,4 @@
+import random
 import ./samples { water }
 
 fn complaint(text: Str) -> Text {
@@ -90,6 +91,34 @@ test "mistakes in groups" {
   expect complaint_about("group F\nX 0 0 0") == "14: group F has no atoms"
   expect complaint_about("group F\nF 0 0 1")
     == "14: group F needs one X line, for where the skeleton's atom would be"
+}
+
+test "a charge is refused on its line just if it takes more electrons than its own atoms have" {
+  var rng = random.new(each(0..100))
+  ligands = List.filled_by(4, _ => [1, 8, 9, 17][rng.below(4)])
+  members = List.filled_by(1 + rng.below(3), _ => 1 + rng.below(118))
+  site_count = 1 + rng.below(4)
+  (skeleton_excess, group_excess) = (each(-500, -1, 0, 1), each(-500, -1, 0, 1))
+
+  var skeleton = "skeleton charge {6 + ligands[site_count..].sum() + skeleton_excess}"
+  for at, place in ["1.6 0", "0 1.6", "-1.6 0", "0 -1.6"] {
+    skeleton += "\n{ligands[at]} {place} 0"
+  }
+
+  var group = "group g charge {members.sum() + group_excess}\nX 0 0 0"
+  for at, element in members { group += "\n{element} 0 0 {at + 1}" }
+  var parts: List<Text> = ["{skeleton}\nC 0 0 0", group]
+  for site in 1..=site_count { parts.push("site {site} replaces {site}") }
+  rng.shuffle(edit parts)
+  text = parts.join("\n")
+
+  if skeleton_excess <= 0 and group_excess <= 0 {
+    expect complaint(text) == "accepted"
+  } else {
+    keyword = if group_excess > 0 { "group" } else { "skeleton" }
+    index = text.lines().find_where(line => line.starts_with(keyword)) else panic("it's there")
+    expect complaint(text).starts_with("{index + 1}: ") and complaint(text).contains("charge")
+  }
 }
 
 fn names_with(lines: Str) -> Text {
