@@ -51,6 +51,10 @@ nearest atom is a metal at most 3.0 Å away, that metal is the site's atom. Of e
 first listed is taken. A metal is any element but H, B, C, N, O, Si, P, S, As, Se, Te, the halogens
 and the noble gases. This only finds the site's atom, and makes no bond for any other rule.
 
+A group's charge can't be above the sum of its atomic numbers, nor the skeleton's above that sum for
+the atoms that no site replaces. Both commands then exit with 1, and give the line. An equal charge
+is allowed, as for a proton.
+
 Combinations of the swaps are found for you. One that doesn't fit the coordinates is obeyed, with a
 warning. A swap fits only if one pairing of the skeleton's atoms moves the sites as it says, and
 keeps every distance between two atoms to within 0.15 Å. The pairing is one to one, between atoms of
@@ -238,7 +242,7 @@ Only tested:
 - That `{{coordinates}}` has its line to itself.
 - Where the atoms are: that a group keeps its shape and its hand, and points along its bond.
 - That a file's coordinates are the ones that were checked for crowding, rounded to six places.
-- The elements' symbols, and working out a formula.
+- The elements' symbols, working out a formula, and refusing an impossible charge.
 - That the catalog gives the twists that were used, and that a reason for setting a molecule aside
   gives the right atoms and distances.
 

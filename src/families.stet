@@ -56,12 +56,14 @@ pub fn parse(text: Str) -> Family {
   if family.sites.is_empty() { fail Mistake("there's no `site` line") }
   if family.groups.is_empty() { fail Mistake("there's no `group` line") }
 
-  // Limits and references need every site and every group.
+  // The skeleton's charge needs every site. Limits and references need every group too.
   site_names = family.sites.map(site => site.name)
   group_names = family.groups.map(group => group.name)
   for statement in parsed {
     {
-      if statement.keyword == :also {
+      if statement.keyword == :skeleton {
+        family.refuse_impossible_charge()
+      } else if statement.keyword == :also {
         family.references.push(references.parse(statement, site_names.size, group_names))
       } else if limit_lines.parse(statement, site_names, group_names) is some(limit) {
         family.limits.push(limit)
@@ -165,6 +167,19 @@ fn Family.set_skeleton(edit self, statement: Statement) {
   if not statement.markers.is_empty() { fail Mistake("only a group can have an X") }
   atoms.refuse_overlap(statement.atoms)
   @skeleton = statement.atoms
+}
+
+fn Family.refuse_impossible_charge(self) {
+  var protons = 0
+  for index, atom in @skeleton {
+    if not @sites.any(site => site.replaced == index) { protons += atom.element }
+  }
+
+  if @charge > protons {
+    fail Mistake(
+      "the skeleton's charge can be at most {protons}, which leaves no electrons on the atoms that stay"
+    )
+  }
 }
 
 fn Family.add_site(edit self, statement: Statement) {

@@ -28,6 +28,11 @@ pub fn Group.new(name: Str, line: Int, charge: Int, anchor: Point, members: [Ato
   }
 
   atoms.refuse_overlap(members)
+  protons = members.sum(atom => Int(atom.element))
+  if charge > protons {
+    fail Mistake("group {name}'s charge can be at most {protons}, which leaves it no electrons")
+  }
+
   frame = Frame(anchor, members[root].position, members.map(atom => atom.position))
   local = members.map(atom => Atom { ..atom, position: frame.to_local(atom.position) })
   Group { name, line, charge, atoms: local, root }
