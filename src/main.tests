@@ -1,4 +1,5 @@
 // These tests run the real main on a simulated machine.
+import file_details
 import server/scenarios {
   CommandResult, check_all_or_nothing, check_concurrent, run_command, start_command, write_file,
 }
@@ -97,6 +98,22 @@ test "earlier results are left alone" with scenarios {
     expect scenarios.read_file("out/inputs/H-H.gjf") == "edited by hand"
     expect run_command("write water -t job.gjf -o water").exit_code == 3
     expect scenarios.read_file("water") == samples.water
+  })
+}
+
+test "an empty folder of another group is left as it was, and can hold a new one" with scenarios {
+  with_tool(() => {
+    file_details.make_folder("lab", 0o750)
+    file_details.chown("lab", none, 100)
+    expect run_command("write water -t job.gjf -o lab") == CommandResult {
+      exit_code: 3,
+      stderr: "molfam: lab wouldn't keep its group or ACL; name a new folder inside it\n",
+    }
+
+    expect file_details.metadata("lab", false).map(lab => (lab.mode, lab.group)) == (0o750, 100)
+    expect io.list_names("lab") == []
+    expect run_command("write water -t job.gjf -o lab/dyes").exit_code == 0
+    expect run_command("write water -t job.gjf -o lab").stderr.contains("already exists")
   })
 }
 
