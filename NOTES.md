@@ -34,6 +34,7 @@ None.
 17. A family with no `also` line gets the same list and files as if the program had no such lines,
     byte for byte.
 18. A swap that doesn't fit always gets a warning, and no warning changes the list.
+19. Writing to a folder never opens it to anyone who couldn't open it before.
 
 ## Other rules
 - Of related arrangements, the first that's chosen is kept, going by the order of the sites and
@@ -74,7 +75,13 @@ None.
   counts as flat.
 - Elements outside the main groups, or past radium, have a van der Waals radius of 2 Å.
 - A group's name has only ASCII letters, digits and `_`, and names can't differ only by case.
-- An empty output folder is replaced by the new one, and can lose its group's right to write.
+- The folder that replaces an empty one gets its permissions less the umask, so its group can lose
+  the right to write.
+- An empty folder is also refused if it would gain an ACL from the folder above it, if it has a kind
+  of ACL other than POSIX's, such as NFSv4's, or if the rights of the folder above can't be read.
+  ACLs on macOS aren't seen, and nor is a disk's `grpid` option.
+- An empty folder is refused if its mode, group or ACL changes while the files are written. A change
+  after that, while they're synced, isn't seen.
 - A run that's killed leaves the hidden folder `.partial-tree-of-NAME`, until the next run to NAME.
 - If `write` can't print its totals, it exits with 3, and says that the folder is complete.
 - Crowding is judged before coordinates are rounded to six places. So in a file, a pair can be up to

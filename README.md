@@ -17,6 +17,9 @@ arrangements it stands for. `write` creates a folder, which has to be new or emp
 | `set-aside/NAME.xyz` | A molecule that stayed too crowded, with the pair named on its title line |
 | `catalog.csv` | For every molecule: groups, count, formula, charge, multiplicity, twists, file and any crowded pair |
 
+An empty folder is replaced by the new one. If that would change its group or its ACL, `write` exits
+with 3 and leaves it as it was. Name a new folder inside it instead.
+
 If any of these molecules' file names would be over 255 bytes, with the input's extension or with
 `.xyz`, `write` refuses the family before it builds or creates anything. Shorten the groups' names.
 
@@ -287,3 +290,6 @@ it replace a folder that has anything in it, or skip syncing.
 
 Only tested: that the contents described above reach the disk unchanged, and that the folder appears
 whole or not at all, under crashes, disk faults and two runs at once.
+
+That an empty folder keeps its group and ACL, or is refused, is only tested too.
+test/check_rights.py tries 800 mixes of groups, modes and ACLs on a real Linux disk.

@@ -1,5 +1,6 @@
 // The molfam command: its arguments, its messages and its exit codes.
 import cli
+import error
 import file_trees
 import io
 import system
@@ -15,7 +16,11 @@ import ./warnings
 
 // A run never damages earlier results. All that it writes is one new folder, which replaces nothing
 // and is synced before it appears.
-claim never uses files except [io.read, file_trees.save_tree_with, file_trees.TreeWriter.add_file]
+claim never uses files except [
+  files.read,
+  file_trees.save_tree_with,
+  file_trees.TreeWriter.add_file,
+]
 
 claim before file_trees.save_tree_with(_, options, _) {
   not options.replace_target and options.durable
@@ -82,11 +87,14 @@ fn write(family_file: cli.File, options: WriteOptions) {
   }
 
   tally = saving.save_family(options.out.path(), family, all, template, extension) catch e {
-    if e.code == "exists" {
-      fail Failure.write_failed("{options.out} already exists; name a new or empty folder")
-    }
-
-    fail Failure.write_failed("can't write {options.out}: {e.operator_message()}")
+    fail Failure.write_failed(match e {
+      error.Error(cause) if cause.code == "exists" =>
+        "{options.out} already exists; name a new or empty folder"
+      error.Error(cause) => "can't write {options.out}: {cause.operator_message()}"
+      saving.Refusal(refusal) => "{options.out} {refusal.reason}; name a new folder inside it"
+      io.Error(cause) =>
+        "can't tell who may open {options.out} ({cause.unquoted()}); name a new folder inside it"
+    })
   }
 
   io.with_stdout(add => {

@@ -3,6 +3,7 @@ import file_details
 import server/scenarios {
   CommandResult, check_all_or_nothing, check_concurrent, run_command, start_command, write_file,
 }
+import tasks
 import ./samples
 
 const template = `{{charge}} {{multiplicity}}` + "\n" + `{{coordinates}}` + "\n"
@@ -117,6 +118,22 @@ test "an empty folder of another group is left as it was, and can hold a new one
   })
 }
 
+test "a folder that's closed to others during the run isn't opened again" with scenarios {
+  with_tool(() => {
+    write_file("dyes", benzene + chlorine)
+    file_details.make_folder("out", 0o755)
+    process = start_command("write dyes -t job.gjf -o out")
+    while not scenarios.main_host()
+        .edit_disk(disk => disk.files.keys().any(path => path.contains("/inputs/"))) {
+      _ = tasks.sleep(100us)
+    }
+
+    file_details.chmod("out", 0o700)
+    expect process.wait_for_exit(1m) == 3
+    expect file_details.metadata("out", false)?.mode == 0o700 and io.list_names("out") == []
+  })
+}
+
 test "a mistake in the template writes nothing" with scenarios {
   with_tool(() => {
     expect run_command("write water -t water -o out") == CommandResult {
@@ -130,6 +147,13 @@ test "a mistake in the template writes nothing" with scenarios {
 
 test "whatever fails, the folder is whole or absent" with scenarios {
   with_tool(() => check_all_or_nothing("write water -t job.gjf -o out"))
+}
+
+test "whatever fails, an empty folder is filled or stays empty" with scenarios {
+  with_tool(() => {
+    io.make_folders("out")
+    check_all_or_nothing("write water -t job.gjf -o out")
+  })
 }
 
 test "two runs at once never mix their families" with scenarios {

@@ -6,6 +6,7 @@ import system
 import ./arrangements { Totals }
 import ./families { Family }
 import ./outputs { Output }
+import ./rights
 import ./rosters { Roster }
 import ./templates { Template }
 
@@ -13,6 +14,12 @@ pub data Tally { written: Int = 0, set_aside: Int = 0, totals: Totals = Totals {
 
 spec fn Tally.counts(self, saved: [Output]) -> Bool {
   @set_aside == saved.count(output => output.is_set_aside) and @written + @set_aside == saved.size
+}
+
+// Why an empty folder can't be replaced without changing who may open it.
+pub table Refusal | reason: Str {
+  loses_rights    | "wouldn't keep its group or ACL"
+  rights_changed  | "had its rights changed during the run"
 }
 
 pub fn save_family(
@@ -35,7 +42,13 @@ pub fn save_family(
 
   var tally = Tally {}
   file_trees.save_tree_with(folder, options, (edit tree) => {
+    // By now, the folder is known to be empty or missing.
+    before = rights.of(folder)
+    if before is some(held) and not held.would_be_kept(folder) { fail Refusal.loses_rights }
     tally = add_files(edit tree, family, all, template, extension)
+    if before is some(held) and rights.of(folder) is some(now) and now != held {
+      fail Refusal.rights_changed
+    }
   })
 
   tally
