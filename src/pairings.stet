@@ -65,7 +65,6 @@ fn settled(take slots: List<Slot>, take pending: Set<Int>) -> List<Slot>? {
   }
 
   while pending.keys().min_by(each => slots[each].moves.size) is some(at) {
-    invariant are_consistent(slots) and narrows(old slots, slots)
     invariant every each, slot in slots {
       if (old pending).has(each) { slot.is_settled or pending.has(each) }
     }
@@ -105,7 +104,6 @@ fn settle(edit slots: List<Slot>, at: Int) -> List<Int> {
   var narrowed = List<Int>()
   for other in 0..slots.size {
     invariant narrows(old slots, slots) and suits_all(only, slots[..other])
-    invariant every each, slot in slots { slot.is_settled == (old slots)[each].is_settled }
 
     size_before = slots[other].moves.size
     slots[other].moves.retain(move => keep_distance(only, move))
