@@ -200,8 +200,9 @@ other conditions are checked as it runs, and a check that fails stops it.
 
 Two arrangements are *related* if your swaps, alone or combined, turn one into the other. **The
 proofs take your swaps on trust.** A wrong swap can drop real isomers, so heed the warning about
-it. Any pairing that the search finds is proved to keep every distance. Which atoms may be paired,
-and that it never misses a pairing, is only tested, against a model that tries them all.
+it. In any pairing that the search finds, every two atoms are proved to pass the test of distance.
+That test itself, which atoms may be paired, and that a swap is warned of just if it has no pairing
+are only tested, against a model that tries them all.
 
 Proved:
 - The program uses your swaps and every combination of them, and no other swap.

@@ -1,5 +1,7 @@
 # Reviews
 
+Both bugs below have since been fixed. So have the first review's item 3, and the second's 1 and 7.
+
 ## 2027-01-08, at 6d743ee
 
 One bug was found. The program wasn't changed.
