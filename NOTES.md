@@ -6,39 +6,32 @@ None.
 ## Rules that must always hold
 1. We never get the same molecule twice: no two outputs are related by the declared swaps, alone or
    in any combination. That includes those that `also` lines add.
-2. No molecule is missing: every chosen arrangement is stood for by exactly one output, and the
-   numbers that the outputs stand for add up to the number chosen, plus one for each that's added.
-3. Each file has exactly the expected atoms: the skeleton's, less the replaced ones, and each
+2. No molecule is missing. Every chosen arrangement is stood for by exactly one output. Every
+   molecule that an `also` line asks for is an output under that name, unless an earlier output is
+   the same molecule. The numbers that the outputs stand for add up to the number chosen, plus one
+   for each that's added.
+3. Every output meets every `takes` and `count` limit, unless an `also` line added it.
+4. Limits and `also` lines never change a molecule: the same name has the same file and twists, with
+   or without them, and whether it's chosen or added. Nor do `also` lines change the names, order or
+   counts of the molecules that the limits choose.
+5. A swap that doesn't fit always gets a warning, and no warning changes the list.
+6. Each file has exactly the expected atoms: the skeleton's, less the replaced ones, and each
    chosen group's.
-4. A group keeps its shape and its hand, and points along its site's bond.
-5. No calculation input has atoms that are too close. Such a molecule is set aside with the pair
+7. A group keeps its shape and its hand, and points along its site's bond.
+8. No calculation input has atoms that are too close. Such a molecule is set aside with the pair
    named, but only if no combination of the twists makes room.
-6. A run never damages earlier results, and never leaves half a family that looks whole.
-7. If a molecule gets an input, no combination of twists beats its own by README.md's three counts
-   while leaving at least as much room between every two groups, and between each group and the
-   skeleton, whatever the order of the sites.
-8. Flatness and hydrogen bonds never cost room at the tightest spot, or set a molecule aside.
-9. Where a hydrogen on N or O has a limit against another atom, that limit is the same whether the
-   hydrogen stayed in the skeleton, came with its N or O in a group, or was put on a site.
-10. A catalog row describes its own molecule and file, and no two molecules share a file.
+9. Room comes first, and then README.md's three counts of flat groups and hydrogen bonds. Those
+   never cost room at the tightest spot, or set a molecule aside. If a molecule gets an input, no
+   combination of twists beats its own by them while leaving at least as much room between every two
+   groups, and between each group and the skeleton, whatever the order of the sites.
+10. Where a hydrogen on N or O has a limit against another atom, that limit is the same whether the
+    hydrogen stayed in the skeleton, came with its N or O in a group, or was put on a site.
 11. A site on a metal keeps every rule that other sites do.
-12. Every output meets every `takes` and `count` limit, unless an `also` line added it.
-13. Those limits never change a molecule: the same name has the same file and twists, with or
-    without them, and whether it's chosen or added.
-14. A family with no `takes` or `count` gets the same list and files as if the program had no such
-    limits, byte for byte.
-15. Every molecule that an `also` line asks for is among the outputs: under that name, unless an
-    earlier output is the same molecule.
-16. The molecules that the limits choose keep their names, order, counts and files, whatever the
-    `also` lines say.
-17. A family with no `also` line gets the same list and files as if the program had no such lines,
-    byte for byte.
-18. A swap that doesn't fit always gets a warning, and no warning changes the list.
-19. Writing to a folder never opens it to anyone who couldn't open it before.
+12. A catalog row describes its own molecule and file, and no two molecules share a file.
+13. A run never damages earlier results, and never leaves half a family that looks whole.
+14. Writing to a folder never opens it to anyone who couldn't open it before.
 
 ## Other rules
-- Of related arrangements, the first that's chosen is kept, going by the order of the sites and
-  groups in the file.
 - A limit has to spell a name as its `group` or `site` line does, in the same case. `at` starts a
   list of sites only before a `(`, so a group may be called `at`.
 - An `also` line has to spell its groups in the same case too. If it has both an unknown group and
