@@ -4,7 +4,7 @@ import server/scenarios {
   CommandResult, check_all_or_nothing, check_concurrent, run_command, start_command, write_file,
 }
 import tasks
-import ./samples
+import ./samples { benzene, hydroxyl, methane, one_atom_group }
 
 const template = `{{charge}} {{multiplicity}}` + "\n" + `{{coordinates}}` + "\n"
 
@@ -120,7 +120,7 @@ test "an empty folder of another group is left as it was, and can hold a new one
 
 test "a folder that's closed to others during the run isn't opened again" with scenarios {
   with_tool(() => {
-    write_file("dyes", benzene + chlorine)
+    write_file("dyes", benzene + one_atom_group("Cl", 1.74))
     file_details.make_folder("out", 0o755)
     process = start_command("write dyes -t job.gjf -o out")
     while not scenarios.main_host()
@@ -298,8 +298,6 @@ fn catalog_of(family: Str, columns: [Text]) -> List<Text> {
 
 fn outcomes(family: Str) -> List<Text> { catalog_of(family, ["file", "too_close"]) }
 
-fn hydrogen_group(length: F64) -> Text { "\ngroup H\nX 0 0 0\nH 0 0 {length}\n" }
-
 fn methyl_group(length: F64) -> Text {
   """
     group Me
@@ -312,12 +310,12 @@ fn methyl_group(length: F64) -> Text {
 }
 
 test "quinizarin isn't set aside for its own hydrogen bonds" with scenarios {
-  expect catalog_of(samples.quinizarin + hydrogen_group(0.97) + methyl_group(1.42), ["file"])
+  expect catalog_of(samples.quinizarin + one_atom_group("H", 0.97) + methyl_group(1.42), ["file"])
     == ["inputs/H-H.gjf", "set-aside/H-Me.xyz", "set-aside/Me-Me.xyz"]
 }
 
 test "1-aminoanthraquinone and Disperse Red 9 get their inputs" with scenarios {
-  family = samples.aminoanthraquinone + hydrogen_group(1.01) + methyl_group(1.45)
+  family = samples.aminoanthraquinone + one_atom_group("H", 1.01) + methyl_group(1.45)
   expect catalog_of(family, ["file"])
     == ["inputs/H-H.gjf", "inputs/H-Me.gjf", "set-aside/Me-H.xyz", "set-aside/Me-Me.xyz"]
 }
@@ -342,23 +340,12 @@ test "a hydrogen that's put on a site's O needs a quarter less against O" with s
     (1.64, "inputs/H.gjf"),
     (1.62, "set-aside/H.xyz O3 (skeleton) and H6 (site a) are 1.620 A apart but need 1.632"),
   )
-  expect outcomes(two_waters(gap) + hydrogen_group(0.97)) == [outcome]
+  expect outcomes(two_waters(gap) + one_atom_group("H", 0.97)) == [outcome]
 }
 
 test "a nitro group lies flat beside a hydrogen that's put on a site's N" with scenarios {
   aniline = """
-    skeleton
-      C  1.3950  0.0000 0
-      C  0.6975  1.2081 0
-      C -0.6975  1.2081 0
-      C -1.3950  0.0000 0
-      C -0.6975 -1.2081 0
-      C  0.6975 -1.2081 0
-      H  1.2400  2.1477 0
-      H -1.2400  2.1477 0
-      H -2.4800  0.0000 0
-      H -1.2400 -2.1477 0
-      H  1.2400 -2.1477 0
+    {samples.phenyl}
       N  2.7750  0.0000 0
       H  3.2800 -0.8747 0
       H  3.2800  0.8747 0
@@ -366,7 +353,7 @@ test "a nitro group lies flat beside a hydrogen that's put on a site's N" with s
     site amino replaces 14
     """
   nitro = "group NO2\nX 0 0 0\nN 0 0 1.47\nO 1.0822 0 2.0333\nO -1.0822 0 2.0333\n"
-  family = aniline + hydrogen_group(1.01) + nitro
+  family = aniline + one_atom_group("H", 1.01) + nitro
   expect catalog_of(family + "twists 1", ["file"])
     == ["inputs/H-H.gjf", "set-aside/H-NO2.xyz", "inputs/NO2-H.gjf", "set-aside/NO2-NO2.xyz"]
   expect catalog_of(family, ["name", "twists"])[2] is "NO2-H 0 0" | "NO2-H 180 0"
@@ -383,7 +370,7 @@ test "a hydrogen that's put on a site's carbon has the full limit" with scenario
       H -0.76 0  3.31
     site a replaces 2
     """
-  expect outcomes(cyanide_and_water + hydrogen_group(1.07))
+  expect outcomes(cyanide_and_water + one_atom_group("H", 1.07))
     == ["set-aside/H.xyz O3 (skeleton) and H6 (site a) are 1.650 A apart but need 1.768"]
 }
 
@@ -397,20 +384,20 @@ test "a hydrogen that's put on a site's O has the full limit against Cl" with sc
       H  1.28 0  2.90
     site a replaces 2
     """
-  expect outcomes(water_and_chloride + hydrogen_group(0.97))
+  expect outcomes(water_and_chloride + one_atom_group("H", 0.97))
     == ["set-aside/H.xyz Cl3 (skeleton) and H5 (site a) are 1.800 A apart but need 1.918"]
 }
 
 test "the quarter comes off once, for a hydrogen and an O on the same site's N" with scenarios {
   nitroxyl = "skeleton\nN 0 0 0\nO 1.21 0 0\nH -0.338 1.005 0\nsite a replaces 3\nclearance 0.95"
-  expect outcomes(nitroxyl + hydrogen_group(1.06))
+  expect outcomes(nitroxyl + one_atom_group("H", 1.06))
     == ["set-aside/H.xyz O2 (skeleton) and H3 (site a) are 1.845 A apart but need 1.938"]
 }
 
 test "a carbonyl's O can be a site, though a hydroxyl's hydrogen is near it" with scenarios {
   carbonyls =
     samples.quinizarin.replace("replaces 22", "replaces 11").replace("replaces 26", "replaces 12")
-  expect outcomes("{carbonyls}\ngroup O\nX 0 0 0\nO 0 0 1.225") == ["inputs/O-O.gjf"]
+  expect outcomes(carbonyls + one_atom_group("O", 1.225)) == ["inputs/O-O.gjf"]
 }
 
 // The first water's hydrogen is 1.6 Å from the second one's oxygen, which has a site.
@@ -426,12 +413,8 @@ const water_dimer = """
   """
 
 test "a hydrogen that's only near a site's O has the full limit against its group" with scenarios {
-  expect outcomes("{water_dimer}\ngroup Cl\nX 0 0 0\nCl 0 0 1.7")
+  expect outcomes(water_dimer + one_atom_group("Cl", 1.7))
     == ["set-aside/Cl.xyz H2 (skeleton) and Cl6 (site a) are 1.775 A apart but need 1.918"]
-}
-
-fn one_atom_group(symbol: Str, length: F64) -> Text {
-  "\ngroup {symbol}\nX 0 0 0\n{symbol} 0 0 {length}\n"
 }
 
 fn write_result(family: Str) -> CommandResult {
@@ -497,17 +480,6 @@ test "a skeleton in bohrs is refused" with scenarios {
   })
 }
 
-// It has seven lines, and no groups yet.
-const methane = """
-  skeleton
-    C  0      0      0
-    H  0.629  0.629  0.629
-    H  0.629 -0.629 -0.629
-    H -0.629  0.629 -0.629
-    H -0.629 -0.629  0.629
-  site a replaces 2
-  """
-
 test "a mistyped group is listed and written, with a warning" with scenarios {
   start = "molfam: warning: dyes:11: group hydroxyl may be mistyped:"
   (x, warning) = each(
@@ -515,7 +487,8 @@ test "a mistyped group is listed and written, with a warning" with scenarios {
     (9.17, "{start} H2 isn't joined to X by a chain of bonds\n"),
     (0.417, "{start} O1 and H2 are only 0.523 Å apart\n"),
   )
-  family = methane + hydrogen_group(1.09) + "group hydroxyl\nX 0 0 0\nO 0 0 1.42\nH {x} 0 1.736"
+  family =
+    methane + one_atom_group("H", 1.09) + "group hydroxyl\nX 0 0 0\nO 0 0 1.42\nH {x} 0 1.736"
   with_tool(() => {
     expect write_result(family) == CommandResult {
       stdout: "2 distinct of 2 arrangements\n2 written, 0 set aside as too crowded\n",
@@ -538,7 +511,7 @@ test "both hydrogens that a group puts on a site's N get the quarter off" with s
       H -0.476 0.825 -0.337
     site a replaces 2
     """
-  family = ammonia + hydrogen_group(1.01) + samples.two_hydrogens
+  family = ammonia + one_atom_group("H", 1.01) + samples.two_hydrogens
   expect outcomes("{family}\nclearance 0.75") == ["inputs/H.gjf", "inputs/H2.gjf"]
 }
 
@@ -564,15 +537,16 @@ test "methylammonium is written, from one group with both an H and a C on a site
 
 // Its longest molecule has a name of twice this many letters, and a dash.
 fn long_named(letters: Int) -> Text {
-  "{methane}\nsite b replaces 3\nswap (a b){hydrogen_group(1.09)}"
-    + "group {"F".repeat(letters)}\nX 0 0 0\nF 0 0 1.38"
+  "{methane}\nsite b replaces 3\nswap (a b)"
+    + one_atom_group("H", 1.09)
+    + one_atom_group("F", 1.38, name: "F".repeat(letters))
 }
 
 test "a family with too long a file name is listed, but refused by write" with scenarios {
   with_tool(() => {
     expect write_result(long_named(126)) == CommandResult {
       exit_code: 1,
-      stderr: "molfam: dyes:13: with this group on every site, a file's name would be 257 bytes, "
+      stderr: "molfam: dyes:14: with this group on every site, a file's name would be 257 bytes, "
         + "and the limit is 255; shorten the groups' names\n",
     }
 
@@ -591,7 +565,7 @@ test "a file name's length is in bytes, with the longer of its two extensions" w
   extra = each(0, 1)
   with_tool(() => {
     write_file("job.{extension}", template)
-    write_file("dyes", "{methane}\ngroup {"F".repeat(most_letters + extra)}\nX 0 0 0\nF 0 0 1.38")
+    write_file("dyes", methane + one_atom_group("F", 1.38, name: "F".repeat(most_letters + extra)))
     expect run_command("write dyes -t job.{extension} -o out").exit_code == extra
   })
 }
@@ -610,35 +584,6 @@ fn list_result(family: Str) -> CommandResult {
   write_file("dyes", family)
   run_command("list dyes")
 }
-
-const benzene = """
-  skeleton
-    C  1.395  0     0
-    C  0.698  1.208 0
-    C -0.697  1.208 0
-    C -1.395  0     0
-    C -0.698 -1.208 0
-    C  0.698 -1.208 0
-    H  2.48   0     0
-    H  1.24   2.148 0
-    H -1.24   2.148 0
-    H -2.48   0     0
-    H -1.24  -2.148 0
-    H  1.24  -2.148 0
-  site 1 replaces 7
-  site 2 replaces 8
-  site 3 replaces 9
-  site 4 replaces 10
-  site 5 replaces 11
-  site 6 replaces 12
-  swap (1 2 3 4 5 6)
-  swap (2 6)(3 5)
-  group H
-    X 0 0 0
-    H 0 0 1.085
-  """
-
-const hydroxyl = "\ngroup OH\nX 0 0 0\nO 0 0 1.36\nH 0.917 0 1.676\n"
 
 test "an impossible charge is refused, and nothing is created" with scenarios {
   one_site = benzene.cut_text("site 2").0
@@ -665,11 +610,7 @@ test "133 anthraquinones have up to two of four substituents" with scenarios {
   family = """
     {samples.anthraquinone}
     count 0 to 2 of OH NH2 OMe NO2
-    group NH2
-      X  0     0 0
-      N  0     0 1.38
-      H  0.875 0 1.885
-      H -0.875 0 1.885
+    {samples.amino}
     group OMe
       X 0      0    0
       O 0      0    1.36
@@ -768,15 +709,13 @@ test "the refusal of long names describes a molecule that's chosen" with scenari
   with_tool(() => {
     expect write_result(long_named(250) + "\ncount 1 to 2 of H") == CommandResult {
       exit_code: 1,
-      stderr: "molfam: dyes:13: with this group on 1 site, a file's name would be 256 bytes, "
+      stderr: "molfam: dyes:14: with this group on 1 site, a file's name would be 256 bytes, "
         + "and the limit is 255; shorten the groups' names\n",
     }
 
     expect scenarios.read_file("out/catalog.csv") is none
   })
 }
-
-const chlorine = "\ngroup Cl\nX 0 0 0\nCl 0 0 1.74\n"
 
 test "an `also` line with a mistake is refused, and nothing is created" with scenarios {
   (name, message) = each(
@@ -785,14 +724,17 @@ test "an `also` line with a mistake is refused, and nothing is created" with sce
   )
   with_tool(() => {
     refusal = CommandResult { exit_code: 1, stderr: "molfam: dyes:26: {message}\n" }
-    expect write_result("{benzene}\ncount 1 to 1 of Cl\nalso {name}{chlorine}") == refusal
+    expect write_result("{benzene}\ncount 1 to 1 of Cl\nalso {name}{one_atom_group("Cl", 1.74)}")
+      == refusal
     expect run_command("list dyes") == refusal
     expect scenarios.read_file("out/catalog.csv") is none
   })
 }
 
 test "limits that choose nothing are refused, even with an `also` line" with scenarios {
-  family = taking(benzene, [(7, "Cl")]) + "count 0 to 0 of Cl\nalso H-H-H-H-H-H" + chlorine
+  family = taking(benzene, [(7, "Cl")])
+    + "count 0 to 0 of Cl\nalso H-H-H-H-H-H"
+    + one_atom_group("Cl", 1.74)
   with_tool(() => {
     refusal = CommandResult {
       exit_code: 1,
@@ -809,7 +751,7 @@ fn phenols(chlorines: Int, lines: Str) -> Text {
   taking(benzene, [(7, "OH")])
     + "count 1 to 1 of OH\ncount {chlorines} to {chlorines} of Cl\n{lines}"
     + hydroxyl
-    + chlorine
+    + one_atom_group("Cl", 1.74)
 }
 
 test "phenol is listed after the dichlorophenols" with scenarios {
@@ -834,9 +776,9 @@ test "added molecules keep their names, and the order of their lines" with scena
   family = "also OH-OH-H-OH-H-H-H-H  # purpurin\n"
     + samples.anthraquinone.cut_text("group H").0
     + "count 7 to 7 of H"
-    + hydrogen_group(1.085)
+    + one_atom_group("H", 1.085)
     + hydroxyl
-    + "group NH2\nX 0 0 0\nN 0 0 1.38\nH 0.875 0 1.885\nH -0.875 0 1.885\n"
+    + samples.amino
     + "also H-H-H-H-H-H-H-H\nalso NH2-H-H-NH2-H-H-H-H"
   with_tool(() => {
     expect list_result(family) == CommandResult {
@@ -931,7 +873,8 @@ test "with no limits, an `also` line adds nothing" with scenarios {
 
 test "the limit on file names covers added molecules" with scenarios {
   long = "F".repeat(125)
-  family = "{benzene}\ncount 6 to 6 of H\ngroup {long}\nX 0 0 0\nF 0 0 1.35\n"
+  family = "{benzene}\ncount 6 to 6 of H"
+    + one_atom_group("F", 1.35, name: long)
     + "also {long}-H-H-H-H-H\nalso {long}-{long}-H-H-H-H"
   with_tool(() => {
     expect write_result(family) == CommandResult {

@@ -1,6 +1,6 @@
 import random
 import vectors
-import ./samples { anthraquinone, water }
+import ./samples { anthraquinone, one_atom_group, water }
 import ./twist_model
 
 const hydrogen = 0
@@ -56,8 +56,7 @@ test "two groups on one atom make room for each other" {
 }
 
 test "a hydrogen bond isn't crowding, so alizarin and 1-aminoanthraquinone stay flat" {
-  family =
-    families.parse("{anthraquinone}\ngroup NH2\nX 0 0 0\nN 0 0 1.36\nH 0.87 0 1.86\nH -0.87 0 1.86")
+  family = families.parse(anthraquinone + samples.amino)
   amino = 3
   molecule =
     build(family, each([hydroxyl, hydroxyl, 0, 0, 0, 0, 0, 0], [amino, 0, 0, 0, 0, 0, 0, 0]))
@@ -117,18 +116,7 @@ test "two of them that can't twist lie flat, and collide" {
 
 test "a phenyl lies flat on a site that's 0.02 Å out of line" {
   text = """
-    skeleton
-      C 1.395 0 0
-      C 0.698 1.208 0
-      C -0.697 1.208 0
-      C -1.395 0 0
-      C -0.698 -1.208 0
-      C 0.698 -1.208 0
-      H 1.24 2.148 0
-      H -1.24 2.148 0
-      H -2.48 0 0
-      H -1.24 -2.148 0
-      H 1.24 -2.148 0
+    {samples.phenyl}
       C 2.825 0 0
       C 4.03 0 0
       H 5.09 0 0.02
@@ -215,11 +203,7 @@ fn aminopyridinium_with(sites: [Int]) -> Text {
 }
 
 const more_groups = """
-  group NH2
-    X  0    0 0
-    N  0    0 1.36
-    H  0.87 0 1.86
-    H -0.87 0 1.86
+  {samples.amino}
   group CHO
     X  0    0 0
     C  0    0 1.48
@@ -290,7 +274,7 @@ fn Molecule.limit_at(self, pair: (Atom, Atom)) -> F64? {
 test "a hydrogen on N or O has the same limits in a group, in the skeleton and on a site" {
   (donor, length) = each(("OH", 0.97), ("NH2", 1.0034), ("COOH", 0.9688))
   (site, neighbor) = each((1, 2), (2, 1), (2, 3))
-  groups = "\n{more_groups}\ngroup Cl\nX 0 0 0\nCl 0 0 1.74\ntwists 1"
+  groups = "\n{more_groups}" + one_atom_group("Cl", 1.74) + "twists 1"
   family = families.parse(anthraquinone_with([site, neighbor]) + groups)
   donor_group = family.groups.find_where(group => group.name == donor) else panic("it's a group")
   other_group = each(0..family.groups.size)
@@ -390,7 +374,7 @@ test "a Cl beside one carbonyl doesn't turn a hydroxyl away from the other" {
     end => lines.find_where(line => line.ends_with(end)) else panic("the atoms are numbered")
   )
   lines.swap(places[0], places[1])
-  family = families.parse("{lines.join("\n")}\ngroup Cl\nX 0 0 0\nCl 0 0 1.74")
+  family = families.parse(lines.join("\n") + one_atom_group("Cl", 1.74))
   chlorine = 3
   molecule = build(family, [hydroxyl, chlorine])
   expect molecule.twist_degrees == [180.0, 0.0] and molecule.clash is none
@@ -398,23 +382,7 @@ test "a Cl beside one carbonyl doesn't turn a hydroxyl away from the other" {
 }
 
 test "a hydroxyl points at a neighboring group's oxygen" {
-  benzene = with_example_groups("""
-    skeleton
-      C  1.3950  0.0000 0
-      C  0.6975  1.2081 0
-      C -0.6975  1.2081 0
-      C -1.3950  0.0000 0
-      C -0.6975 -1.2081 0
-      C  0.6975 -1.2081 0
-      H  2.4800  0.0000 0
-      H  1.2400  2.1477 0
-      H -1.2400  2.1477 0
-      H -2.4800  0.0000 0
-      H -1.2400 -2.1477 0
-      H  1.2400 -2.1477 0
-    site a replaces 7
-    site b replaces 8
-    """)
+  benzene = with_example_groups("{samples.bare_benzene}\nsite a replaces 7\nsite b replaces 8")
   expect twists_of(benzene, [hydroxyl, hydroxyl]) is "0 180" | "180 0"
   expect twists_of(benzene, [hydroxyl, nitro]) is "180 0" | "180 180"
 }

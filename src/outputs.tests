@@ -1,5 +1,5 @@
 import random
-import ./samples
+import ./samples { one_atom_group }
 
 fn refusal(family: Family) -> Text {
   refuse_long_names(family, family.roster(), "gjf") catch mistake {
@@ -9,16 +9,14 @@ fn refusal(family: Family) -> Text {
   "accepted"
 }
 
-fn group_lines(name: Str) -> Text { "\ngroup {name}\nX 0 0 0\nF 0 0 1.35" }
-
 test "names are refused just if a listed one is too long, and the longest is given" {
   set_time_limit(120s)
   var rng = random.new(1), refused = 0
   for _ in 0..200 {
-    var text = "{samples.anthraquinone.cut_text("group H").0}\ngroup H\nX 0 0 0\nH 0 0 1.085"
+    var text = samples.anthraquinone.cut_text("group H").0 + one_atom_group("H", 1.085)
     for letter in ["A", "B"] {
       name = letter.repeat(30 + rng.below(70))
-      text += group_lines(name) + "\ncount 0 to {rng.below(4)} of {name}"
+      text += one_atom_group("F", 1.35, name: name) + "\ncount 0 to {rng.below(4)} of {name}"
       text += "\ncount 0 to {rng.below(2)} of {name} at ({1 + rng.below(4)} {5 + rng.below(4)})"
     }
 
@@ -48,14 +46,14 @@ test "names are refused just if a listed one is too long, and the longest is giv
 test "a huge family's names are judged without listing it" {
   (first, second) = ("A".repeat(31), "B".repeat(31))
   var text = "{samples.anthraquinone}"
-  for index in 0..200 { text += group_lines("F{index}") }
-  line = text.lines().size + 1
-  text += group_lines(first) + group_lines(second)
+  for index in 0..200 { text += one_atom_group("F", 1.35, name: "F{index}") }
+  line = text.lines().size + 2
+  text += one_atom_group("F", 1.35, name: first) + one_atom_group("F", 1.35, name: second)
   (limit, expected) = each(
     ("", "{line}: with this group on every site, a file's name would be 259 bytes"),
     (
       "count 0 to 0 of {first}",
-      "{line + 3}: with this group on every site, a file's name would be 259 bytes",
+      "{line + 4}: with this group on every site, a file's name would be 259 bytes",
     ),
     (
       "count 0 to 6 of {first}",

@@ -1,4 +1,4 @@
-// Atoms and molecules that several modules' tests use.
+// Atoms, groups and skeletons that several modules' tests use.
 import vectors
 import ./atoms { Atom }
 
@@ -14,6 +14,18 @@ pub fn signed_volume(four: [Atom]) -> F64 {
   arms = four.map(each => each.position - four[0].position)
   arms[1].cross(arms[2]).dot(arms[3])
 }
+
+// The group is named after its element, unless it's given a name. Like the next two, it begins and
+// ends with a line break, so that `+` joins it to any other lines.
+pub fn one_atom_group(symbol: Str, length: F64, name: Str? = none) -> Text {
+  "\ngroup {name else symbol}\nX 0 0 0\n{symbol} 0 0 {length}\n"
+}
+
+pub const hydroxyl = "\ngroup OH\nX 0 0 0\nO 0 0 1.36\nH 0.917 0 1.676\n"
+pub const amino = "\ngroup NH2\nX 0 0 0\nN 0 0 1.36\nH 0.87 0 1.86\nH -0.87 0 1.86\n"
+
+// A group that protonates its site's atom.
+pub const two_hydrogens = "group H2 charge 1\nX 0 0 0\nH 0 0 1.01\nH 0.962 0 -0.34"
 
 // A whole family file, of 13 lines.
 pub const water = """
@@ -32,8 +44,52 @@ pub const water = """
     Cl 0 0 1.7
   """
 
-// A group that protonates its site's atom.
-pub const two_hydrogens = "group H2 charge 1\nX 0 0 0\nH 0 0 1.01\nH 0.962 0 -0.34"
+// It has seven lines, and no groups yet.
+pub const methane = """
+  skeleton
+    C  0      0      0
+    H  0.629  0.629  0.629
+    H  0.629 -0.629 -0.629
+    H -0.629  0.629 -0.629
+    H -0.629 -0.629  0.629
+  site a replaces 2
+  """
+
+// It has no sites or groups yet.
+pub const bare_benzene = """
+  skeleton
+    C  1.395  0     0
+    C  0.698  1.208 0
+    C -0.698  1.208 0
+    C -1.395  0     0
+    C -0.698 -1.208 0
+    C  0.698 -1.208 0
+    H  2.48   0     0
+    H  1.24   2.148 0
+    H -1.24   2.148 0
+    H -2.48   0     0
+    H -1.24  -2.148 0
+    H  1.24  -2.148 0
+  """
+
+// The first 11 atoms of a skeleton, whose next one belongs on the x axis.
+pub const phenyl = bare_benzene.replace("  H  2.48   0     0\n", "")
+
+// A whole family file, of 24 lines, whose only group is H.
+pub const benzene = """
+  {bare_benzene}
+  site 1 replaces 7
+  site 2 replaces 8
+  site 3 replaces 9
+  site 4 replaces 10
+  site 5 replaces 11
+  site 6 replaces 12
+  swap (1 2 3 4 5 6)
+  swap (2 6)(3 5)
+  group H
+    X 0 0 0
+    H 0 0 1.085
+  """
 
 pub const anthraquinone: Str = embed "../examples/anthraquinone.family"
 
