@@ -1,18 +1,8 @@
 import random
+import ./rosters { Roster, every_batch }
 import ./symmetry { SiteCount, Swap }
 
-fn every_batch(all: Arrangements) -> List<Distinct> {
-  var joined = List<Distinct>(), from = 0
-  while from < all.full_count {
-    (batch, next) = all.batch(from)
-    joined += batch
-    from = next
-  }
-
-  joined
-}
-
-// A limit as the ticket words it, with a mark for each group and site that it names.
+// A `count` line, with a mark for each group and site that it names.
 data Count { least: Int, most: Int, groups: List<Bool>, sites: List<Bool> }
 
 fn Count.limit(self) -> Limit { Limit.counting(@least, @most, @groups, @sites) }
@@ -37,7 +27,7 @@ fn outputs(
     group_count,
     counts.map(count => count.limit()),
   ) else panic("it fits")
-  found = every_batch(all)
+  found = every_batch(Roster(all, []))
   expect all.chooses_any() == (found.size > 0)
   found
 }

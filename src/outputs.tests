@@ -1,4 +1,5 @@
 import random
+import ./rosters { every_batch }
 import ./samples { one_atom_group }
 
 fn refusal(family: Family) -> Text {
@@ -21,17 +22,8 @@ test "names are refused just if a listed one is too long, and the longest is giv
     }
 
     family = families.parse(text)
-    all = family.arrangements()
-    var longest = 0, from = 0
-    while from < all.full_count {
-      (batch, next) = all.batch(from)
-      for each in batch {
-        longest = max(longest, "{family.molecule_name(each.groups)}.gjf".size)
-      }
-
-      from = next
-    }
-
+    sizes = every_batch(family.roster()).map(each => "{family.molecule_name(each.groups)}.gjf".size)
+    longest = sizes.max() else panic("the bare skeleton is chosen")
     if longest > 255 {
       expect refusal(family).ends_with("would be {longest} bytes")
       refused += 1

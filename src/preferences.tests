@@ -1,14 +1,7 @@
-import ./symmetry { SiteCount }
-import ./twists { TwistCount }
+import ./twists { open_rooms }
 
 fn choose(rooms: Rooms, hydrogens: List<List<Bond>> = []) -> Choice {
   Preferences { flat_counts: List.filled(rooms.site_count, FlatCount(2)), hydrogens }.choose(rooms)
-}
-
-fn open_rooms(site_count: SiteCount, twist_count: TwistCount) -> Rooms {
-  var rooms = Rooms { site_count }
-  for site in 0..site_count { rooms.twist_counts[site] = twist_count }
-  rooms
 }
 
 test "one group turns, if that lets two others lie flat" {

@@ -3,7 +3,7 @@ import ./limits { Limit }
 import ./numbering
 import ./symmetry { SiteCount, Swap, Symmetry }
 
-fn every_batch(roster: Roster) -> List<Distinct> {
+pub fn every_batch(roster: Roster) -> List<Distinct> {
   var joined = List<Distinct>(), from = 0
   while from < roster.end() {
     (batch, next) = roster.batch(from)

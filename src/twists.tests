@@ -1,7 +1,8 @@
 import random
 
-fn open_rooms(site_count: SiteCount, twists: TwistCount) -> Rooms {
-  Rooms { site_count, twist_counts: [twists; max_sites] }
+// Every group has ample room, at every twist.
+pub fn open_rooms(site_count: SiteCount, twist_count: TwistCount) -> Rooms {
+  Rooms { site_count, twist_counts: [twist_count; max_sites] }
 }
 
 fn Rooms.crowd(edit self, site: SiteIndex, earlier: SiteIndex, room: Room) {
