@@ -17,6 +17,44 @@ fn with_tool(scene: fn()) {
   )
 }
 
+fn list_result(family: Str) -> CommandResult {
+  write_file("dyes", family)
+  run_command("list dyes")
+}
+
+fn write_result(family: Str) -> CommandResult {
+  write_file("dyes", family)
+  run_command("write dyes -t job.gjf -o out")
+}
+
+// `message` is all that follows the program's name.
+fn expect_write_refuses(family: Str, message: Str) {
+  expect write_result(family) == CommandResult { exit_code: 1, stderr: "molfam: {message}\n" }
+  expect not io.exists("out")
+}
+
+fn expect_both_refuse(family: Str, message: Str) {
+  expect_write_refuses(family, message)
+  expect list_result(family) == CommandResult { exit_code: 1, stderr: "molfam: {message}\n" }
+}
+
+// Writes a family, and returns these columns of each molecule's row in the catalog.
+fn catalog_of(family: Str, columns: [Text]) -> List<Text> {
+  var rows = List<Text>()
+  with_tool(() => {
+    write_file("dyes", family)
+    expect run_command("write dyes -t job.gjf -o out").exit_code == 0
+    catalog = scenarios.read_file("out/catalog.csv") else panic("a catalog is written")
+    lines = catalog.lines().map(line => line.split(',').map(cell => "{cell}"))
+    places = columns.map(column => lines[0].find(column) else panic("there's such a column"))
+    rows = lines[1..].map(cells => "{places.map(at => cells[at]).join(" ").trim()}")
+  })
+
+  rows
+}
+
+fn outcomes(family: Str) -> List<Text> { catalog_of(family, ["file", "too_close"]) }
+
 test "lists the distinct arrangements" with scenarios {
   with_tool(() => {
     expect run_command("list water") == CommandResult {
@@ -281,23 +319,6 @@ test "charges that a template would drop get a warning" with scenarios {
   })
 }
 
-// Writes a family, and returns these columns of each molecule's row in the catalog.
-fn catalog_of(family: Str, columns: [Text]) -> List<Text> {
-  var rows = List<Text>()
-  with_tool(() => {
-    write_file("dyes", family)
-    expect run_command("write dyes -t job.gjf -o out").exit_code == 0
-    catalog = scenarios.read_file("out/catalog.csv") else panic("a catalog is written")
-    lines = catalog.lines().map(line => line.split(',').map(cell => "{cell}"))
-    places = columns.map(column => lines[0].find(column) else panic("there's such a column"))
-    rows = lines[1..].map(cells => "{places.map(at => cells[at]).join(" ").trim()}")
-  })
-
-  rows
-}
-
-fn outcomes(family: Str) -> List<Text> { catalog_of(family, ["file", "too_close"]) }
-
 fn methyl_group(length: F64) -> Text {
   """
     group Me
@@ -417,11 +438,6 @@ test "a hydrogen that's only near a site's O has the full limit against its grou
     == ["set-aside/Cl.xyz H2 (skeleton) and Cl6 (site a) are 1.775 A apart but need 1.918"]
 }
 
-fn write_result(family: Str) -> CommandResult {
-  write_file("dyes", family)
-  run_command("write dyes -t job.gjf -o out")
-}
-
 test "the four chlorides on a platinum can be sites" with scenarios {
   skeleton = """
     skeleton charge -2
@@ -473,10 +489,10 @@ test "a skeleton in bohrs is refused" with scenarios {
     site a replaces 2
     """
   with_tool(() => {
-    expect write_result(skeleton + one_atom_group("F", 1.38)) == CommandResult {
-      exit_code: 1,
-      stderr: "molfam: dyes:7: F2 isn't bonded to any atom; coordinates have to be in angstroms\n",
-    }
+    expect_write_refuses(
+      skeleton + one_atom_group("F", 1.38),
+      "dyes:7: F2 isn't bonded to any atom; coordinates have to be in angstroms",
+    )
   })
 }
 
@@ -542,15 +558,14 @@ fn long_named(letters: Int) -> Text {
     + one_atom_group("F", 1.38, name: "F".repeat(letters))
 }
 
+fn too_long(line: Int, place: Str, bytes: Int) -> Text {
+  "dyes:{line}: with this group on {place}, a file's name would be {bytes} bytes, "
+    + "and the limit is 255; shorten the groups' names"
+}
+
 test "a family with too long a file name is listed, but refused by write" with scenarios {
   with_tool(() => {
-    expect write_result(long_named(126)) == CommandResult {
-      exit_code: 1,
-      stderr: "molfam: dyes:14: with this group on every site, a file's name would be 257 bytes, "
-        + "and the limit is 255; shorten the groups' names\n",
-    }
-
-    expect scenarios.read_file("out/catalog.csv") is none
+    expect_write_refuses(long_named(126), too_long(14, "every site", 257))
     listed = run_command("list dyes")
     expect listed.exit_code == 0 and listed.stdout.lines().size == 3
   })
@@ -580,11 +595,6 @@ fn taking(family: Str, lists: [(Int, Text)]) -> Text {
   text
 }
 
-fn list_result(family: Str) -> CommandResult {
-  write_file("dyes", family)
-  run_command("list dyes")
-}
-
 test "an impossible charge is refused, and nothing is created" with scenarios {
   one_site = benzene.cut_text("site 2").0
   (family, message): (Text, Str) = each(
@@ -598,12 +608,7 @@ test "an impossible charge is refused, and nothing is created" with scenarios {
       "18: group OH's charge can be at most 9, which leaves it no electrons",
     ),
   )
-  with_tool(() => {
-    refusal = CommandResult { exit_code: 1, stderr: "molfam: dyes:{message}\n" }
-    expect write_result(family) == refusal
-    expect run_command("list dyes") == refusal
-    expect scenarios.read_file("out/catalog.csv") is none
-  })
+  with_tool(() => expect_both_refuse(family, "dyes:{message}"))
 }
 
 test "133 anthraquinones have up to two of four substituents" with scenarios {
@@ -675,26 +680,13 @@ test "the order goes by the group lines, and not by a limit's list" with scenari
 }
 
 test "a limit with an unknown group is refused, and nothing is created" with scenarios {
-  with_tool(() => {
-    refusal = CommandResult { exit_code: 1, stderr: "molfam: dyes:25: there's no group NH2\n" }
-    expect write_result("{benzene}\ncount 0 to 2 of OH NH2{hydroxyl}") == refusal
-    expect run_command("list dyes") == refusal
-    expect scenarios.read_file("out/catalog.csv") is none
-  })
+  family = "{benzene}\ncount 0 to 2 of OH NH2{hydroxyl}"
+  with_tool(() => expect_both_refuse(family, "dyes:25: there's no group NH2"))
 }
 
 test "limits that choose nothing are refused, and nothing is created" with scenarios {
   family = taking(benzene, [(7, "OH"), (10, "OH")]) + hydroxyl + "count 0 to 1 of OH"
-  with_tool(() => {
-    refusal = CommandResult {
-      exit_code: 1,
-      stderr: "molfam: dyes: no arrangement meets the limits\n",
-    }
-
-    expect write_result(family) == refusal
-    expect run_command("list dyes") == refusal
-    expect scenarios.read_file("out/catalog.csv") is none
-  })
+  with_tool(() => expect_both_refuse(family, "dyes: no arrangement meets the limits"))
 }
 
 test "a long name that isn't chosen doesn't stop a family from being written" with scenarios {
@@ -707,13 +699,7 @@ test "a long name that isn't chosen doesn't stop a family from being written" wi
 
 test "the refusal of long names describes a molecule that's chosen" with scenarios {
   with_tool(() => {
-    expect write_result(long_named(250) + "\ncount 1 to 2 of H") == CommandResult {
-      exit_code: 1,
-      stderr: "molfam: dyes:14: with this group on 1 site, a file's name would be 256 bytes, "
-        + "and the limit is 255; shorten the groups' names\n",
-    }
-
-    expect scenarios.read_file("out/catalog.csv") is none
+    expect_write_refuses(long_named(250) + "\ncount 1 to 2 of H", too_long(14, "1 site", 256))
   })
 }
 
@@ -722,29 +708,15 @@ test "an `also` line with a mistake is refused, and nothing is created" with sce
     ("NO2-H-H-H-H-H", "there's no group NO2"),
     ("Cl-Cl-H-H-H", "Cl-Cl-H-H-H has 5 groups, but the family has 6 sites"),
   )
-  with_tool(() => {
-    refusal = CommandResult { exit_code: 1, stderr: "molfam: dyes:26: {message}\n" }
-    expect write_result("{benzene}\ncount 1 to 1 of Cl\nalso {name}{one_atom_group("Cl", 1.74)}")
-      == refusal
-    expect run_command("list dyes") == refusal
-    expect scenarios.read_file("out/catalog.csv") is none
-  })
+  family = "{benzene}\ncount 1 to 1 of Cl\nalso {name}{one_atom_group("Cl", 1.74)}"
+  with_tool(() => expect_both_refuse(family, "dyes:26: {message}"))
 }
 
 test "limits that choose nothing are refused, even with an `also` line" with scenarios {
   family = taking(benzene, [(7, "Cl")])
     + "count 0 to 0 of Cl\nalso H-H-H-H-H-H"
     + one_atom_group("Cl", 1.74)
-  with_tool(() => {
-    refusal = CommandResult {
-      exit_code: 1,
-      stderr: "molfam: dyes: no arrangement meets the limits\n",
-    }
-
-    expect write_result(family) == refusal
-    expect run_command("list dyes") == refusal
-    expect scenarios.read_file("out/catalog.csv") is none
-  })
+  with_tool(() => expect_both_refuse(family, "dyes: no arrangement meets the limits"))
 }
 
 fn phenols(chlorines: Int, lines: Str) -> Text {
@@ -877,13 +849,7 @@ test "the limit on file names covers added molecules" with scenarios {
     + one_atom_group("F", 1.35, name: long)
     + "also {long}-H-H-H-H-H\nalso {long}-{long}-H-H-H-H"
   with_tool(() => {
-    expect write_result(family) == CommandResult {
-      exit_code: 1,
-      stderr: "molfam: dyes:26: with this group on 2 sites, a file's name would be 263 bytes, "
-        + "and the limit is 255; shorten the groups' names\n",
-    }
-
-    expect scenarios.read_file("out/catalog.csv") is none
+    expect_write_refuses(family, too_long(26, "2 sites", 263))
     listed = run_command("list dyes")
     expect listed.exit_code == 0 and listed.stdout.lines().size == 3
   })
