@@ -1,14 +1,14 @@
-// These tests run the real main on a simulated machine.
-import file_details
+// Runs the real main on a simulated machine. The tests here are of the command line and the files
+// that it names. Those in commands/ use the same helpers, and have a file for each other topic.
 import server/scenarios {
   CommandResult, check_all_or_nothing, check_concurrent, run_command, start_command, write_file,
 }
 import tasks
-import ./samples { benzene, hydroxyl, methane, one_atom_group }
+import ./samples { benzene, hydroxyl, methane, one_atom_group, taking }
 
-const template = `{{charge}} {{multiplicity}}` + "\n" + `{{coordinates}}` + "\n"
+pub const template = `{{charge}} {{multiplicity}}` + "\n" + `{{coordinates}}` + "\n"
 
-fn with_tool(scene: fn()) {
+pub fn with_tool(scene: fn()) {
   scenarios.run(
     main,
     autostart: false,
@@ -17,29 +17,29 @@ fn with_tool(scene: fn()) {
   )
 }
 
-fn list_result(family: Str) -> CommandResult {
+pub fn list_result(family: Str) -> CommandResult {
   write_file("dyes", family)
   run_command("list dyes")
 }
 
-fn write_result(family: Str) -> CommandResult {
+pub fn write_result(family: Str) -> CommandResult {
   write_file("dyes", family)
   run_command("write dyes -t job.gjf -o out")
 }
 
 // `message` is all that follows the program's name.
-fn expect_write_refuses(family: Str, message: Str) {
+pub fn expect_write_refuses(family: Str, message: Str) {
   expect write_result(family) == CommandResult { exit_code: 1, stderr: "molfam: {message}\n" }
   expect not io.exists("out")
 }
 
-fn expect_both_refuse(family: Str, message: Str) {
+pub fn expect_both_refuse(family: Str, message: Str) {
   expect_write_refuses(family, message)
   expect list_result(family) == CommandResult { exit_code: 1, stderr: "molfam: {message}\n" }
 }
 
 // Writes a family, and returns these columns of each molecule's row in the catalog.
-fn catalog_of(family: Str, columns: [Text]) -> List<Text> {
+pub fn catalog_of(family: Str, columns: [Text]) -> List<Text> {
   var rows = List<Text>()
   with_tool(() => {
     write_file("dyes", family)
@@ -53,7 +53,7 @@ fn catalog_of(family: Str, columns: [Text]) -> List<Text> {
   rows
 }
 
-fn outcomes(family: Str) -> List<Text> { catalog_of(family, ["file", "too_close"]) }
+pub fn outcomes(family: Str) -> List<Text> { catalog_of(family, ["file", "too_close"]) }
 
 test "lists the distinct arrangements" with scenarios {
   with_tool(() => {
@@ -92,86 +92,6 @@ test "a reader that goes away ends the tool with 141" with scenarios {
 
 expect ["a.b.com", "../orca", "job", "job."].map(input_extension) == ["com", "inp", "inp", "inp"]
 
-test "writes inputs and a catalog, and sets a crowded molecule aside" with scenarios {
-  with_tool(() => {
-    write_file("bulky", samples.water.replace("Cl", "Cs"))
-    expect run_command("write bulky -t job.gjf -o out") == CommandResult {
-      stdout: "3 distinct of 4 arrangements\n1 written, 2 set aside as too crowded\n",
-    }
-
-    expect scenarios.read_file("out/catalog.csv") == """
-      name,site_a,site_b,stands_for,formula,charge,multiplicity,twists,file,too_close
-      H-H,H,H,1,H2O,0,1,0 0,inputs/H-H.gjf,
-      H-Cs,H,Cs,2,CsHO,0,1,0 0,set-aside/H-Cs.xyz,H2 (site a) and Cs3 (site b) are 2.128 A apart but need 2.257
-      Cs-Cs,Cs,Cs,1,Cs2O,0,1,0 0,set-aside/Cs-Cs.xyz,Cs2 (site a) and Cs3 (site b) are 2.655 A apart but need 3.344
-
-      """
-    expect scenarios.read_file("out/inputs/H-H.gjf") == """
-      0 1
-      O      0.000000     0.000000     0.000000
-      H      0.749634     0.000000     0.599707
-      H     -0.749634     0.000000     0.599707
-
-      """
-    expect scenarios.read_file("out/set-aside/H-Cs.xyz") == """
-      3
-      H-Cs: H2 (site a) and Cs3 (site b) are 2.128 A apart but need 2.257
-      O      0.000000     0.000000     0.000000
-      H      0.749634     0.000000     0.599707
-      Cs    -1.327477     0.000000     1.061982
-
-      """
-    expect scenarios.read_file("out/inputs/H-Cs.gjf") is none
-  })
-}
-
-test "earlier results are left alone" with scenarios {
-  with_tool(() => {
-    expect run_command("write water -t job.gjf -o out").exit_code == 0
-    write_file("out/inputs/H-H.gjf", "edited by hand")
-    expect run_command("write water -t job.gjf -o out") == CommandResult {
-      exit_code: 3,
-      stderr: "molfam: out already exists; name a new or empty folder\n",
-    }
-
-    expect scenarios.read_file("out/inputs/H-H.gjf") == "edited by hand"
-    expect run_command("write water -t job.gjf -o water").exit_code == 3
-    expect scenarios.read_file("water") == samples.water
-  })
-}
-
-test "an empty folder of another group is left as it was, and can hold a new one" with scenarios {
-  with_tool(() => {
-    file_details.make_folder("lab", 0o750)
-    file_details.chown("lab", none, 100)
-    expect run_command("write water -t job.gjf -o lab") == CommandResult {
-      exit_code: 3,
-      stderr: "molfam: lab wouldn't keep its group or ACL; name a new folder inside it\n",
-    }
-
-    expect file_details.metadata("lab", false).map(lab => (lab.mode, lab.group)) == (0o750, 100)
-    expect io.list_names("lab") == []
-    expect run_command("write water -t job.gjf -o lab/dyes").exit_code == 0
-    expect run_command("write water -t job.gjf -o lab").stderr.contains("already exists")
-  })
-}
-
-test "a folder that's closed to others during the run isn't opened again" with scenarios {
-  with_tool(() => {
-    write_file("dyes", benzene + one_atom_group("Cl", 1.74))
-    file_details.make_folder("out", 0o755)
-    process = start_command("write dyes -t job.gjf -o out")
-    while not scenarios.main_host()
-        .edit_disk(disk => disk.files.keys().any(path => path.contains("/inputs/"))) {
-      _ = tasks.sleep(100us)
-    }
-
-    file_details.chmod("out", 0o700)
-    expect process.wait_for_exit(1m) == 3
-    expect file_details.metadata("out", false)?.mode == 0o700 and io.list_names("out") == []
-  })
-}
-
 test "a mistake in the template writes nothing" with scenarios {
   with_tool(() => {
     expect run_command("write water -t water -o out") == CommandResult {
@@ -180,142 +100,6 @@ test "a mistake in the template writes nothing" with scenarios {
     }
 
     expect scenarios.read_file("out/catalog.csv") is none
-  })
-}
-
-test "whatever fails, the folder is whole or absent" with scenarios {
-  with_tool(() => check_all_or_nothing("write water -t job.gjf -o out"))
-}
-
-test "whatever fails, an empty folder is filled or stays empty" with scenarios {
-  with_tool(() => {
-    io.make_folders("out")
-    check_all_or_nothing("write water -t job.gjf -o out")
-  })
-}
-
-test "two runs at once never mix their families" with scenarios {
-  with_tool(() => {
-    write_file("other", samples.water.replace("Cl", "Br"))
-    check_concurrent("write water -t job.gjf -o out", "write other -t job.gjf -o out", busy: [
-      "busy",
-    ])
-  })
-}
-
-test "a doubtful swap is obeyed, with a warning" with scenarios {
-  with_tool(() => {
-    write_file("bent", samples.water.replace("H  0.75", "F  1.25"))
-    expect run_command("list bent") == CommandResult {
-      stdout: "H-H\t1\nH-Cl\t2\nCl-Cl\t1\n",
-      stderr: "molfam: warning: bent:7: this swap isn't a symmetry of the skeleton's coordinates, "
-        + "so it may hide isomers\n3 distinct of 4 arrangements\n",
-    }
-  })
-}
-
-// 3,5'-Dichloro-2,2'-difluorobiphenyl. Its swap would suit the 3,3' isomer.
-const biphenyl = """
-  skeleton
-    C   0.74  0     0
-    C   1.44  1.21  0
-    C   2.83  1.21  0
-    C   3.53  0     0
-    C   2.83 -1.21  0
-    C   1.44 -1.21  0
-    C  -0.74  0     0
-    C  -1.44  0.86  0.86
-    C  -2.83  0.86  0.86
-    C  -3.53  0     0
-    C  -2.83 -0.86 -0.86
-    C  -1.44 -0.86 -0.86
-    H   4.61  0     0
-    H  -4.61  0     0
-    F   0.77  2.38  0
-    Cl  3.70  2.72  0
-    H   3.37 -2.15  0
-    H   0.90 -2.15  0
-    F  -0.77  1.68  1.68
-    H  -3.37  1.52  1.52
-    Cl -3.70 -1.92 -1.92
-    H  -0.90 -1.52 -1.52
-  site a replaces 13
-  site b replaces 14
-  swap (a b)
-  group H
-    X 0 0 0
-    H 0 0 1.08
-  group Br
-    X 0 0 0
-    Br 0 0 1.9
-  """
-
-// 2-Bromo-1,3-dichloroindane. Its swap would suit the isomer with both chlorines on one face.
-const indane = """
-  skeleton
-    C 0 0.7 0
-    C 0 -0.7 0
-    C -1.21 1.4 0
-    C -1.21 -1.4 0
-    C -2.42 0.7 0
-    C -2.42 -0.7 0
-    C 1.43 1.2 0
-    C 1.43 -1.2 0
-    C 2.39 0 0
-    H -1.21 2.48 0
-    H -1.21 -2.48 0
-    H -3.36 1.24 0
-    H -3.36 -1.24 0
-    Cl 1.73 2.18 1.47
-    H 1.61 1.8 -0.89
-    Cl 1.73 -2.18 -1.47
-    H 1.61 -1.8 0.89
-    Br 3.51 0 1.6
-    H 3.02 0 -0.89
-  site 4 replaces 10
-  site 7 replaces 11
-  swap (4 7)
-  group H
-    X 0 0 0
-    H 0 0 1.085
-  group F
-    X 0 0 0
-    F 0 0 1.35
-  """
-
-fn swap_warning(line: Int) -> Text {
-  "molfam: warning: dyes:{line}: this swap isn't a symmetry of the skeleton's coordinates, "
-    + "so it may hide isomers\n"
-}
-
-test "a swap that hides a constitutional isomer gets a warning, and the same list" with scenarios {
-  symmetric = biphenyl
-    .replace("H  -3.37  1.52  1.52", "H -3.37 -1.52 -1.52")
-    .replace("Cl -3.70 -1.92 -1.92", "Cl -3.70 1.92 1.92")
-  (stdout, stderr) = ("H-H\t1\nH-Br\t2\nBr-Br\t1\n", "3 distinct of 4 arrangements\n")
-  with_tool(() => {
-    expect list_result(symmetric) == CommandResult { stdout, stderr }
-    expect list_result(biphenyl) == CommandResult { stdout, stderr: swap_warning(26) + stderr }
-  })
-}
-
-test "a swap that hides a diastereomer gets a warning, and the same list" with scenarios {
-  symmetric = indane.replace("-2.18 -1.47", "-2.18 1.47").replace("-1.8 0.89", "-1.8 -0.89")
-  (stdout, stderr) = ("H-H\t1\nH-F\t2\nF-F\t1\n", "3 distinct of 4 arrangements\n")
-  with_tool(() => {
-    expect list_result(symmetric) == CommandResult { stdout, stderr }
-    expect list_result(indane) == CommandResult { stdout, stderr: swap_warning(23) + stderr }
-  })
-}
-
-test "charges that a template would drop get a warning" with scenarios {
-  with_tool(() => {
-    write_file("ions", samples.water.replace("group Cl", "group Cl charge -1"))
-    write_file("neutral", template.replace(`{{charge}}`, "0"))
-    expect run_command("write ions -t job.gjf -o a").stderr == ""
-    expect run_command("write ions -t neutral -o b").stderr
-      .starts_with("molfam: warning: neutral: the family has charges")
-    expect scenarios.read_file("a/catalog.csv")?.contains("\nH-Cl,H,Cl,2,ClHO,-1,2,") == true
   })
 }
 
@@ -496,28 +280,6 @@ test "a skeleton in bohrs is refused" with scenarios {
   })
 }
 
-test "a mistyped group is listed and written, with a warning" with scenarios {
-  start = "molfam: warning: dyes:11: group hydroxyl may be mistyped:"
-  (x, warning) = each(
-    (0.917, ""),
-    (9.17, "{start} H2 isn't joined to X by a chain of bonds\n"),
-    (0.417, "{start} O1 and H2 are only 0.523 Å apart\n"),
-  )
-  family =
-    methane + one_atom_group("H", 1.09) + "group hydroxyl\nX 0 0 0\nO 0 0 1.42\nH {x} 0 1.736"
-  with_tool(() => {
-    expect write_result(family) == CommandResult {
-      stdout: "2 distinct of 2 arrangements\n2 written, 0 set aside as too crowded\n",
-      stderr: warning,
-    }
-
-    expect run_command("list dyes") == CommandResult {
-      stdout: "H\t1\nhydroxyl\t1\n",
-      stderr: "{warning}2 distinct of 2 arrangements\n",
-    }
-  })
-}
-
 test "both hydrogens that a group puts on a site's N get the quarter off" with scenarios {
   ammonia = """
     skeleton
@@ -583,16 +345,6 @@ test "a file name's length is in bytes, with the longer of its two extensions" w
     write_file("dyes", methane + one_atom_group("F", 1.38, name: "F".repeat(most_letters + extra)))
     expect run_command("write dyes -t job.{extension} -o out").exit_code == extra
   })
-}
-
-// Adds `takes` to the sites that replace these atoms.
-fn taking(family: Str, lists: [(Int, Text)]) -> Text {
-  var text = "{family}\n"
-  for (atom, groups) in lists {
-    text = text.replace("replaces {atom}\n", "replaces {atom} takes {groups}\n")
-  }
-
-  text
 }
 
 test "an impossible charge is refused, and nothing is created" with scenarios {

@@ -91,6 +91,16 @@ pub const benzene = """
     H 0 0 1.085
   """
 
+// Adds `takes` to the sites that replace these atoms.
+pub fn taking(family: Str, lists: [(Int, Text)]) -> Text {
+  var text = "{family}\n"
+  for (atom, groups) in lists {
+    text = text.replace("replaces {atom}\n", "replaces {atom} takes {groups}\n")
+  }
+
+  text
+}
+
 pub const anthraquinone: Str = embed "../examples/anthraquinone.family"
 
 // Quinizarin, with a site at the hydrogen of each hydroxyl. It has no groups yet.
