@@ -223,6 +223,34 @@ test "the twists and the clearance can be set, once each" {
     .starts_with("14: the clearance is a fraction")
 }
 
+const water_atoms = "O 0 0 0\nH 0.75 0 0.6\nH -0.75 0 0.6"
+
+// Of two mistakes, the one with the lower rank is reported, or else the first in the file.
+table Slip  | rank: Int | lines: Text                         | message: Str {
+  layout    | 0         | "Qq 0 0 0"                          | "Qq isn't an element"
+  skeleton  | 1         | "skeleton"                          | "the skeleton has no atoms"
+  site      | 2         | "site c replaces 9"                 | "numbered from 1 to 3"
+  swap      | 3         | "swap (a z)"                        | "there's no site z"
+  group     | 4         | "group F"                           | "needs one X line"
+  twists    | 5         | "twists 37"                         | "from 1 to 36 twists"
+  clearance | 6         | "clearance 2"                       | "the clearance is a fraction"
+  charge    | 7         | "skeleton charge 99\n{water_atoms}" | "the skeleton's charge"
+  takes     | 7         | "site b replaces 3 takes I"         | "there's no group I"
+  count     | 7         | "count 0 to 1 of Br"                | "there's no group Br"
+  also      | 7         | "also At"                           | "there's no group At"
+}
+
+test "which of two mistakes is reported goes by their kinds, and then by their lines" {
+  (first, second) = (each(Slip.all), each(Slip.all))
+  skeletons = [first, second].count(slip => slip.lines.starts_with("skeleton"))
+  if first == second or skeletons == 2 { return }  // A repeated line can be a third mistake.
+
+  var text = "{first.lines}\n{second.lines}\nsite a replaces 2" + samples.one_atom_group("H", 0.96)
+  if skeletons == 0 { text += "skeleton\n{water_atoms}" }
+  reported = if second.rank < first.rank { second } else { first }
+  expect complaint(text).contains(reported.message)
+}
+
 test "a damaged file is read or refused, and never crashes" (position: u16, new_byte: u8?) {
   var input = copy water.bytes
   index = Int(position) % input.size

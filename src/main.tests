@@ -1,7 +1,7 @@
 // Runs the real main on a simulated machine. The tests here are of the command line and the files
 // that it names. Those in commands/ use the same helpers, and have a file for each other topic.
 import server/scenarios { CommandResult, run_command, start_command, write_file }
-import ./samples { benzene, hydroxyl }
+import ./samples { benzene, chlorobenzenes, hydroxyl }
 
 pub const template = `{{charge}} {{multiplicity}}` + "\n" + `{{coordinates}}` + "\n"
 
@@ -39,8 +39,7 @@ pub fn expect_both_refuse(family: Str, message: Str) {
 pub fn catalog_of(family: Str, columns: [Text]) -> List<Text> {
   var rows = List<Text>()
   with_tool(() => {
-    write_file("dyes", family)
-    expect run_command("write dyes -t job.gjf -o out").exit_code == 0
+    expect write_result(family).exit_code == 0
     catalog = scenarios.read_file("out/catalog.csv") else panic("a catalog is written")
     lines = catalog.lines().map(line => line.split(',').map(cell => "{cell}"))
     places = columns.map(column => lines[0].find(column) else panic("there's such a column"))
@@ -57,6 +56,30 @@ test "lists the distinct arrangements" with scenarios {
     expect run_command("list water") == CommandResult {
       stdout: "H-H\t1\nH-Cl\t2\nCl-Cl\t1\n",
       stderr: "3 distinct of 4 arrangements\n",
+    }
+  })
+}
+
+test "lists benzene and its twelve chlorobenzenes" with scenarios {
+  with_tool(() => {
+    expect list_result(chlorobenzenes) == CommandResult {
+      stdout: """
+        H-H-H-H-H-H\t1
+        H-H-H-H-H-Cl\t6
+        H-H-H-H-Cl-Cl\t6
+        H-H-H-Cl-H-Cl\t6
+        H-H-H-Cl-Cl-Cl\t6
+        H-H-Cl-H-H-Cl\t3
+        H-H-Cl-H-Cl-Cl\t12
+        H-H-Cl-Cl-Cl-Cl\t6
+        H-Cl-H-Cl-H-Cl\t2
+        H-Cl-H-Cl-Cl-Cl\t6
+        H-Cl-Cl-H-Cl-Cl\t3
+        H-Cl-Cl-Cl-Cl-Cl\t6
+        Cl-Cl-Cl-Cl-Cl-Cl\t1
+
+        """,
+      stderr: "13 distinct of 64 arrangements\n",
     }
   })
 }
@@ -98,6 +121,29 @@ test "a mistake in the template writes nothing" with scenarios {
 
     expect scenarios.read_file("out/catalog.csv") is none
   })
+}
+
+test "a misspelled blank or a missing template creates nothing" with scenarios {
+  with_tool(() => {
+    write_file("job.gjf", "\n".repeat(5) + template.replace("charge", "chrage"))
+    expect_write_refuses(
+      chlorobenzenes,
+      `job.gjf:6: {{chrage}} isn't one of: `
+        + "coordinates, name, formula, charge, multiplicity, atom_count",
+    )
+
+    io.remove("job.gjf")
+    expect write_result(chlorobenzenes)
+      == CommandResult { exit_code: 2, stderr: "molfam: job.gjf: no such file or folder\n" }
+    expect not io.exists("out")
+  })
+}
+
+test "of a family's four mistakes, just one is reported" with scenarios {
+  family = "count 0 to 1 of Br\nalso H-H\n"
+    + chlorobenzenes.replace("skeleton", "skeleton charge 100")
+    + "twists 37"
+  with_tool(() => expect_both_refuse(family, "dyes:30: there can be from 1 to 36 twists"))
 }
 
 test "an impossible charge is refused, and nothing is created" with scenarios {

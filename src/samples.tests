@@ -91,6 +91,8 @@ pub const benzene = """
     H 0 0 1.085
   """
 
+pub const chlorobenzenes = benzene + one_atom_group("Cl", 1.74)
+
 // Adds `takes` to the sites that replace these atoms.
 pub fn taking(family: Str, lists: [(Int, Text)]) -> Text {
   var text = "{family}\n"

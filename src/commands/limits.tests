@@ -33,6 +33,22 @@ test "with one hydroxyl fixed, the trihydroxybenzenes stand for 3, 6 and 1" with
   })
 }
 
+test "with only rotations declared, both hands of CHFClBr are listed" with scenarios {
+  var family = "{samples.methane}\nsite b replaces 3\nsite c replaces 4\nsite d replaces 5\n"
+    + "swap (a b c)\nswap (b c d)"
+  for (symbol, length) in [("H", 1.09), ("F", 1.38), ("Cl", 1.78), ("Br", 1.94)] {
+    family += one_atom_group(symbol, length)
+  }
+
+  family += "count 1 to 1 of H\ncount 1 to 1 of F\ncount 1 to 1 of Cl"
+  with_tool(() => {
+    expect list_result(family) == CommandResult {
+      stdout: "H-F-Cl-Br\t12\nH-F-Br-Cl\t12\n",
+      stderr: "2 distinct of 24 arrangements\n",
+    }
+  })
+}
+
 test "limits may overlap, and count only some sites" with scenarios {
   family = taking(samples.anthraquinone, [(11, "OH H"), (14, "OH H"), (15, "OH H"), (18, "H")])
     + "count 1 to 1 of OH NO2 at (1 2 3 4)\ncount 1 to 1 of NO2 OH at (5 6 7 8)\ncount 1 to 9 of OH"

@@ -121,6 +121,17 @@ test "a molecule that's already an output isn't added again, and gets a warning"
   })
 }
 
+test "a line that adds nothing doesn't stop the next from adding its molecule" with scenarios {
+  family = samples.chlorobenzenes + "count 1 to 1 of Cl\nalso Cl-H-H-H-H-H\nalso H-H-H-H-H-H"
+  with_tool(() => {
+    expect list_result(family) == CommandResult {
+      stdout: "H-H-H-H-H-Cl\t6\nH-H-H-H-H-H\t1\n",
+      stderr: "molfam: warning: dyes:29: Cl-H-H-H-H-H isn't added, "
+        + "since it's already listed as H-H-H-H-H-Cl\n2 distinct of 7 arrangements\n",
+    }
+  })
+}
+
 test "with no limits, an `also` line adds nothing" with scenarios {
   with_tool(() => {
     expect list_result("{samples.water}\nalso Cl-H").stdout == run_command("list water").stdout

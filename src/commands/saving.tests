@@ -5,8 +5,8 @@ import server/scenarios {
   CommandResult, check_all_or_nothing, check_concurrent, run_command, start_command, write_file,
 }
 import tasks
-import ../main { with_tool }
-import ../samples { benzene, one_atom_group }
+import ../main { with_tool, write_result }
+import ../samples { chlorobenzenes }
 
 test "writes inputs and a catalog, and sets a crowded molecule aside" with scenarios {
   with_tool(() => {
@@ -56,6 +56,19 @@ test "earlier results are left alone" with scenarios {
   })
 }
 
+test "a folder with any file in it is left as it was" with scenarios {
+  with_tool(() => {
+    write_file("out/finished.log", "An earlier result\n")
+    expect write_result(chlorobenzenes) == CommandResult {
+      exit_code: 3,
+      stderr: "molfam: out already exists; name a new or empty folder\n",
+    }
+
+    expect io.list_names("out") == ["finished.log"]
+    expect scenarios.read_file("out/finished.log") == "An earlier result\n"
+  })
+}
+
 test "an empty folder of another group is left as it was, and can hold a new one" with scenarios {
   with_tool(() => {
     file_details.make_folder("lab", 0o750)
@@ -74,7 +87,7 @@ test "an empty folder of another group is left as it was, and can hold a new one
 
 test "a folder that's closed to others during the run isn't opened again" with scenarios {
   with_tool(() => {
-    write_file("dyes", benzene + one_atom_group("Cl", 1.74))
+    write_file("dyes", chlorobenzenes)
     file_details.make_folder("out", 0o755)
     process = start_command("write dyes -t job.gjf -o out")
     while not scenarios.main_host()

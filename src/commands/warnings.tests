@@ -138,3 +138,17 @@ test "charges that a template would drop get a warning" with scenarios {
     expect scenarios.read_file("a/catalog.csv")?.contains("\nH-Cl,H,Cl,2,ClHO,-1,2,") == true
   })
 }
+
+test "groups whose charges cancel get that warning too, and are written" with scenarios {
+  family = samples.benzene.cut_text("site 2").0
+    + one_atom_group("H", 1.085)
+    + "group proton charge 1\nX 0 0 0\nH 0 0 1.085\ngroup O charge -1\nX 0 0 0\nO 0 0 1.27"
+  with_tool(() => {
+    write_file("job.gjf", template.replace(`{{charge}}`, "0"))
+    expect write_result(family) == CommandResult {
+      stdout: "3 distinct of 3 arrangements\n3 written, 0 set aside as too crowded\n",
+      stderr: "molfam: warning: job.gjf: the family has charges, "
+        + "but there's no \{\{charge}} to fill in\n",
+    }
+  })
+}
