@@ -110,6 +110,9 @@ pub fn Family.roster(self) -> Roster {
   Roster(@arrangements(), @references)
 }
 
+// Whether a site replaces this atom of the skeleton.
+pub fn Family.is_replaced(self, atom: Int) -> Bool { @sites.any(site => site.replaced == atom) }
+
 // A molecule is named by its groups, in the order of the sites.
 pub spec fn Family.name_of(self, chosen: [Int]) -> [u8] {
   chosen.map(group => @group_name(group)).join("-")
@@ -172,7 +175,7 @@ fn Family.set_skeleton(edit self, statement: Statement) {
 fn Family.refuse_impossible_charge(self) {
   var protons = 0
   for index, atom in @skeleton {
-    if not @sites.any(site => site.replaced == index) { protons += atom.element }
+    if not @is_replaced(index) { protons += atom.element }
   }
 
   if @charge > protons {

@@ -212,7 +212,7 @@ fn remaining_skeleton(family: Family) -> List<Member> {
 
   var members = List<Member>()
   for index, atom in family.skeleton {
-    if family.sites.any(site => site.replaced == index) { continue }
+    if family.is_replaced(index) { continue }
     anchor_of = sites_where(family, site => site.anchor == index)
     beside = sites_where(family, site => atoms.are_bonded(family.skeleton, index, site.anchor))
     is_polar_hydrogen = crowding.is_polar_hydrogen(family.skeleton, index)

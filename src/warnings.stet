@@ -31,7 +31,7 @@ fn fits_skeleton(family: Family, swap: [Int]) -> Bool {
   given = site_moves(family, swap)
   var possible = List<List<Move>>()
   for from, atom in skeleton {
-    if atom.is_hydrogen() and not family.sites.any(site => site.replaced == from) { continue }
+    if atom.is_hydrogen() and not family.is_replaced(from) { continue }
     var moves = List<Move>()
     for to, other in skeleton {
       move = Move { from: atom.position, to: other.position }
