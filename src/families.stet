@@ -11,7 +11,7 @@ import ./mistakes { Mistake }
 import ./references { Reference }
 import ./rosters { Roster }
 import ./sites { Site }
-import ./statements { Statement }
+import ./statements { Keyword, Statement }
 import ./symmetry { Swap, Symmetry }
 import ./twists { TwistCount }
 
@@ -44,31 +44,38 @@ spec fn is_plain_name(name: [u8]) -> Bool {
   every c in name { c is 'a'..='z' | 'A'..='Z' | '0'..='9' | '_' }
 }
 
-pub fn parse(text: Str) -> Family {
-  var family = Family {}
+// Statements may come in any order, but sites need the skeleton, and swaps need every site. The
+// rest of this order only decides which of several mistakes is reported.
+table reading_order(keyword: Keyword) -> Int {
+  :skeleton       => 0
+  :site           => 1
+  :swap           => 2
+  :group          => 3
+  :twists         => 4
+  :clearance      => 5
+  :count or :also => 6
+}
 
-  // Statements may come in any order, but sites need the skeleton, and swaps need every site.
-  parsed = statements.parse(text)
-  for statement in parsed.sorted_by(each => Int(each.keyword)) {
-    family.add(statement) catch mistake { fail mistake.on_line(statement.line) }
+// The part of a statement that has to wait until every site and group is known.
+type Postponed = skeleton_charge | takes(site: Int, groups: List<Text>) | count | also
+
+pub fn parse(text: Str) -> Family {
+  var parsed = statements.parse(text)
+  parsed.sort_by(statement => reading_order(statement.keyword))
+  var family = Family {}, waiting = List<(Statement, Postponed)>()
+  for statement in take parsed {
+    rest = family.add(statement) catch mistake { fail mistake.on_line(statement.line) }
+    if rest is some(postponed) { waiting.push((statement, postponed)) }
   }
 
   if family.sites.is_empty() { fail Mistake("there's no `site` line") }
   if family.groups.is_empty() { fail Mistake("there's no `group` line") }
 
-  // The skeleton's charge needs every site. Limits and references need every group too.
   site_names = family.sites.map(site => site.name)
   group_names = family.groups.map(group => group.name)
-  for statement in parsed {
-    {
-      if statement.keyword == :skeleton {
-        family.refuse_impossible_charge()
-      } else if statement.keyword == :also {
-        family.references.push(references.parse(statement, site_names.size, group_names))
-      } else if limit_lines.parse(statement, site_names, group_names) is some(limit) {
-        family.limits.push(limit)
-      }
-    } catch mistake {
+  waiting.sort_by(((statement, _)) => statement.line)
+  for (statement, postponed) in waiting {
+    family.finish(statement, postponed, site_names, group_names) catch mistake {
       fail mistake.on_line(statement.line)
     }
   }
@@ -150,17 +157,46 @@ pub proof fn names_differ(family: Family, a: [Int], b: [Int]) {
   if last >= 0 { group_names_differ(family, a[last], b[last]) }
 }
 
-fn Family.add(edit self, statement: Statement) {
+// Adds what it can of a statement, and returns any part that has to wait.
+fn Family.add(edit self, statement: Statement) -> Postponed? {
   proved require @references.is_empty()
 
   match statement.keyword {
-    :skeleton => @set_skeleton(statement)
-    :site => @add_site(statement)
+    :skeleton => {
+      @set_skeleton(statement)
+      return :skeleton_charge
+    }
+    :site => {
+      line = parse_site_line(statement)
+      @add_site(line.name, line.atom_number)
+      if line.takes is some(names) { return :takes(site: @sites.size - 1, groups: names) }
+    }
     :swap => @swaps.push(DeclaredSwap { line: statement.line, swap: parse_swap(statement, @sites) })
     :group => @add_group(statement)
-    :count | :also => {}  // These are read last.
     :twists => @twist_count = parse_twist_count(statement)
     :clearance => @clearance = parse_clearance(statement)
+    :count => return :count
+    :also => return :also
+  }
+
+  none
+}
+
+fn Family.finish(
+  edit self,
+  statement: Statement,
+  postponed: Postponed,
+  site_names: [Text],
+  group_names: [Text],
+) {
+  proved require group_names.size == @groups.size
+
+  match postponed {
+    :skeleton_charge => @refuse_impossible_charge()
+    :takes(site, names) =>
+      @limits.push(limit_lines.parse_takes(statement, names, site, @sites.size, group_names))
+    :count => @limits.push(limit_lines.parse_count(statement, site_names, group_names))
+    :also => @references.push(references.parse(statement, @sites.size, group_names))
   }
 }
 
@@ -185,12 +221,22 @@ fn Family.refuse_impossible_charge(self) {
   }
 }
 
-fn Family.add_site(edit self, statement: Statement) {
+data SiteLine { name: Text, atom_number: Int, takes: List<Text>? }
+
+fn parse_site_line(statement: Statement) -> SiteLine {
+  [name, "replaces", digits, ..] = statement.words else fail statement.misuse()
+  atom_number = digits.to_int() else fail statement.misuse()
+  match statement.words[3..] {
+    [] => SiteLine { name, atom_number, takes: none }
+    ["takes", ..] => SiteLine { name, atom_number, takes: statement.words[4..] }
+    else => fail statement.misuse()
+  }
+}
+
+// `number` is the atom that it replaces, counting from 1.
+fn Family.add_site(edit self, name: Str, number: Int) {
   proved require @references.is_empty()  // They have a group for each site so far.
 
-  [name, "replaces", digits, ..] = statement.words else fail statement.misuse()
-  if statement.words[3..] is not [] | ["takes", ..] { fail statement.misuse() }
-  number = digits.to_int() else fail statement.misuse()
   if @skeleton.is_empty() { fail Mistake("there's no skeleton for this site to be on") }
   if @sites.size == symmetry.max_sites {
     fail Mistake("there can be at most {symmetry.max_sites} sites")

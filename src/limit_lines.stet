@@ -3,16 +3,20 @@ import ./limits { Limit }
 import ./mistakes { Mistake }
 import ./statements { Statement }
 
-// Returns none if the statement has no limit. `sites` and `groups` are the family's names.
-pub fn parse(statement: Statement, sites: [Text], groups: [Text]) -> Limit? {
-  if statement.keyword == :count { return parse_count(statement, sites, groups) }
-  if statement.keyword != :site { return none }
-  [site, _, _, "takes", ..] = statement.words else return none
-  taken = marks(statement, "group", statement.words[4..], groups)
-  Limit.counting(1, 1, taken, sites.map(name => name == site))
+// `taken` is the names after `takes` on this site's line, and `groups` is the family's names.
+pub fn parse_takes(
+  statement: Statement,
+  taken: [Text],
+  site: Int,
+  site_count: Int,
+  groups: [Text],
+) -> Limit {
+  just_this_site = List.filled_by(site_count, each => each == site)
+  Limit.counting(1, 1, marks(statement, "group", taken, groups), just_this_site)
 }
 
-fn parse_count(statement: Statement, sites: [Text], groups: [Text]) -> Limit {
+// `sites` and `groups` are the family's names.
+pub fn parse_count(statement: Statement, sites: [Text], groups: [Text]) -> Limit {
   [least, "to", most, "of", ..] = statement.words else fail statement.misuse()
   (low, high) = (significant_digits(least), significant_digits(most))
   if (low.size, low) > (high.size, high) {
