@@ -2,8 +2,8 @@
 //
 // An arrangement is the group at each site. Read as digits, those give it a number. It's chosen if
 // it meets every limit. Of the chosen arrangements that the symmetry relates, the one with the
-// lowest number is kept, and stands for them all. That can be told from the arrangement alone, so
-// no memory of the others is needed.
+// lowest number is kept as their representative. That can be told from the arrangement alone, so no
+// memory of the others is needed.
 part proofs/arrangements
 
 import ./limits { Limit, meets, meets_after_swap }
@@ -13,6 +13,7 @@ import ./symmetry { Symmetry, fits, swapped }
 
 pub const batch_size = 1024
 
+// The series that the limits choose. A Roster has this, and also the molecules that are added.
 pub type Arrangements {
   pub readonly symmetry: Symmetry,
   pub readonly group_count: Int,
@@ -24,16 +25,16 @@ pub type Arrangements {
 // An arrangement that's kept, and how many it stands for, including itself.
 pub data Distinct { groups: List<Int>, stands_for: Int }
 
-// How many outputs there are, and how many arrangements they stand for.
+// How many molecules are listed, and how many arrangements they stand for.
 pub data Totals { distinct: Int = 0, stand_for: Int = 0 }
 
-pub spec fn Totals.are_of(self, outputs: [Distinct]) -> Bool {
-  @distinct == outputs.size and @stand_for == outputs.sum(each => each.stands_for)
+pub spec fn Totals.are_of(self, list: [Distinct]) -> Bool {
+  @distinct == list.size and @stand_for == list.sum(each => each.stands_for)
 }
 
-pub fn Totals.add(edit self, outputs: [Distinct]) {
-  @distinct += outputs.size
-  @stand_for += outputs.sum(each => each.stands_for)
+pub fn Totals.add(edit self, list: [Distinct]) {
+  @distinct += list.size
+  @stand_for += list.sum(each => each.stands_for)
 }
 
 // Returns none if the full count doesn't fit in an Int.
@@ -103,7 +104,7 @@ spec fn Arrangements.listed(self, from: Int, to: Int) -> [Distinct] {
 }
 
 // All that the limits give for this family.
-pub spec fn Arrangements.outputs(self) -> [Distinct] { @listed(0, @full_count) }
+pub spec fn Arrangements.representatives(self) -> [Distinct] { @listed(0, @full_count) }
 
 fn number_after_swap(groups: [Int], swap: [Int], base: Int) -> Int {
   claim result == value_of(swapped(groups, swap), base)
@@ -143,7 +144,7 @@ fn Arrangements.kept(self, number: Int, groups: [Int]) -> Distinct? {
   Distinct { groups, stands_for: images.size }
 }
 
-// The outputs whose numbers are below this one.
+// The representatives whose numbers are below this one.
 pub spec fn Arrangements.before(self, number: Int) -> [Distinct] { @listed(0, number) }
 
 // The distinct arrangements are found a few at a time, so that any family fits in memory. Returns
@@ -152,7 +153,7 @@ pub fn Arrangements.batch(self, from: Int) -> (List<Distinct>, Int) {
   require 0 <= from < @full_count
   claim from < result.1 <= @full_count
   claim @before(from) + result.0 == @before(result.1)
-  claim @before(result.1).is_prefix_of(@outputs())
+  claim @before(result.1).is_prefix_of(@representatives())
 
   unmoved = symmetry.identity(@symmetry.site_count)
   var found = List<Distinct>(), number = from, groups = List.filled(@symmetry.site_count, 0)
@@ -179,7 +180,7 @@ pub fn Arrangements.batch(self, from: Int) -> (List<Distinct>, Int) {
 }
 
 pub fn Arrangements.chooses_any(self) -> Bool {
-  claim result == (@outputs().size > 0)
+  claim result == (@representatives().size > 0)
 
   var finder = Search(@symmetry.site_count, @group_count, @limits)
   first = finder.first(0)
@@ -196,28 +197,29 @@ pub fn Arrangements.first_meeting(self, extra: Limit) -> List<Int>? {
   claim if result is some(groups) {
     @chooses(groups) and meets(groups, [extra])
   } else {
-    every each in @outputs() { not meets(each.groups, [extra]) }
+    every each in @representatives() { not meets(each.groups, [extra]) }
   }
 
   var finder = Search(@symmetry.site_count, @group_count, @limits + [extra])
   first = finder.first(0)
-  prove every at in 0..@outputs().size {
-    if first is none { not meets(@outputs()[at].groups, [extra]) }
+  prove every at in 0..@representatives().size {
+    if first is none { not meets(@representatives()[at].groups, [extra]) }
   } by {
     each_is_chosen(self, at)
-    digits_read_back(@outputs()[at].groups, @group_count)
+    digits_read_back(@representatives()[at].groups, @group_count)
   }
 
   digits(try first, @symmetry.site_count, @group_count)
 }
 
-// Returns the groups of the output that's related to this arrangement, which needn't be chosen.
-pub fn Arrangements.output_for(self, groups: [Int]) -> List<Int>? {
+// Returns the groups of the representative that's related to this arrangement, which needn't be
+// chosen.
+pub fn Arrangements.representative_of(self, groups: [Int]) -> List<Int>? {
   proved require @has(groups)
   claim if result is some(found) {
-    @relates(groups, found) and any each in @outputs() { each.groups == found }
+    @relates(groups, found) and any each in @representatives() { each.groups == found }
   } else {
-    every each in @outputs() { not @relates(groups, each.groups) }
+    every each in @representatives() { not @relates(groups, each.groups) }
   }
 
   spec number = value_of(groups, @group_count)
@@ -237,7 +239,7 @@ pub fn Arrangements.output_for(self, groups: [Int]) -> List<Int>? {
     }
   }
 
-  proof lowest_image_is_the_output(self, number, lowest)
+  proof lowest_image_is_the_representative(self, number, lowest)
   if lowest == @full_count { return none }
   digits(lowest, @symmetry.site_count, @group_count)
 }
@@ -264,79 +266,89 @@ spec fn Arrangements.are_listed(self, list: [Distinct], from: Int, to: Int) -> B
     }
 }
 
-// Every output meets every limit.
-pub proof fn each_is_chosen(all: Arrangements, at: Int) {
-  require 0 <= at < all.outputs().size
-  claim all.chooses(all.outputs()[at].groups)
+// Every representative meets every limit.
+pub proof fn each_is_chosen(series: Arrangements, at: Int) {
+  require 0 <= at < series.representatives().size
+  claim series.chooses(series.representatives()[at].groups)
 
-  listed_are_the_kept(all, all.full_count)
-  digits_read_back(all.outputs()[at].groups, all.group_count)
+  listed_are_the_kept(series, series.full_count)
+  digits_read_back(series.representatives()[at].groups, series.group_count)
 }
 
-// No chosen arrangement that's related to an output comes before it.
-pub proof fn each_is_first(all: Arrangements, at: Int, groups: [Int]) {
-  spec outputs = all.outputs()
+// No chosen arrangement that's related to a representative comes before it.
+pub proof fn each_is_first(series: Arrangements, at: Int, groups: [Int]) {
+  spec representatives = series.representatives()
 
-  require 0 <= at < outputs.size, all.chooses(groups), all.relates(outputs[at].groups, groups)
+  require 0 <= at < representatives.size,
+    series.chooses(groups),
+    series.relates(representatives[at].groups, groups)
 
-  claim value_of(outputs[at].groups, all.group_count) <= value_of(groups, all.group_count)
+  claim value_of(representatives[at].groups, series.group_count)
+    <= value_of(groups, series.group_count)
 
-  listed_are_the_kept(all, all.full_count)
-  digits_read_back(outputs[at].groups, all.group_count)
-  digits_read_back(groups, all.group_count)
-  images_are_the_related(all, all.number_of(outputs[at]), value_of(groups, all.group_count))
+  listed_are_the_kept(series, series.full_count)
+  digits_read_back(representatives[at].groups, series.group_count)
+  digits_read_back(groups, series.group_count)
+  images_are_the_related(
+    series,
+    series.number_of(representatives[at]),
+    value_of(groups, series.group_count),
+  )
 }
 
-// No two outputs are related by a symmetry.
-pub proof fn no_duplicates(all: Arrangements, i: Int, j: Int) {
-  spec outputs = all.outputs()
-  claim if 0 <= i < outputs.size and 0 <= j < outputs.size and i != j {
-    not all.relates(outputs[i].groups, outputs[j].groups)
+// No two representatives are related by a symmetry.
+pub proof fn no_duplicates(series: Arrangements, i: Int, j: Int) {
+  spec representatives = series.representatives()
+  claim if 0 <= i < representatives.size and 0 <= j < representatives.size and i != j {
+    not series.relates(representatives[i].groups, representatives[j].groups)
   }
 
-  listed_are_the_kept(all, all.full_count)
-  if 0 <= i < outputs.size and 0 <= j < outputs.size {
-    kept_are_unrelated(all, outputs[i].groups, outputs[j].groups)
+  listed_are_the_kept(series, series.full_count)
+  if 0 <= i < representatives.size and 0 <= j < representatives.size {
+    kept_are_unrelated(series, representatives[i].groups, representatives[j].groups)
   }
 }
 
-// Every chosen arrangement is related to an output.
-pub proof fn none_is_missing(all: Arrangements, groups: [Int]) {
-  require all.chooses(groups)
-  claim any output in all.outputs() { all.relates(groups, output.groups) }
+// Every chosen arrangement is related to a representative.
+pub proof fn none_is_missing(series: Arrangements, groups: [Int]) {
+  require series.chooses(groups)
+  claim any each in series.representatives() { series.relates(groups, each.groups) }
 
-  listed_are_the_kept(all, all.full_count)
-  list_covers(all, all.outputs(), groups)
+  listed_are_the_kept(series, series.full_count)
+  list_covers(series, series.representatives(), groups)
 }
 
-// An output's count is the number of chosen arrangements that are related to it.
-pub proof fn each_count_is_right(all: Arrangements, at: Int) {
-  spec outputs = all.outputs()
+// A representative's count is the number of chosen arrangements that are related to it.
+pub proof fn each_count_is_right(series: Arrangements, at: Int) {
+  spec representatives = series.representatives()
 
-  require 0 <= at < outputs.size
+  require 0 <= at < representatives.size
 
-  claim outputs[at].stands_for == range_list(0, all.full_count)
-    .count(other => all.is_chosen(other) and all.relates(outputs[at].groups, all.numbered(other)))
+  claim representatives[at].stands_for == range_list(0, series.full_count).count(
+    other => series.is_chosen(other)
+      and series.relates(representatives[at].groups, series.numbered(other))
+  )
 
-  number = all.number_of(outputs[at])
-  listed_are_the_kept(all, all.full_count)
-  digits_read_back(outputs[at].groups, all.group_count)
-  prove every other in range_list(0, all.full_count) {
-    all.images(number).has(other)
-      == (all.is_chosen(other) and all.relates(outputs[at].groups, all.numbered(other)))
+  number = series.number_of(representatives[at])
+  listed_are_the_kept(series, series.full_count)
+  digits_read_back(representatives[at].groups, series.group_count)
+  prove every other in range_list(0, series.full_count) {
+    series.images(number).has(other)
+      == (series.is_chosen(other)
+        and series.relates(representatives[at].groups, series.numbered(other)))
   } by {
-    images_are_the_related(all, number, other)
+    images_are_the_related(series, number, other)
   }
 }
 
-// The numbers that the outputs stand for add up to the number chosen, which with no limits is all.
-pub proof fn counts_add_up(all: Arrangements) {
-  claim all.outputs().sum(each => each.stands_for) == all.chosen_count()
-  claim if all.limits.is_empty() {
-    all.chosen_count() == all.group_count.power(all.symmetry.site_count)
+// The representatives' counts add up to the number chosen, which with no limits is all.
+pub proof fn counts_add_up(series: Arrangements) {
+  claim series.representatives().sum(each => each.stands_for) == series.chosen_count()
+  claim if series.limits.is_empty() {
+    series.chosen_count() == series.group_count.power(series.symmetry.site_count)
   }
 
-  listed_are_the_kept(all, all.full_count)
-  weights_count_lowest(all, all.full_count)
-  every_lowest_is_in_range(all)
+  listed_are_the_kept(series, series.full_count)
+  weights_count_lowest(series, series.full_count)
+  every_lowest_is_in_range(series)
 }

@@ -16,24 +16,24 @@ fn Count.allows(self, groups: [Int]) -> Bool {
   @least <= count <= @most
 }
 
-fn outputs(
+fn representatives(
   site_count: SiteCount,
   declared: [Swap],
   group_count: Int,
   counts: [Count] = [],
 ) -> List<Distinct> {
-  all = Arrangements.of(
+  series = Arrangements.of(
     Symmetry(site_count, declared),
     group_count,
     counts.map(count => count.limit()),
   ) else panic("it fits")
-  found = every_batch(Roster(all, []))
-  expect all.chooses_any() == (found.size > 0)
+  found = every_batch(Roster(series, []))
+  expect series.chooses_any() == (found.size > 0)
   found
 }
 
 test "benzene has ortho, meta and para isomers" {
-  found = outputs(6, [[1, 2, 3, 4, 5, 0], [0, 5, 4, 3, 2, 1]], 2)
+  found = representatives(6, [[1, 2, 3, 4, 5, 0], [0, 5, 4, 3, 2, 1]], 2)
   expect found.size == 13
   expect found.filter(each => each.groups.sum() == 2) == [
     Distinct { groups: [0, 0, 0, 0, 1, 1], stands_for: 6 },
@@ -43,7 +43,7 @@ test "benzene has ortho, meta and para isomers" {
 }
 
 test "there are the 75 known chloronaphthalenes" {
-  found = outputs(8, [[3, 2, 1, 0, 7, 6, 5, 4], [7, 6, 5, 4, 3, 2, 1, 0]], 2)
+  found = representatives(8, [[3, 2, 1, 0, 7, 6, 5, 4], [7, 6, 5, 4, 3, 2, 1, 0]], 2)
   by_chlorines =
     List.filled_by(9, chlorines => Int(found.count(each => each.groups.sum() == chlorines)))
   expect by_chlorines == [1, 2, 10, 14, 22, 14, 10, 2, 1]
@@ -52,8 +52,8 @@ test "there are the 75 known chloronaphthalenes" {
 test "the largest count that fits works to its end, and a larger one is refused" {
   mirror = Symmetry(8, [[7, 6, 5, 4, 3, 2, 1, 0]])
   expect Arrangements.of(mirror, 235) is none
-  all = Arrangements.of(mirror, 234) else panic("it fits")
-  expect all.batch(all.full_count - 2).0
+  series = Arrangements.of(mirror, 234) else panic("it fits")
+  expect series.batch(series.full_count - 2).0
     == [Distinct { groups: List.filled(8, 233), stands_for: 1 }]
 }
 
@@ -98,7 +98,8 @@ test "matches crossing off by hand" (
   var rng = random.new(seed)
   var declared = List.filled(swap_count - 1, symmetry.identity(site_count))
   for edit swap in declared { rng.shuffle(edit swap) }
-  expect outputs(site_count, declared, group_count) == by_hand(site_count, declared, group_count)
+  expect representatives(site_count, declared, group_count)
+    == by_hand(site_count, declared, group_count)
 }
 
 fn random_count(edit rng: random.Rng, site_count: Int, group_count: Int) -> Count {
@@ -119,7 +120,7 @@ test "matches crossing off by hand, under 600 draws of overlapping and lopsided 
     var declared = List.filled(rng.below(3), symmetry.identity(site_count)), counts = List<Count>()
     for edit swap in declared { rng.shuffle(edit swap) }
     for _ in 0..=rng.below(4) { counts.push(random_count(edit rng, site_count, group_count)) }
-    found = outputs(site_count, declared, group_count, counts)
+    found = representatives(site_count, declared, group_count, counts)
     expect found == by_hand(site_count, declared, group_count, counts)
     if found.is_empty() { empty += 1 }
   }
@@ -152,7 +153,7 @@ test "a small part of the largest family is found, however it's limited" {
     ([among_234(4, 8, [hydrogen]), among_234(4, 8, [7])], 70),
     ([among_234(5, 8, [hydrogen]), among_234(3, 3, [7], [5, 6, 7])], 1),
   )
-  found = outputs(8, [[7, 6, 5, 4, 3, 2, 1, 0]], 234, counts)
+  found = representatives(8, [[7, 6, 5, 4, 3, 2, 1, 0]], 234, counts)
   expect found.sum(each => each.stands_for) == chosen
 }
 
@@ -163,31 +164,31 @@ test "limits that only clash together are found to choose nothing, even at the l
     [among_234(5, 8, [3]), among_234(4, 8, [4])],
     [among_234(9, 9, [3])],
   )
-  expect outputs(8, [], 234, counts) == []
+  expect representatives(8, [], 234, counts) == []
 }
 
 test "a clash is found among a limit for each of 234 groups" {
   counts = List.filled_by(234, group => among_234(0, 1, [group]))
     + [among_234(1, 1, [3], [7]), among_234(1, 1, [4], [7])]
-  expect outputs(8, [], 234, counts) == []
+  expect representatives(8, [], 234, counts) == []
 }
 
 test "the batches join up under a limit" {
   declared: List<Swap> = [[1, 2, 3, 4, 5, 0]]
   groups: List<Bool> = [false, true, false, true, false]
   counts = [Count { least: 1, most: 2, groups, sites: [true, false, true, true, false, true] }]
-  expect outputs(6, declared, 5, counts) == by_hand(6, declared, 5, counts)
+  expect representatives(6, declared, 5, counts) == by_hand(6, declared, 5, counts)
 }
 
 test "the batches join up into the whole list" {
   declared: List<Swap> = [[1, 0, 2, 3, 4, 5]]
   group_count = each(1, 4, 5)
-  expect outputs(6, declared, group_count) == by_hand(6, declared, group_count)
+  expect representatives(6, declared, group_count) == by_hand(6, declared, group_count)
 }
 
 test "the largest family's batches run from its first arrangement to its last" {
-  all = Arrangements.of(Symmetry(8, []), 234) else panic("it fits")
-  expect all.batch(0).0.first()?.groups == List.filled(8, 0)
-  (last, next) = all.batch(all.full_count - 1000)
-  expect last.last()?.groups == List.filled(8, 233) and next == all.full_count
+  series = Arrangements.of(Symmetry(8, []), 234) else panic("it fits")
+  expect series.batch(0).0.first()?.groups == List.filled(8, 0)
+  (last, next) = series.batch(series.full_count - 1000)
+  expect last.last()?.groups == List.filled(8, 233) and next == series.full_count
 }

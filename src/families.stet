@@ -90,7 +90,7 @@ pub fn Family.arrangements(self) -> Arrangements {
       and result.limits == @limits
   }
 
-  claim if succeeds { result.outputs().size > 0 }
+  claim if succeeds { result.representatives().size > 0 }
 
   // The symmetry has the file's swaps and their combinations, and nothing else.
   claim if succeeds {
@@ -101,10 +101,10 @@ pub fn Family.arrangements(self) -> Arrangements {
   }
 
   site_symmetry = Symmetry(@sites.size, @swaps.map(declared => declared.swap))
-  all = Arrangements.of(site_symmetry, @groups.size, @limits)
+  series = Arrangements.of(site_symmetry, @groups.size, @limits)
     else fail Mistake("{@groups.size} groups on {@sites.size} sites are too many to count")
-  if not all.chooses_any() { fail Mistake("no arrangement meets the limits") }
-  all
+  if not series.chooses_any() { fail Mistake("no arrangement meets the limits") }
+  series
 }
 
 pub fn Family.roster(self) -> Roster {

@@ -8,16 +8,17 @@ spec fn lines(family: Family, list: [Distinct]) -> [u8] {
   list.flat_map(each => family.name_of(each.groups) + "\t" + signed_decimal(each.stands_for) + "\n")
 }
 
-pub fn print(family: Family, all: Roster) -> Totals {
-  claim if succeeds { io.printed() == lines(family, all.outputs()) }
-  claim if succeeds { result.are_of(all.outputs()) }
+pub fn print(family: Family, roster: Roster) -> Totals {
+  claim if succeeds { io.printed() == lines(family, roster.entries()) }
+  claim if succeeds { result.are_of(roster.entries()) }
 
   var totals = Totals {}, from = 0
-  while from < all.end() {
-    // What's printed and counted is just the outputs before this batch.
-    invariant io.printed() == lines(family, all.before(from)) and totals.are_of(all.before(from))
+  while from < roster.end() {
+    // What's printed and counted is just the entries before this batch.
+    invariant io.printed() == lines(family, roster.before(from))
+      and totals.are_of(roster.before(from))
 
-    (batch, next) = all.batch(from)
+    (batch, next) = roster.batch(from)
     print_batch(family, batch)
     totals.add(batch)
     from = next

@@ -61,14 +61,14 @@ fn read_family(file: cli.File) -> (Family, Roster) {
   // Comments may be in an older encoding, such as Windows-1250.
   text = read_file(file).utf8_lossy()
   family = families.parse(text) catch mistake { fail mistake_in(file, mistake) }
-  all = family.roster() catch mistake { fail mistake_in(file, mistake) }
-  warn(file, warnings.about_family(family) + warnings.about_repeats(family, all))
-  (family, all)
+  roster = family.roster() catch mistake { fail mistake_in(file, mistake) }
+  warn(file, warnings.about_family(family) + warnings.about_repeats(family, roster))
+  (family, roster)
 }
 
 fn list(family_file: cli.File) {
-  (family, all) = read_family(family_file)
-  totals = listing.print(family, all) catch e {
+  (family, roster) = read_family(family_file)
+  totals = listing.print(family, roster) catch e {
     fail Failure.write_failed("the list is incomplete: {e.unquoted()}")
   }
 
@@ -76,17 +76,17 @@ fn list(family_file: cli.File) {
 }
 
 fn write(family_file: cli.File, options: WriteOptions) {
-  (family, all) = read_family(family_file)
+  (family, roster) = read_family(family_file)
   source = read_file(options.template)
   template = templates.parse(source) catch mistake { fail mistake_in(options.template, mistake) }
   warn(options.template, warnings.about_template(family, template))
 
   extension = input_extension("{options.template}")
-  outputs.refuse_long_names(family, all, extension) catch mistake {
+  outputs.refuse_long_names(family, roster, extension) catch mistake {
     fail mistake_in(family_file, mistake)
   }
 
-  tally = saving.save_family(options.out.path(), family, all, template, extension) catch e {
+  tally = saving.save_family(options.out.path(), family, roster, template, extension) catch e {
     fail Failure.write_failed(match e {
       error.Error(cause) if cause.code == "exists" =>
         "{options.out} already exists; name a new or empty folder"

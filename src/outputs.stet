@@ -73,21 +73,22 @@ pub spec fn path_for(name: [u8], extension: [u8], is_set_aside: Bool) -> [u8] {
 }
 
 // Whether a disk can hold each molecule's file name, be it written or set aside.
-pub spec fn file_names_fit(family: Family, all: Roster, extension: [u8]) -> Bool {
-  every each in all.outputs() {
+pub spec fn file_names_fit(family: Family, roster: Roster, extension: [u8]) -> Bool {
+  every each in roster.entries() {
     path_for(family.name_of(each.groups), extension, false).size <= "inputs/".size + 255
       and path_for(family.name_of(each.groups), extension, true).size <= "set-aside/".size + 255
   }
 }
 
-pub fn refuse_long_names(family: Family, all: Roster, extension: Str) {
-  proved require all.series.group_count == family.groups.size
-  claim succeeds == file_names_fit(family, all, extension)
+pub fn refuse_long_names(family: Family, roster: Roster, extension: Str) {
+  proved require roster.series.group_count == family.groups.size
+  claim succeeds == file_names_fit(family, roster, extension)
 
   // The longer extension counts, and so does its dot.
   ending = 1 + max(extension.size, "xyz".size)
-  var worst = any_longer_than(max_file_name_bytes - ending, family, all) else return
-  while any_longer_than(family.molecule_name(worst).size, family, all) is some(longer) {
+  var worst = chosen_or_added_longer_than(max_file_name_bytes - ending, family, roster) else return
+  while chosen_or_added_longer_than(family.molecule_name(worst).size, family, roster)
+      is some(longer) {
     worst = longer
   }
 
@@ -102,41 +103,41 @@ pub fn refuse_long_names(family: Family, all: Roster, extension: Str) {
 }
 
 // Returns a chosen or added arrangement whose name has more bytes than this.
-fn any_longer_than(bytes: Int, family: Family, all: Roster) -> List<Int>? {
-  proved require all.series.group_count == family.groups.size
+fn chosen_or_added_longer_than(bytes: Int, family: Family, roster: Roster) -> List<Int>? {
+  proved require roster.series.group_count == family.groups.size
   claim (result is none)
-    == every each in all.outputs() { family.name_of(each.groups).size <= bytes }
+    == every each in roster.entries() { family.name_of(each.groups).size <= bytes }
 
-  if first_longer_than(bytes, family, all.series) is some(chosen) {
-    proof an_output_is_as_long(family, all.series, chosen)
+  if chosen_longer_than(bytes, family, roster.series) is some(chosen) {
+    proof a_representative_is_as_long(family, roster.series, chosen)
     return chosen
   }
 
-  all.added.first_where(each => family.molecule_name(each.groups).size > bytes)?.groups
+  roster.added.first_where(each => family.molecule_name(each.groups).size > bytes)?.groups
 }
 
 // Returns the first chosen arrangement whose name has more bytes than this.
-fn first_longer_than(bytes: Int, family: Family, all: Arrangements) -> List<Int>? {
-  proved require all.group_count == family.groups.size
+fn chosen_longer_than(bytes: Int, family: Family, series: Arrangements) -> List<Int>? {
+  proved require series.group_count == family.groups.size
   claim if result is some(groups) {
-    all.chooses(groups) and family.name_of(groups).size > bytes
+    series.chooses(groups) and family.name_of(groups).size > bytes
   } else {
-    every each in all.outputs() { family.name_of(each.groups).size <= bytes }
+    every each in series.representatives() { family.name_of(each.groups).size <= bytes }
   }
 
   // Each group weighs its name and a dash, which is one dash too many.
   sizes = family.groups.map(group => Size(group.name.size + 1))
-  is_longer = Limit(bytes + 2, Int.max_value(), List.filled(all.symmetry.site_count, sizes))
-  prove weighs_names(is_longer, family, all.symmetry.site_count)
-  prove every at in 0..all.outputs().size {
-    limits.meets(all.outputs()[at].groups, [is_longer])
-      == (family.name_of(all.outputs()[at].groups).size > bytes)
+  is_longer = Limit(bytes + 2, Int.max_value(), List.filled(series.symmetry.site_count, sizes))
+  prove weighs_names(is_longer, family, series.symmetry.site_count)
+  prove every at in 0..series.representatives().size {
+    limits.meets(series.representatives()[at].groups, [is_longer])
+      == (family.name_of(series.representatives()[at].groups).size > bytes)
   } by {
-    arrangements.each_is_chosen(all, at)
-    name_is_weighed(is_longer, family, all, all.outputs()[at].groups)
+    arrangements.each_is_chosen(series, at)
+    name_is_weighed(is_longer, family, series, series.representatives()[at].groups)
   }
 
-  all.first_meeting(is_longer)
+  series.first_meeting(is_longer)
 }
 
 // `extension` is for a calculation input's name.
@@ -191,10 +192,10 @@ pub fn Output.new(
 }
 
 // Two of a family's outputs never share a file, even on a disk that ignores case.
-pub proof fn paths_differ(family: Family, all: Roster, extension: Str, i: Int, j: Int) {
-  require all.series.group_count == family.groups.size
+pub proof fn paths_differ(family: Family, roster: Roster, extension: Str, i: Int, j: Int) {
+  require roster.series.group_count == family.groups.size
 
-  spec list = all.outputs()
+  spec list = roster.entries()
 
   require 0 <= i < j < list.size
 
@@ -207,6 +208,6 @@ pub proof fn paths_differ(family: Family, all: Roster, extension: Str, i: Int, j
     }
   }
 
-  rosters.no_duplicates(all, i, j)
+  rosters.no_duplicates(roster, i, j)
   families.names_differ(family, list[i].groups, list[j].groups)
 }

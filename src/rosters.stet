@@ -4,7 +4,7 @@ import ./arrangements { Arrangements, Distinct, batch_size }
 import ./references { Reference }
 import ./symmetry { combine }
 
-// A reference that adds nothing, since an earlier output is the same molecule.
+// A reference that adds nothing, since an earlier entry is the same molecule.
 pub data Repeat { reference: Reference, listed_as: List<Int> }
 
 pub type Roster {
@@ -14,12 +14,12 @@ pub type Roster {
 }
   claim are_new(@added, @series)
 
-// Whether each is related to none of the series' outputs, and to none that's before it.
+// Whether each is related to none of the series' representatives, and to none that's before it.
 spec fn are_new(added: [Distinct], series: Arrangements) -> Bool {
   every at, each in added {
     series.has(each.groups)
       and each.stands_for == 1
-      and not is_among(each.groups, series.outputs(), series)
+      and not is_among(each.groups, series.representatives(), series)
       and not is_among(each.groups, added[..at], series)
   }
 }
@@ -33,19 +33,19 @@ pub spec fn is_among(groups: [Int], list: [Distinct], series: Arrangements) -> B
 pub spec fn added_for(asked: [Reference], series: Arrangements) -> [Distinct] {
   last = asked.last() else return []
   earlier = added_for(asked[..asked.size - 1], series)
-  if is_among(last.groups, series.outputs() + earlier, series) { return earlier }
+  if is_among(last.groups, series.representatives() + earlier, series) { return earlier }
   earlier + [Distinct { groups: last.groups, stands_for: 1 }]
 }
 
 // All that a command should give for this family.
-pub spec fn Roster.outputs(self) -> [Distinct] { @series.outputs() + @added }
+pub spec fn Roster.entries(self) -> [Distinct] { @series.representatives() + @added }
 
 pub fn Roster.new(take series: Arrangements, asked: [Reference]) -> Roster {
   proved require every reference in asked { series.has(reference.groups) }
   claim identical(result.series, old series) and result.added == added_for(asked, result.series)
 
   // No molecule that was asked for is left out.
-  claim every reference in asked { is_among(reference.groups, result.outputs(), result.series) }
+  claim every reference in asked { is_among(reference.groups, result.entries(), result.series) }
 
   var added = List<Distinct>(), repeats = List<Repeat>(), seen = Set<List<Int>>()
   for at, reference in asked {
@@ -53,7 +53,8 @@ pub fn Roster.new(take series: Arrangements, asked: [Reference]) -> Roster {
     invariant seen.keys() == added.map(each => each.groups)
 
     groups = reference.groups
-    if (series.output_for(groups) else related_among(seen, groups, series)) is some(listed_as) {
+    if (series.representative_of(groups) else related_among(seen, groups, series))
+        is some(listed_as) {
       repeats.push(Repeat { reference, listed_as })
     } else {
       seen.add(groups)
@@ -80,56 +81,57 @@ fn related_among(seen: Set<List<Int>>, groups: [Int], series: Arrangements) -> L
 // has one.
 pub fn Roster.end(self) -> Int { @series.full_count + @added.size }
 
-// The outputs whose positions are below this one.
+// The entries whose positions are below this one.
 pub spec fn Roster.before(self, position: Int) -> [Distinct] {
   if position <= @series.full_count { return @series.before(position) }
-  @series.outputs() + @added.first_items(position - @series.full_count)
+  @series.representatives() + @added.first_items(position - @series.full_count)
 }
 
-// Returns the next few outputs from this position on, and where the next batch starts.
+// Returns the next few entries from this position on, and where the next batch starts.
 pub fn Roster.batch(self, from: Int) -> (List<Distinct>, Int) {
   require 0 <= from < @end()
   claim from < result.1 <= @end()
   claim @before(from) + result.0 == @before(result.1)
-  claim @before(result.1).is_prefix_of(@outputs())
+  claim @before(result.1).is_prefix_of(@entries())
 
   if from < @series.full_count { return @series.batch(from) }
   found = @added[from - @series.full_count..].first_items(batch_size)
   (copy found, from + found.size)
 }
 
-// No two outputs are related by a symmetry, be they chosen or added.
-pub proof fn no_duplicates(all: Roster, i: Int, j: Int) {
-  spec outputs = all.outputs()
+// No two entries are related by a symmetry, be they chosen or added.
+pub proof fn no_duplicates(roster: Roster, i: Int, j: Int) {
+  spec entries = roster.entries()
 
-  require 0 <= i < j < outputs.size
+  require 0 <= i < j < entries.size
 
-  claim all.series.has(outputs[i].groups) and all.series.has(outputs[j].groups)
-  claim not all.series.relates(outputs[i].groups, outputs[j].groups)
-  claim not all.series.relates(outputs[j].groups, outputs[i].groups)
-  claim outputs[i].groups != outputs[j].groups
+  claim roster.series.has(entries[i].groups) and roster.series.has(entries[j].groups)
+  claim not roster.series.relates(entries[i].groups, entries[j].groups)
+  claim not roster.series.relates(entries[j].groups, entries[i].groups)
+  claim entries[i].groups != entries[j].groups
 
-  if i < all.series.outputs().size { arrangements.each_is_chosen(all.series, i) }
-  if j < all.series.outputs().size { arrangements.each_is_chosen(all.series, j) }
-  arrangements.no_duplicates(all.series, j, i)
-  if all.series.relates(outputs[i].groups, outputs[j].groups) {
-    arrangements.relation_is_symmetric(all.series, outputs[i].groups, outputs[j].groups)
+  if i < roster.series.representatives().size { arrangements.each_is_chosen(roster.series, i) }
+  if j < roster.series.representatives().size { arrangements.each_is_chosen(roster.series, j) }
+  arrangements.no_duplicates(roster.series, j, i)
+  if roster.series.relates(entries[i].groups, entries[j].groups) {
+    arrangements.relation_is_symmetric(roster.series, entries[i].groups, entries[j].groups)
   }
 }
 
-// The numbers that the outputs stand for add up to the number chosen, and one for each that's
+// The numbers that the entries stand for add up to the number chosen, and one for each that's
 // added.
-pub proof fn counts_add_up(all: Roster) {
-  claim all.outputs().sum(each => each.stands_for) == all.series.chosen_count() + all.added.size
+pub proof fn counts_add_up(roster: Roster) {
+  claim roster.entries().sum(each => each.stands_for)
+    == roster.series.chosen_count() + roster.added.size
 
-  arrangements.counts_add_up(all.series)
+  arrangements.counts_add_up(roster.series)
 }
 
 proof fn none_is_left_out(asked: [Reference], series: Arrangements) {
   require every reference in asked { series.has(reference.groups) }
   decreases asked.size
   claim every reference in asked {
-    is_among(reference.groups, series.outputs() + added_for(asked, series), series)
+    is_among(reference.groups, series.representatives() + added_for(asked, series), series)
   }
 
   if asked.last() is some(last) {

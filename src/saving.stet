@@ -25,11 +25,11 @@ pub table Refusal | reason: Str {
 pub fn save_family(
   folder: Path,
   family: Family,
-  all: Roster,
+  roster: Roster,
   template: Template,
   extension: Str,
 ) -> Tally {
-  proved require outputs.file_names_fit(family, all, extension)
+  proved require outputs.file_names_fit(family, roster, extension)
   claim if succeeds { last add_files returned counted and counted == result }
 
   // A folder with anything in it is refused, since it may hold finished calculations.
@@ -45,7 +45,7 @@ pub fn save_family(
     // By now, the folder is known to be empty or missing.
     before = rights.of(folder)
     if before is some(held) and not held.would_be_kept(folder) { fail Refusal.loses_rights }
-    tally = add_files(edit tree, family, all, template, extension)
+    tally = add_files(edit tree, family, roster, template, extension)
     if before is some(held) and rights.of(folder) is some(now) and now != held {
       fail Refusal.rights_changed
     }
@@ -63,11 +63,11 @@ spec fn catalog_of(header: [Text], saved: [Output]) -> [u8] {
 fn add_files(
   edit tree: TreeWriter,
   family: Family,
-  all: Roster,
+  roster: Roster,
   template: Template,
   extension: Str,
 ) -> Tally {
-  spec expected = all.outputs().map(each => Output(family, template, extension, each))
+  spec expected = roster.entries().map(each => Output(family, template, extension, each))
 
   // It adds each molecule's file once, and then a catalog that has a row for each.
   claim before add_file(_, path, bytes) {
@@ -83,7 +83,7 @@ fn add_files(
   }
 
   claim if succeeds {
-    result.counts(expected) and result.totals.are_of(all.outputs())
+    result.counts(expected) and result.totals.are_of(roster.entries())
   }
 
   // No cell can start a spreadsheet formula, and rows without quotes suit awk and cut.
@@ -91,16 +91,16 @@ fn add_files(
   header = outputs.catalog_header(family)
   catalog.write_row(header)
   var from = 0
-  while from < all.end() {
-    invariant 0 <= from <= all.end()
-    invariant add_file.calls.size == all.before(from).size <= expected.size
-    invariant tally.counts(expected[..all.before(from).size])
-    invariant tally.totals.are_of(all.before(from))
+  while from < roster.end() {
+    invariant 0 <= from <= roster.end()
+    invariant add_file.calls.size == roster.before(from).size <= expected.size
+    invariant tally.counts(expected[..roster.before(from).size])
+    invariant tally.totals.are_of(roster.before(from))
     invariant is_plain(catalog)
-      and catalog.pending_text() == catalog_of(header, expected[..all.before(from).size])
+      and catalog.pending_text() == catalog_of(header, expected[..roster.before(from).size])
 
-    spec done = all.before(from).size
-    (found, next) = all.batch(from)
+    spec done = roster.before(from).size
+    (found, next) = roster.batch(from)
     batch = parallel.map(found, each => Output(family, template, extension, each))
     prove batch == expected[done..done + batch.size]
     for at, output in batch {

@@ -104,8 +104,8 @@ fn stray_atom(group: Group) -> Text? {
 }
 
 // Whoever asked for a molecule by name will look for it under that name, and at the end.
-pub fn about_repeats(family: Family, all: Roster) -> List<Mistake> {
-  all.repeats.map(repeat => {
+pub fn about_repeats(family: Family, roster: Roster) -> List<Mistake> {
+  roster.repeats.map(repeat => {
     name = family.molecule_name(repeat.reference.groups)
     Mistake(
       "{name} isn't added, since it's already listed as {family.molecule_name(repeat.listed_as)}"

@@ -1,4 +1,4 @@
-// Why the search for a heavy arrangement tells whether an output has a long name.
+// Why the search for a heavy arrangement tells whether a representative has a long name.
 part of outputs
 
 spec fn weighs_names(limit: Limit, family: Family, site_count: Int) -> Bool {
@@ -27,29 +27,29 @@ proof fn total_is_a_sum(limit: Limit, family: Family, site: Int, chosen: [Int]) 
   if chosen.size > 0 { total_is_a_sum(limit, family, site + 1, chosen[1..]) }
 }
 
-proof fn name_is_weighed(limit: Limit, family: Family, all: Arrangements, chosen: [Int]) {
-  require all.group_count == family.groups.size, all.has(chosen)
-  require weighs_names(limit, family, all.symmetry.site_count)
+proof fn name_is_weighed(limit: Limit, family: Family, series: Arrangements, chosen: [Int]) {
+  require series.group_count == family.groups.size, series.has(chosen)
+  require weighs_names(limit, family, series.symmetry.site_count)
   claim limit.total(0, chosen) == family.name_of(chosen).size + 1 <= Int.max_value()
 
   name_size_is_a_sum(family, chosen)
   total_is_a_sum(limit, family, 0, chosen)
 }
 
-// A swap only reorders a name, so the output that stands for an arrangement has no shorter a one.
-proof fn an_output_is_as_long(family: Family, all: Arrangements, chosen: [Int]) {
-  require all.chooses(chosen)
-  claim any each in all.outputs() {
+// A swap only reorders a name, so an arrangement's representative has no shorter a one.
+proof fn a_representative_is_as_long(family: Family, series: Arrangements, chosen: [Int]) {
+  require series.chooses(chosen)
+  claim any each in series.representatives() {
     family.name_of(each.groups).size >= family.name_of(chosen).size
   }
 
-  arrangements.none_is_missing(all, chosen)
-  prove every swap in all.symmetry.swaps {
+  arrangements.none_is_missing(series, chosen)
+  prove every swap in series.symmetry.swaps {
     family.name_of(swapped(chosen, swap)).size >= family.name_of(chosen).size
   } by {
     name_size_is_a_sum(family, chosen)
     symmetry.swap_loses_nothing(
-      all.symmetry,
+      series.symmetry,
       swap,
       chosen,
       group => family.group_name(group).size + 1,
