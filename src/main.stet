@@ -6,9 +6,9 @@ import io
 import system
 import ./arrangements { Totals }
 import ./families { Family }
+import ./file_names
 import ./listing
 import ./mistakes { Mistake }
-import ./outputs
 import ./rosters { Roster }
 import ./saving
 import ./templates
@@ -82,7 +82,7 @@ fn write(family_file: cli.File, options: WriteOptions) {
   warn(options.template, warnings.about_template(family, template))
 
   extension = input_extension("{options.template}")
-  outputs.refuse_long_names(family, roster, extension) catch mistake {
+  file_names.refuse_long_names(family, roster, extension) catch mistake {
     fail mistake_in(family_file, mistake)
   }
 

@@ -5,6 +5,7 @@ import parallel
 import system
 import ./arrangements { Totals }
 import ./families { Family }
+import ./file_names
 import ./outputs { Output }
 import ./rights
 import ./rosters { Roster }
@@ -29,7 +30,7 @@ pub fn save_family(
   template: Template,
   extension: Str,
 ) -> Tally {
-  proved require outputs.file_names_fit(family, roster, extension)
+  proved require file_names.all_fit(family, roster, extension)
   claim if succeeds { last add_files returned counted and counted == result }
 
   // A folder with anything in it is refused, since it may hold finished calculations.

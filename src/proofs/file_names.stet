@@ -1,5 +1,5 @@
 // Why the search for a heavy arrangement tells whether a representative has a long name.
-part of outputs
+part of file_names
 
 spec fn weighs_names(limit: Limit, family: Family, site_count: Int) -> Bool {
   every site in 0..site_count {
