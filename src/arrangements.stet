@@ -6,7 +6,7 @@
 // memory of the others is needed.
 part proofs/arrangements
 
-import ./limits { Limit, meets, meets_after_swap }
+import ./limits { Limit, meets, meets_all, meets_after_swap }
 import ./numbering { digits, digits_of, digits_read_back, number_reads_back, value_of }
 import ./search { Search }
 import ./symmetry { Symmetry, fits, swapped }
@@ -155,7 +155,6 @@ pub fn Arrangements.batch(self, from: Int) -> (List<Distinct>, Int) {
   claim @before(from) + result.0 == @before(result.1)
   claim @before(result.1).is_prefix_of(@representatives())
 
-  unmoved = symmetry.identity(@symmetry.site_count)
   var found = List<Distinct>(), number = from, groups = List.filled(@symmetry.site_count, 0)
   var finder = Search(@symmetry.site_count, @group_count, @limits)
   for step in 0..batch_size {
@@ -165,7 +164,7 @@ pub fn Arrangements.batch(self, from: Int) -> (List<Distinct>, Int) {
 
     if number == @full_count { break }
     numbering.write_digits(edit groups, number, @group_count)
-    if meets_after_swap(groups, unmoved, @limits) {
+    if meets_all(groups, @limits) {
       if @kept(number, groups) is some(arrangement) { found.push(arrangement) }
       number += 1
     } else {

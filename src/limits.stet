@@ -51,14 +51,34 @@ pub spec fn meets(groups: [Int], limits: [Limit]) -> Bool {
   every limit in limits { limit.least <= limit.total(0, groups) <= limit.most }
 }
 
-// Whether the arrangement meets every limit once it has been swapped.
+pub fn meets_all(groups: [Int], limits: [Limit]) -> Bool {
+  claim result == meets(groups, limits)
+
+  limits.all(limit => limit.is_met_by(groups))
+}
+
+pub fn Limit.is_met_by(self, groups: [Int]) -> Bool {
+  claim result == (@least <= @total(0, groups) <= @most)
+
+  var total = 0
+  for site, group in groups {
+    invariant total + @total(site, groups[site..]) == @total(0, groups)
+
+    total += @weights[site][group]
+  }
+
+  @least <= total <= @most
+}
+
+// Whether the arrangement meets every limit once it has been swapped. This is asked for every swap,
+// so it doesn't build the swapped list.
 pub fn meets_after_swap(groups: [Int], swap: [Int], limits: [Limit]) -> Bool {
   claim result == meets(swapped(groups, swap), limits)
 
   limits.all(limit => limit.is_met_after_swap(groups, swap))
 }
 
-pub fn Limit.is_met_after_swap(self, groups: [Int], swap: [Int]) -> Bool {
+fn Limit.is_met_after_swap(self, groups: [Int], swap: [Int]) -> Bool {
   claim result == (@least <= @total(0, swapped(groups, swap)) <= @most)
 
   var total = 0

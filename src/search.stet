@@ -48,7 +48,6 @@ pub fn Search.first(edit self, from: Int) -> Int? {
   claim if result is some(found) { from <= found < end and @accepts(found) }
   claim every skipped in from..(result else end) { not @accepts(skipped) }
 
-  unmoved = symmetry.identity(@site_count)
   var number = from
   loop {
     invariant @is_about(old @site_count, old @group_count, old @limits) and from <= number < end
@@ -60,9 +59,7 @@ pub fn Search.first(edit self, from: Int) -> Int? {
 
     number = try answer
     groups = digits(number, @site_count, @group_count)
-    prove symmetry.swapped(groups, unmoved) == groups
-    broken =
-      @limits.first_where(limit => not limit.is_met_after_swap(groups, unmoved)) else return number
+    broken = @limits.first_where(limit => not limit.is_met_by(groups)) else return number
     @tracked.push(broken)
     @dead_ends = Set()
   }
