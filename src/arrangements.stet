@@ -8,7 +8,7 @@ part proofs/arrangements
 
 import ./limits { Limit, meets, meets_all, meets_after_swap }
 import ./numbering { digits, digits_of, digits_read_back, number_reads_back, value_of }
-import ./search { Search }
+import ./limit_search { Search }
 import ./symmetry { Symmetry, fits, swapped }
 
 pub const batch_size = 1024

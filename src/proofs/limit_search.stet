@@ -1,5 +1,5 @@
 // Why the search never skips an arrangement that meets the limits.
-part of search
+part of limit_search
 
 // Whether this start, with these groups on the remaining sites, meets the limits.
 spec fn Start.works_with(self, ending: [Int], given: [Limit]) -> Bool {

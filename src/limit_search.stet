@@ -3,7 +3,7 @@
 // It fills the sites in order, and backs up as soon as a limit is out of reach. Limits can also
 // rule out together what none does alone, so it remembers the dead ends that it has explored. Each
 // limit that it tracks multiplies those, so it tracks one only after an answer has broken it.
-part proofs/search
+part proofs/limit_search
 
 import ./limits { Limit, meets }
 import ./numbering { digits, digits_of }
