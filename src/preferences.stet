@@ -105,9 +105,9 @@ pub fn Preferences.choose(self, rooms: Rooms) -> Choice {
 
   // No preference ever costs room, so none crowds a molecule that other twists would save.
   claim every other: Choice {
-    every wanted: Room {
-      if rooms.leaves(other, rooms.site_count, wanted) {
-        rooms.leaves(result, rooms.site_count, wanted)
+    every room: Room {
+      if rooms.leaves(other, rooms.site_count, room) {
+        rooms.leaves(result, rooms.site_count, room)
       }
     }
   }
@@ -124,14 +124,14 @@ pub fn Preferences.choose(self, rooms: Rooms) -> Choice {
     }
   }
 
-  first = rooms.first_leaving(twists.all_twists, twists.everywhere(ample)) else rooms.roomiest()
-  wanted = rooms.left_by(first)
-  is_set_aside = wanted.any(row => row.any(room => room < twists.enough))
+  first = rooms.first_meeting(twists.all_twists, twists.everywhere(ample)) else rooms.roomiest()
+  minimums = rooms.left_by(first)
+  is_set_aside = minimums.any(row => row.any(room => room < twists.enough))
   if is_set_aside { return first }
 
   // One search is enough, since whatever is as roomy as its answer is as roomy as `first`.
-  allowed = rooms.promising(twists.all_twists, wanted) else panic("`first` leaves this much room")
-  @improved(rooms, wanted, allowed, 0, Scored { choice: first, score: @score(first) }).choice
+  allowed = rooms.promising(twists.all_twists, minimums) else panic("`first` leaves this much room")
+  @improved(rooms, minimums, allowed, 0, Scored { choice: first, score: @score(first) }).choice
 }
 
 // How far a group is turned doesn't change the score. So each flat twist is a kind of its own, and
@@ -171,45 +171,45 @@ spec fn Preferences.is_settled(self, allowed: Allowed, size: Int) -> Bool {
 
 data Scored { choice: Choice, score: Score }
 
-// Whether this choice has this much room, and its own score.
-spec fn Preferences.is_candidate(self, rooms: Rooms, wanted: PairRooms, scored: Scored) -> Bool {
-  rooms.meets(scored.choice, rooms.site_count, wanted) and scored.score == @score(scored.choice)
+// Whether this choice meets the minimums, and has its own score.
+spec fn Preferences.is_candidate(self, rooms: Rooms, minimums: PairRooms, scored: Scored) -> Bool {
+  rooms.meets(scored.choice, rooms.site_count, minimums) and scored.score == @score(scored.choice)
 }
 
-// Returns the best choice of allowed twists with this much room, or `known` if none beats it
+// Returns the best choice of allowed twists that meets the minimums, or `known` if none beats it
 // (branch and bound). It tries each kind of twist at this site and the later ones.
 fn Preferences.improved(
   self,
   rooms: Rooms,
-  wanted: PairRooms,
+  minimums: PairRooms,
   allowed: Allowed,
   site: Int,
   known: Scored,
 ) -> Scored {
   proved require 0 <= site <= rooms.site_count and @flat_counts.size == rooms.site_count
-  proved require @is_candidate(rooms, wanted, known) and @is_settled(allowed, site)
-  claim @is_candidate(rooms, wanted, result) and known.score <= result.score
+  proved require @is_candidate(rooms, minimums, known) and @is_settled(allowed, site)
+  claim @is_candidate(rooms, minimums, result) and known.score <= result.score
   claim every other: Choice {
-    if rooms.admits(allowed, other, wanted) { @score(other) <= result.score }
+    if rooms.admits(allowed, other, minimums) { @score(other) <= result.score }
   }
 
   if @ceiling(allowed) <= known.score { return known }
   if site == rooms.site_count {
-    choice = rooms.first_leaving(allowed, wanted) else return known
+    choice = rooms.first_meeting(allowed, minimums) else return known
     return Scored { choice, score: @score(choice) }
   }
 
   var best = known
   for kind in 0..@flat_counts[site] + 1 {
     invariant every other: Choice {
-      if rooms.admits(allowed, other, wanted) and @kind(site, other[site]) < kind {
+      if rooms.admits(allowed, other, minimums) and @kind(site, other[site]) < kind {
         @score(other) <= best.score
       }
     }
 
     var narrowed = @only_kind(allowed, site, kind)
-    if rooms.narrow_around(edit narrowed, site, wanted) {
-      best = @improved(rooms, wanted, narrowed, site + 1, best)
+    if rooms.narrow_around(edit narrowed, site, minimums) {
+      best = @improved(rooms, minimums, narrowed, site + 1, best)
     }
   }
 

@@ -65,20 +65,20 @@ pub fn Rooms.left_by(self, choice: Choice) -> PairRooms {
   left
 }
 
-// Whether the first `size` sites have real twists, that leave at least this much room everywhere.
-pub spec fn Rooms.leaves(self, choice: Choice, size: Int, wanted: Int) -> Bool {
+// Whether the first `size` sites have real twists, that leave at least this room everywhere.
+pub spec fn Rooms.leaves(self, choice: Choice, size: Int, room: Int) -> Bool {
   size <= max_sites and every site in 0..size {
     choice[site] < @twist_counts[site] and every earlier in 0..site + 1 {
-      @between[site][earlier][choice[site]][choice[earlier]] >= wanted
+      @between[site][earlier][choice[site]][choice[earlier]] >= room
     }
   }
 }
 
-// The same, where each pair has a room of its own to meet.
-pub spec fn Rooms.meets(self, choice: Choice, size: Int, wanted: PairRooms) -> Bool {
+// Whether the first `size` sites have real twists, that leave each pair at least its own minimum.
+pub spec fn Rooms.meets(self, choice: Choice, size: Int, minimums: PairRooms) -> Bool {
   size <= max_sites and every site in 0..size {
     choice[site] < @twist_counts[site] and every earlier in 0..site + 1 {
-      @between[site][earlier][choice[site]][choice[earlier]] >= wanted[site][earlier]
+      @between[site][earlier][choice[site]][choice[earlier]] >= minimums[site][earlier]
     }
   }
 }
@@ -94,18 +94,18 @@ pub spec fn Rooms.is_as_roomy(self, choice: Choice, other: Choice) -> Bool {
   }
 }
 
-// Finds the first choice of allowed twists that leaves this much room.
-pub fn Rooms.first_leaving(self, allowed: Allowed, wanted: PairRooms) -> Choice? {
+// Finds the first choice of allowed twists that meets the minimums.
+pub fn Rooms.first_meeting(self, allowed: Allowed, minimums: PairRooms) -> Choice? {
   claim if result is some(choice) {
-    is_within(choice, allowed, @site_count) and @meets(choice, @site_count, wanted)
+    is_within(choice, allowed, @site_count) and @meets(choice, @site_count, minimums)
   } else {
     every other: Choice {
-      if is_within(other, allowed, @site_count) { not @meets(other, @site_count, wanted) }
+      if is_within(other, allowed, @site_count) { not @meets(other, @site_count, minimums) }
     }
   }
 
-  kept = try @promising(allowed, wanted)
-  :found(choice) = @search(kept, [0; max_sites], 0, wanted) else return none
+  kept = try @promising(allowed, minimums)
+  :found(choice) = @search(kept, [0; max_sites], 0, minimums) else return none
   choice
 }
 
@@ -114,8 +114,8 @@ pub fn Rooms.roomiest(self) -> Choice {
 
   // No other combination of twists leaves more room.
   claim every other: Choice {
-    every wanted: Room {
-      if @leaves(other, @site_count, wanted) { @leaves(result, @site_count, wanted) }
+    every room: Room {
+      if @leaves(other, @site_count, room) { @leaves(result, @site_count, room) }
     }
   }
 
@@ -125,12 +125,12 @@ pub fn Rooms.roomiest(self) -> Choice {
     invariant impossible > ample
       or every other: Choice { not @leaves(other, @site_count, impossible) }
 
-    wanted = (possible + impossible) / 2
-    if @first_leaving(all_twists, everywhere(Room(wanted))) is some(choice) {
+    halfway = (possible + impossible) / 2
+    if @first_meeting(all_twists, everywhere(Room(halfway))) is some(choice) {
       best = choice
-      possible = wanted
+      possible = halfway
     } else {
-      impossible = wanted
+      impossible = halfway
     }
   }
 
@@ -145,10 +145,10 @@ type Sites = [Bool; max_sites]
 // A search that's blocked says which sites' allowed twists are to blame.
 type Search = found(Choice) | blocked(Sites)
 
-// Whether no choice leaves this much room, of those with allowed twists at the blamed sites.
-spec fn Rooms.is_blocked(self, allowed: Allowed, blamed: Sites, wanted: PairRooms) -> Bool {
+// Whether no choice meets the minimums, of those with allowed twists at the blamed sites.
+spec fn Rooms.is_blocked(self, allowed: Allowed, blamed: Sites, minimums: PairRooms) -> Bool {
   every choice: Choice {
-    if @is_allowed_at(choice, allowed, blamed) { not @meets(choice, @site_count, wanted) }
+    if @is_allowed_at(choice, allowed, blamed) { not @meets(choice, @site_count, minimums) }
   }
 }
 
@@ -158,22 +158,22 @@ spec fn Rooms.is_allowed_at(self, choice: Choice, allowed: Allowed, sites: Sites
   }
 }
 
-// Whether each allowed twist of the later sites has room against the skeleton, and against the
-// first `size` sites' groups.
+// Whether each allowed twist of the later sites meets its minimums against the skeleton, and
+// against the first `size` sites' groups.
 spec fn Rooms.can_follow(
   self,
   allowed: Allowed,
   start: Choice,
   size: Size,
-  wanted: PairRooms,
+  minimums: PairRooms,
 ) -> Bool {
   every site in size..@site_count {
     every twist in 0..max_twists {
       if allowed[site][twist] {
         twist < @twist_counts[site]
-          and @between[site][site][twist][twist] >= wanted[site][site]
+          and @between[site][site][twist][twist] >= minimums[site][site]
           and every earlier in 0..size {
-            @between[site][earlier][twist][start[earlier]] >= wanted[site][earlier]
+            @between[site][earlier][twist][start[earlier]] >= minimums[site][earlier]
           }
       }
     }
@@ -183,16 +183,16 @@ spec fn Rooms.can_follow(
 // Tries to twist this site and the later ones. Each twist first rules out what it can of theirs, so
 // a hopeless row or ring of groups is seen at once. And it backs up past any site whose twist did
 // nothing to those that are to blame, so they don't cost every twist of the others.
-fn Rooms.search(self, allowed: Allowed, start: Choice, site: Int, wanted: PairRooms) -> Search {
+fn Rooms.search(self, allowed: Allowed, start: Choice, site: Int, minimums: PairRooms) -> Search {
   proved require 0 <= site <= @site_count
-  proved require @meets(start, site, wanted) and @can_follow(allowed, start, site, wanted)
+  proved require @meets(start, site, minimums) and @can_follow(allowed, start, site, minimums)
   claim if result is :found(choice) {
-    @meets(choice, @site_count, wanted) and every at in 0..@site_count {
+    @meets(choice, @site_count, minimums) and every at in 0..@site_count {
       if at < site { choice[at] == start[at] } else { allowed[at][choice[at]] }
     }
   }
 
-  claim if result is :blocked(culprits) { @is_blocked(allowed, culprits, wanted) }
+  claim if result is :blocked(culprits) { @is_blocked(allowed, culprits, minimums) }
 
   if site == @site_count { return :found(start) }
   var blamed: Sites = [false; max_sites]
@@ -200,7 +200,7 @@ fn Rooms.search(self, allowed: Allowed, start: Choice, site: Int, wanted: PairRo
   for twist in 0..@twist_counts[site] {
     invariant blamed[site] and every other: Choice {
       if @is_allowed_at(other, allowed, blamed) and other[site] < twist {
-        not @meets(other, @site_count, wanted)
+        not @meets(other, @site_count, minimums)
       }
     }
 
@@ -209,10 +209,10 @@ fn Rooms.search(self, allowed: Allowed, start: Choice, site: Int, wanted: PairRo
     choice[site] = twist
     narrowed[site] = [false; max_twists]
     narrowed[site][twist] = true
-    is_possible = @narrow_around(edit narrowed, site, wanted)
+    is_possible = @narrow_around(edit narrowed, site, minimums)
     changed = differences(allowed, narrowed)
     if is_possible {
-      outcome = @search(narrowed, choice, site + 1, wanted)
+      outcome = @search(narrowed, choice, site + 1, minimums)
       :blocked(culprits) = outcome else return outcome
       if not overlap(culprits, changed) { return outcome }
       blamed = union(blamed, culprits)
@@ -253,8 +253,8 @@ fn union(a: Sites, b: Sites) -> Sites {
 // Gives one site the first twist that has the most room, with the others as they are.
 fn Rooms.eased(self, start: Choice, site: SiteIndex) -> Choice {
   proved require site < @site_count
-  claim every wanted: Int {
-    if @leaves(start, @site_count, wanted) { @leaves(result, @site_count, wanted) }
+  claim every room: Int {
+    if @leaves(start, @site_count, room) { @leaves(result, @site_count, room) }
   }
 
   var best = start
@@ -282,9 +282,9 @@ fn Rooms.room_around(self, choice: Choice, site: SiteIndex) -> Room {
   least
 }
 
-// Whether this choice leaves this much room, and has only twists that are allowed.
-pub spec fn Rooms.admits(self, allowed: Allowed, choice: Choice, wanted: PairRooms) -> Bool {
-  is_within(choice, allowed, @site_count) and @meets(choice, @site_count, wanted)
+// Whether this choice meets the minimums, and has only twists that are allowed.
+pub spec fn Rooms.admits(self, allowed: Allowed, choice: Choice, minimums: PairRooms) -> Bool {
+  is_within(choice, allowed, @site_count) and @meets(choice, @site_count, minimums)
 }
 
 pub spec fn is_subset(fewer: Allowed, more: Allowed) -> Bool {
@@ -295,17 +295,17 @@ pub spec fn is_subset(fewer: Allowed, more: Allowed) -> Bool {
   }
 }
 
-// Those of the allowed twists that may be part of a choice with this much room, or none if it's
-// plain that none is.
-pub fn Rooms.promising(self, allowed: Allowed, wanted: PairRooms) -> Allowed? {
+// Those of the allowed twists that may be part of a choice that meets the minimums, or none if
+// it's plain that none is.
+pub fn Rooms.promising(self, allowed: Allowed, minimums: PairRooms) -> Allowed? {
   claim every choice: Choice {
-    if @admits(allowed, choice, wanted) {
+    if @admits(allowed, choice, minimums) {
       result is some(kept) and is_within(choice, kept, @site_count)
     }
   }
 
   claim if result is some(kept) {
-    is_subset(kept, allowed) and @can_follow(kept, [0; max_sites], 0, wanted)
+    is_subset(kept, allowed) and @can_follow(kept, [0; max_sites], 0, minimums)
   }
 
   var kept = allowed
@@ -313,12 +313,12 @@ pub fn Rooms.promising(self, allowed: Allowed, wanted: PairRooms) -> Allowed? {
     for twist in 0..max_twists {
       kept[site][twist] = allowed[site][twist]
         and twist < @twist_counts[site]
-        and @between[site][site][twist][twist] >= wanted[site][site]
+        and @between[site][site][twist][twist] >= minimums[site][site]
     }
   }
 
   for site in 0..@site_count {
-    if not @narrow_around(edit kept, site, wanted) { return none }
+    if not @narrow_around(edit kept, site, minimums) { return none }
   }
 
   kept
@@ -333,17 +333,17 @@ pub spec fn Rooms.was_allowed(self, choice: Choice, before: Allowed, after: Allo
   }
 }
 
-// Whether no choice with this much room has lost a twist. It needn't have been allowed everywhere:
-// just at the site that changed, and at those that have lost any.
+// Whether no choice that meets the minimums has lost a twist. It needn't have been allowed
+// everywhere: just at the site that changed, and at those that have lost any.
 pub spec fn Rooms.narrows(
   self,
   before: Allowed,
   after: Allowed,
   changed: SiteIndex,
-  wanted: PairRooms,
+  minimums: PairRooms,
 ) -> Bool {
   is_subset(after, before) and every choice: Choice {
-    if @meets(choice, @site_count, wanted)
+    if @meets(choice, @site_count, minimums)
         and before[changed][choice[changed]]
         and @was_allowed(choice, before, after) {
       every site in 0..@site_count { after[site][choice[site]] == before[site][choice[site]] }
@@ -351,19 +351,19 @@ pub spec fn Rooms.narrows(
   }
 }
 
-// Rules out the twists that have this much room with none of this site's, and whatever follows from
+// Rules out the twists that meet their minimum with none of this site's, and whatever follows from
 // that (arc consistency). Returns false if that leaves a site with no twist.
 pub fn Rooms.narrow_around(
   self,
   edit allowed: Allowed,
   changed: SiteIndex,
-  wanted: PairRooms,
+  minimums: PairRooms,
 ) -> Bool {
   proved require changed < @site_count
-  claim @narrows(old allowed, allowed, changed, wanted)
+  claim @narrows(old allowed, allowed, changed, minimums)
   claim result or every choice: Choice {
     if (old allowed)[changed][choice[changed]] and @was_allowed(choice, old allowed, allowed) {
-      not @meets(choice, @site_count, wanted)
+      not @meets(choice, @site_count, minimums)
     }
   }
 
@@ -371,7 +371,7 @@ pub fn Rooms.narrow_around(
     every site in 0..@site_count {
       every twist in 0..@twist_counts[site] {
         if site != changed and allowed[site][twist] {
-          @has_partner(old allowed, site, twist, changed, wanted)
+          @has_partner(old allowed, site, twist, changed, minimums)
         }
       }
     }
@@ -379,10 +379,10 @@ pub fn Rooms.narrow_around(
 
   if not allowed[changed].has(true) { return false }
   for site in 0..@site_count {
-    invariant @narrows(old allowed, allowed, changed, wanted)
+    invariant @narrows(old allowed, allowed, changed, minimums)
 
-    if site == changed or not @drop_unpartnered(edit allowed, site, changed, wanted) { continue }
-    if not @narrow_around(edit allowed, site, wanted) { return false }
+    if site == changed or not @drop_unpartnered(edit allowed, site, changed, minimums) { continue }
+    if not @narrow_around(edit allowed, site, minimums) { return false }
   }
 
   true
@@ -394,12 +394,12 @@ fn Rooms.drop_unpartnered(
   edit allowed: Allowed,
   site: SiteIndex,
   other: SiteIndex,
-  wanted: PairRooms,
+  minimums: PairRooms,
 ) -> Bool {
   proved require site < @site_count and other < @site_count and site != other
-  claim @narrows(old allowed, allowed, other, wanted)
+  claim @narrows(old allowed, allowed, other, minimums)
   claim every twist in 0..@twist_counts[site] {
-    if allowed[site][twist] { @has_partner(old allowed, site, twist, other, wanted) }
+    if allowed[site][twist] { @has_partner(old allowed, site, twist, other, minimums) }
   }
 
   claim if result {
@@ -408,7 +408,7 @@ fn Rooms.drop_unpartnered(
 
   var has_dropped = false
   for twist in 0..@twist_counts[site] {
-    if allowed[site][twist] and not @has_partner(allowed, site, twist, other, wanted) {
+    if allowed[site][twist] and not @has_partner(allowed, site, twist, other, minimums) {
       allowed[site][twist] = false
       has_dropped = true
     }
@@ -423,14 +423,14 @@ fn Rooms.has_partner(
   site: SiteIndex,
   twist: Twist,
   other: SiteIndex,
-  wanted: PairRooms,
+  minimums: PairRooms,
 ) -> Bool {
   claim result == any partner in 0..@twist_counts[other] {
     allowed[other][partner]
-      and @pair_room(site, twist, other, partner) >= wanted[max(site, other)][min(site, other)]
+      and @pair_room(site, twist, other, partner) >= minimums[max(site, other)][min(site, other)]
   }
 
-  least = wanted[max(site, other)][min(site, other)]
+  least = minimums[max(site, other)][min(site, other)]
   for partner in 0..@twist_counts[other] {
     if allowed[other][partner] and @pair_room(site, twist, other, partner) >= least { return true }
   }
