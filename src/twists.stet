@@ -45,8 +45,28 @@ pub data Rooms {
     [[[[ample; max_twists]; max_twists]; max_sites]; max_sites],
 }
 
-fn Rooms.room(self, choice: Choice, site: SiteIndex, earlier: SiteIndex) -> Room {
-  @between[site][earlier][choice[site]][choice[earlier]]
+// Two twisted groups, in the order that the tables have them.
+data Pair { site: SiteIndex, twist: Twist, earlier: SiteIndex, earlier_twist: Twist }
+
+// The two may be given in either order.
+fn Pair.new(a: SiteIndex, a_twist: Twist, b: SiteIndex, b_twist: Twist) -> Pair {
+  if b < a {
+    Pair { site: a, twist: a_twist, earlier: b, earlier_twist: b_twist }
+  } else {
+    Pair { site: b, twist: b_twist, earlier: a, earlier_twist: a_twist }
+  }
+}
+
+fn Rooms.pair_room(self, pair: Pair) -> Room {
+  @between[pair.site][pair.earlier][pair.twist][pair.earlier_twist]
+}
+
+fn Rooms.pair_meets(self, pair: Pair, minimums: PairRooms) -> Bool {
+  @pair_room(pair) >= minimums[pair.site][pair.earlier]
+}
+
+fn Rooms.room(self, choice: Choice, a: SiteIndex, b: SiteIndex) -> Room {
+  @pair_room(Pair(a, choice[a], b, choice[b]))
 }
 
 pub fn Rooms.left_by(self, choice: Choice) -> PairRooms {
@@ -268,16 +288,12 @@ fn Rooms.eased(self, start: Choice, site: SiteIndex) -> Choice {
 }
 
 fn Rooms.room_around(self, choice: Choice, site: SiteIndex) -> Room {
-  claim every other in 0..@site_count {
-    result <= @room(choice, max(site, other), min(site, other))
-  }
+  claim every other in 0..@site_count { result <= @room(choice, site, other) }
 
-  claim any other in 0..@site_count { result == @room(choice, max(site, other), min(site, other)) }
+  claim any other in 0..@site_count { result == @room(choice, site, other) }
 
   var least = @room(choice, site, 0)
-  for other in 1..@site_count {
-    least = min(least, @room(choice, max(site, other), min(site, other)))
-  }
+  for other in 1..@site_count { least = min(least, @room(choice, site, other)) }
 
   least
 }
@@ -426,22 +442,14 @@ fn Rooms.has_partner(
   minimums: PairRooms,
 ) -> Bool {
   claim result == any partner in 0..@twist_counts[other] {
-    allowed[other][partner]
-      and @pair_room(site, twist, other, partner) >= minimums[max(site, other)][min(site, other)]
+    allowed[other][partner] and @pair_meets(Pair(site, twist, other, partner), minimums)
   }
 
-  least = minimums[max(site, other)][min(site, other)]
   for partner in 0..@twist_counts[other] {
-    if allowed[other][partner] and @pair_room(site, twist, other, partner) >= least { return true }
+    if allowed[other][partner] and @pair_meets(Pair(site, twist, other, partner), minimums) {
+      return true
+    }
   }
 
   false
-}
-
-fn Rooms.pair_room(self, site: SiteIndex, twist: Twist, other: SiteIndex, partner: Twist) -> Room {
-  if other < site {
-    @between[site][other][twist][partner]
-  } else {
-    @between[other][site][partner][twist]
-  }
 }
