@@ -112,12 +112,8 @@ pub fn Preferences.choose(self, rooms: Rooms) -> Choice {
     }
   }
 
-  // No combination with ample room scores more.
-  claim every other: Choice {
-    if rooms.leaves(other, rooms.site_count, ample) { @score(other) <= @score(result) }
-  }
-
-  // Unless the molecule is set aside, nor does any that's as roomy for every pair of parts.
+  // Unless the molecule is set aside, no combination that's as roomy for every pair of parts scores
+  // more. That covers any with ample room, since no pair can have more.
   claim if rooms.leaves(result, rooms.site_count, twists.enough) {
     every other: Choice {
       if rooms.is_as_roomy(other, result) { @score(other) <= @score(result) }
