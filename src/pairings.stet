@@ -1,20 +1,8 @@
 // Searches for a pairing of a skeleton's atoms that keeps every distance between two of them.
-import ./atoms { Point }
-
-// How much a distance may change, in a skeleton that's only roughly symmetric. No two atoms are
-// this near, so a pairing that keeps the distances is one to one.
-const tolerance = 0.15
-
-// The places of an atom, and of the one that it's paired with.
-pub data Move { from: Point, to: Point }
-
-pub fn keep_distance(a: Move, b: Move) -> Bool {
-  change = (a.to - b.to).length() - (a.from - b.from).length()
-  change.abs() <= tolerance + atoms.rounding
-}
+part of swap_fit
 
 // Picks one of each atom's possible moves, such that every two keep their distance.
-pub fn find(possible: [List<Move>]) -> List<Move>? {
+fn find_pairing(possible: [List<Move>]) -> List<Move>? {
   claim if result is some(moves) {
     moves.size == possible.size and every at, move in moves {
       is_among(move, possible[at]) and every other in moves { keep_distance(move, other) }

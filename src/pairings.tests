@@ -19,15 +19,8 @@ test "finds a pairing just if some choice of moves keeps every distance" {
     choices = choices.flat_map(start => moves.map(move => start + [move]))
   }
 
-  expect (find(possible) is not none)
+  expect (find_pairing(possible) is not none)
     == choices.any(moves => moves.all(a => moves.all(b => keep_distance(a, b))))
-}
-
-test "a distance may change by just 0.15 Å" {
-  (length, is_kept) = each((1.049, false), (1.05, true), (1.35, true), (1.351, false))
-  origin = vec3(0.0, 0.0, 0.0)
-  stretch = Move { from: vec3(1.2, 0.0, 0.0), to: vec3(0.0, length, 0.0) }
-  expect keep_distance(Move { from: origin, to: origin }, stretch) == is_kept
 }
 
 test "a hopeless pair is given up without trying all 2^60 moves of the atoms far from it" {
@@ -38,6 +31,6 @@ test "a hopeless pair is given up without trying all 2^60 moves of the atoms far
     [1.0, -1.0].map(z => Move { from: vec3(x, 0.0, 1.0), to: vec3(x + shifts[at], 0.0, z) })
   })
 
-  expect (find(possible) is not none) == fits
-  expect (find(possible.reversed()) is not none) == fits
+  expect (find_pairing(possible) is not none) == fits
+  expect (find_pairing(possible.reversed()) is not none) == fits
 }

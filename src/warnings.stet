@@ -1,11 +1,11 @@
 // Input that's allowed, but that would quietly spoil a family if it weren't meant.
 import vectors
-import ./atoms { Atom, Element, label }
+import ./atoms { Atom, label }
 import ./families { Family }
 import ./groups { Group }
 import ./mistakes { Mistake }
-import ./pairings { Move }
 import ./rosters { Roster }
+import ./swap_fit { fits_skeleton }
 import ./templates { Template }
 
 // As a fraction of two atoms' van der Waals radii together.
@@ -21,52 +21,6 @@ fn about_swaps(family: Family) -> List<Mistake> {
     Mistake("this swap isn't a symmetry of the skeleton's coordinates, so it may hide isomers")
       .on_line(declared.line)
   })
-}
-
-// A rotation or a mirror takes each atom to one of its own kind, and keeps every distance. Where a
-// hydrogen is matters only if it's a site, since a methyl group turns freely.
-fn fits_skeleton(family: Family, swap: [Int]) -> Bool {
-  skeleton = family.skeleton
-  kinds = List.filled_by(skeleton.size, index => kind_of(skeleton, index))
-  given = site_moves(family, swap)
-  var possible = List<List<Move>>()
-  for from, atom in skeleton {
-    if atom.is_hydrogen() and not family.is_replaced(from) { continue }
-    var moves = List<Move>()
-    for to, other in skeleton {
-      move = Move { from: atom.position, to: other.position }
-      if kinds[to] == kinds[from] and given.all(each => pairings.keep_distance(move, each)) {
-        moves.push(move)
-      }
-    }
-
-    possible.push(moves)
-  }
-
-  pairings.find(possible) is not none
-}
-
-data Kind { element: Element, bonded_to: List<Element> }
-
-fn kind_of(skeleton: [Atom], index: Int) -> Kind {
-  bonded_to = atoms.neighbors(skeleton, index).map(other => skeleton[other].element).sorted()
-  Kind { element: skeleton[index].element, bonded_to }
-}
-
-// A swap moves both ends of each site's bond.
-fn site_moves(family: Family, swap: [Int]) -> List<Move> {
-  var moves = List<Move>()
-  for index, to in family.sites {
-    from = family.sites[swap[index]]
-    for (before, after) in [(from.anchor, to.anchor), (from.replaced, to.replaced)] {
-      moves.push(Move {
-        from: family.skeleton[before].position,
-        to: family.skeleton[after].position,
-      })
-    }
-  }
-
-  moves
 }
 
 // A mistyped coordinate would waste every job that has this group.
