@@ -10,11 +10,12 @@ fn find_pairing(possible: [List<Move>]) -> List<Move>? {
   }
 
   every_atom = Set.of(List.filled_by(possible.size, at => Int(at)))
-  slots = try settled(possible.map(moves => Slot { moves }), every_atom)
+  slots = try settle_pending(possible.map(moves => Slot { moves }), every_atom)
   slots.map(slot => slot.moves[0])
 }
 
-// The moves that are still in question for an atom.
+// The moves that are still in question for an atom. It's settled once it has just one, and the
+// other atoms' moves that don't suit it have been ruled out.
 data Slot { moves: List<Move>, is_settled: Bool = false }
 
 // Whether each settled atom's move suits all that are still in question.
@@ -44,7 +45,7 @@ spec fn narrows(before: [Slot], after: [Slot]) -> Bool {
 // Settles the pending atoms, and each one that loses a move on the way. The rest keep all of their
 // moves, so no other answer would suit them better, and this one never has to be taken back. That
 // keeps parts of a skeleton that don't affect each other from multiplying the work.
-fn settled(take slots: List<Slot>, take pending: Set<Int>) -> List<Slot>? {
+fn settle_pending(take slots: List<Slot>, take pending: Set<Int>) -> List<Slot>? {
   proved require are_consistent(slots)
   claim if result is some(done) {
     are_consistent(done) and narrows(old slots, done) and every at, slot in done {
@@ -59,16 +60,17 @@ fn settled(take slots: List<Slot>, take pending: Set<Int>) -> List<Slot>? {
 
     _ = pending.swap_remove(at)
     if slots[at].moves.size != 1 {
-      slots = try settled_by_trial(slots, at)
+      slots = try try_each_move(slots, at)
     } else if not slots[at].is_settled {
-      pending.extend(settle(edit slots, at))
+      pending.extend(apply_only_move(edit slots, at))
     }
   }
 
   slots
 }
 
-fn settled_by_trial(slots: [Slot], at: Int) -> List<Slot>? {
+// Settles an atom on the first of its moves that lets the atoms which it affects be settled too.
+fn try_each_move(slots: [Slot], at: Int) -> List<Slot>? {
   proved require are_consistent(slots)
   claim if result is some(done) {
     are_consistent(done) and narrows(slots, done) and done[at].is_settled
@@ -77,14 +79,14 @@ fn settled_by_trial(slots: [Slot], at: Int) -> List<Slot>? {
   for move in slots[at].moves {
     var trial = copy slots
     trial[at].moves = [move]
-    if settled(trial, Set.of([at])) is some(done) { return done }
+    if settle_pending(trial, Set.of([at])) is some(done) { return done }
   }
 
   none
 }
 
 // Rules out the moves that don't suit this atom's only one. Returns the atoms that lost any.
-fn settle(edit slots: List<Slot>, at: Int) -> List<Int> {
+fn apply_only_move(edit slots: List<Slot>, at: Int) -> List<Int> {
   proved require 0 <= at < slots.size and slots[at].moves.size == 1 and are_consistent(slots)
   claim are_consistent(slots) and narrows(old slots, slots) and slots[at].is_settled
 
