@@ -121,14 +121,18 @@ from 0 up, or LEAST above MOST.
 
 An `also` line adds one molecule, whatever `takes` and `count` say. It gives the name as `list`
 spells it: a group for each site, in the order of the sites. There can be any number of these lines,
-in any place. In examples/phenols.family, these would add phenol and chlorobenzene:
+in any place. The added molecules come last, in the order of their lines. Each stands for 1, and
+adds one to both totals. This adds phenol and chlorobenzene to the dichlorophenols:
 
-    also OH-H-H-H-H-H
-    also Cl-H-H-H-H-H
-
-The added molecules come last, in the order of their lines. Each stands for 1, and adds one to both
-totals, so that list would end:
-
+    $ cp examples/phenols.family tmp/references.family
+    $ echo 'also OH-H-H-H-H-H' >> tmp/references.family
+    $ echo 'also Cl-H-H-H-H-H' >> tmp/references.family
+    $ tmp/molfam list tmp/references.family
+    OH-H-H-H-Cl-Cl	2
+    OH-H-H-Cl-H-Cl	2
+    OH-H-H-Cl-Cl-H	2
+    OH-H-Cl-H-H-Cl	2
+    OH-H-Cl-H-Cl-H	1
     OH-H-H-H-H-H	1
     Cl-H-H-H-H-H	1
     7 distinct of 11 arrangements
