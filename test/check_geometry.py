@@ -219,13 +219,20 @@ def check_molecule(family, out, row, chosen):
     check_crowding(family, parts, row["too_close"])
 
 
-def check_family(name, text, distinct):
-    family, out = Family(text), pathlib.Path(name)
+def write_family(text, out):
+    """Has the program write a family to a new folder. Returns the run, and the catalog's rows."""
     pathlib.Path("family").write_text(text)
     pathlib.Path("job.gjf").write_text(TEMPLATE)
     command = [os.environ["PROGRAM"], "write", "family", "-t", "job.gjf", "-o", out]
     run = subprocess.run(command, check=True, capture_output=True, text=True)
     rows = list(csv.DictReader((out / "catalog.csv").read_text().splitlines()))
+    assert set(out.glob("*/*")) == {out / row["file"] for row in rows}, out
+    return run, rows
+
+
+def check_family(name, text, distinct):
+    family, out = Family(text), pathlib.Path(name)
+    run, rows = write_family(text, out)
 
     covered = set()
     for row in rows:
@@ -239,7 +246,6 @@ def check_family(name, text, distinct):
             raise AssertionError(name, row) from error
 
     assert len(rows) == distinct and len(covered) == len(family.groups) ** len(family.sites), name
-    assert set(out.glob("*/*")) == {out / row["file"] for row in rows}, name
     set_aside = sum(row["too_close"] != "" for row in rows)
     assert 0 < set_aside < distinct, (name, set_aside)
     assert run.stderr == "" and run.stdout == (
@@ -251,15 +257,9 @@ def check_family(name, text, distinct):
 def check_part(name, text, limits, is_chosen):
     """Limits give the first chosen of each set, and `also` lines then add what isn't there yet.
     Each molecule is just as it's built with no limits and no swaps."""
-    def write(out, text):
-        pathlib.Path("family").write_text(text)
-        command = [os.environ["PROGRAM"], "write", "family", "-t", "job.gjf", "-o", out]
-        summary = subprocess.run(command, check=True, capture_output=True, text=True).stdout
-        return summary, list(csv.DictReader((out / "catalog.csv").read_text().splitlines()))
-
     family, whole, part = Family(text), pathlib.Path(f"{name}-whole"), pathlib.Path(f"{name}-part")
     expected, covered = [], set()
-    every_row = write(whole, re.sub("swap .*", "", text))[1]
+    _, every_row = write_family(re.sub("swap .*", "", text), whole)
     for row in every_row:
         chosen = tuple(row["name"].split("-"))
         if is_chosen(chosen) and chosen not in covered:
@@ -268,10 +268,9 @@ def check_part(name, text, limits, is_chosen):
             covered |= related
 
     def check(out, lines, expected, total):
-        summary, rows = write(out, f"{text}\n{lines}")
+        run, rows = write_family(f"{text}\n{lines}", out)
         assert rows == expected, out
-        assert summary.startswith(f"{len(rows)} distinct of {total} arrangements\n"), summary
-        assert set(out.glob("*/*")) == {out / row["file"] for row in rows}, out
+        assert run.stdout.startswith(f"{len(rows)} distinct of {total} arrangements\n"), run
         assert {row["too_close"] == "" for row in rows} == {True, False}, out
         for row in rows:
             assert (out / row["file"]).read_bytes() == (whole / row["file"]).read_bytes(), (out, row)
