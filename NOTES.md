@@ -44,7 +44,7 @@ None.
   of the longest group in it.
 - A file lists the skeleton's remaining atoms in their order, and then each site's group. A crowded
   pair is numbered as in that file, and is the pair that's furthest inside its limit.
-- Molecules that are set aside stay in the catalog, and count toward both totals.
+- Molecules that are set aside count toward both totals.
 - Two atoms are bonded if they're nearer than 0.6 times the sum of their van der Waals radii. A
   hydrogen is bonded only to the nearest such atom: one of the skeleton's if it's in the skeleton,
   and otherwise one of its group's, or its site's atom.
@@ -53,12 +53,10 @@ None.
   quarter off for being on that metal.
 - To move a site as a swap says, a pairing has to move both the atom that's replaced and the one
   that holds it, even if that one is a hydrogen.
-- A group is bonded by its atom nearest to X, which has to be 0.5 to 3.5 Å away. That length is the
-  same at every site. That atom counts as bonded to the site's, even if it's a hydrogen that's also
-  on one of its group's atoms.
-- A group's other atoms don't count as bonded to the site's atom, however near they are, except for
-  hydrogens on a site's N or O. So if a group puts both an H and a C on a site's N, the C has the
-  full limit against that N's other neighbors.
+- A group is bonded by its atom nearest to X, which has to be 0.5 to 3.5 Å away. That atom counts as
+  bonded to the site's, even if it's a hydrogen that's also on one of its group's atoms.
+- If a group puts both an H and a C on a site's N, and the H is nearer, the C doesn't count as
+  bonded to that N. So it has the full limit against the N's other neighbors.
 - A message about a group numbers its atoms from 1, leaving out X. Of several pairs that are too
   near, the warning names the one whose later atom is listed first.
 - At a twist of 0, the atom that a group is measured by is opposite the first neighbor of the site's

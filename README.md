@@ -1,43 +1,60 @@
 # molfam
 
-Attaches groups to a molecular skeleton in every distinct way, skips mirrored and rotated
-duplicates, and writes a calculation input for each molecule, plus a catalog.
+molfam writes the input files for calculations on a family of related molecules, such as the dyes
+that share one skeleton. You give it the skeleton, up to eight sites on it, and the groups to put
+there. It attaches the groups in every distinct way, skipping mirrored and rotated duplicates, and
+twists them to avoid crowding. Each molecule gets an input, made from your template, and a row in a
+catalog.
+
+## A first example
+
+Build the program in the project's top folder. The build warns of a path that it can't trace, which
+is [expected](#the-output-folder).
 
     stet build && cp tmp/main tmp/molfam
-    tmp/molfam list examples/anthraquinone.family
-    tmp/molfam write examples/anthraquinone.family --template examples/gaussian.gjf --out tmp/dyes
 
-`list` prints each distinct arrangement, named by its groups in the order of the sites, and how many
-arrangements it stands for. `write` creates a folder, which has to be new or empty, and can't be
-`.` or a link:
+This puts H, OH or NO2 on each of anthraquinone's eight sites, and writes a Gaussian input for each
+distinct molecule:
 
-| In the folder | |
+    $ tmp/molfam write examples/anthraquinone.family --template examples/gaussian.gjf --out tmp/dyes
+    1701 distinct of 6561 arrangements
+    1701 written, 0 set aside as too crowded
+    $ head -n 4 tmp/dyes/catalog.csv
+    name,site_1,site_2,site_3,site_4,site_5,site_6,site_7,site_8,stands_for,formula,charge,multiplicity,twists,file,too_close
+    H-H-H-H-H-H-H-H,H,H,H,H,H,H,H,H,1,C14H8O2,0,1,0 0 0 0 0 0 0 0,inputs/H-H-H-H-H-H-H-H.gjf,
+    H-H-H-H-H-H-H-OH,H,H,H,H,H,H,H,OH,4,C14H8O3,0,1,0 0 0 0 0 0 0 0,inputs/H-H-H-H-H-H-H-OH.gjf,
+    H-H-H-H-H-H-H-NO2,H,H,H,H,H,H,H,NO2,4,C14H7NO4,0,1,0 0 0 0 0 0 0 90,inputs/H-H-H-H-H-H-H-NO2.gjf,
+
+A molecule is named by its groups, in the order of the sites. The last row above is
+1-nitroanthraquinone. It stands for 4 of the 6,561 arrangements, since four of the sites are alike,
+and its nitro group is twisted by 90° to keep clear of a carbonyl.
+
+The output folder has to be new or empty. `write` puts these files in it:
+
+| File | What it holds |
 |-|-|
 | `inputs/NAME.gjf` | A calculation input, with its template's extension |
-| `set-aside/NAME.xyz` | A molecule that stayed too crowded, with the pair named on its title line |
-| `catalog.csv` | For every molecule: groups, count, formula, charge, multiplicity, twists, file and any crowded pair |
+| `set-aside/NAME.xyz` | A molecule that stayed too crowded, with the pair of atoms named on its title line |
+| `catalog.csv` | Every molecule's groups, count, formula, charge, multiplicity, twists, file and any crowded pair |
 
-An empty folder is replaced by the new one. If that would change its group or its ACL, `write` exits
-with 3 and leaves it as it was. Name a new folder inside it instead.
-
-If any of these molecules' file names would be over 255 bytes, with the input's extension or with
-`.xyz`, `write` refuses the family before it builds or creates anything. Shorten the groups' names.
-
-It exits with 0 even if molecules were set aside, 1 for a mistake in a file or if nothing is chosen,
-2 for a wrong option or a file that can't be read, and 3 if the output can't be written.
+It's proved that no molecule is missing or repeated under the symmetry that you declare, that each
+file has just the expected atoms, and that a molecule that's found to be crowded gets no input.
+Reading your files, and placing and measuring the atoms, are only tested.
+[A later section](#whats-proved-and-whats-only-tested) has the details.
 
 ## The family file
 
+A family file gives the skeleton, its sites, the swaps of sites that leave it unchanged, and the
+groups. Here is a small one:
+
+    $ cat examples/water.family
     skeleton              # or: skeleton charge 1
       O  0     0  0       # an element or atomic number, and x, y, z in angstroms
       H  0.75  0  0.6
       H -0.75  0  0.6
-
     site a replaces 2     # up to eight; atoms count from 1
     site b replaces 3
-
     swap (a b)            # one symmetry per line, such as (1 4)(2 3) or (1 2 3)
-
     group H               # list H too, if a site may stay as it is
       X 0    0 0          # X is where the skeleton's atom would be,
       H 0    0 0.96       # so it sets the bond's direction and length
@@ -45,36 +62,31 @@ It exits with 0 even if molecules were set aside, 1 for a mistake in a file or i
       X 0    0 0
       O 0    0 1.43
       H 0.95 0 1.62
-
     twists 12             # optional: even steps around each bond, from 1 to 36
-    clearance 0.65        # optional, and 0.65 if it's left out: see below
+    clearance 0.65        # optional, and 0.65 if it's left out
+
+`list` shows what you'd get, and creates no files. It prints each distinct molecule, and how many
+arrangements it stands for:
+
+    $ tmp/molfam list examples/water.family
+    H-H	1
+    H-OH	2
+    OH-OH	1
+    3 distinct of 4 arrangements
+
+Combinations of the swaps are found for you. A swap never changes a group's hand. **If you have
+chiral groups, declare only rotations,** since a mirror would count diastereomers as duplicates.
 
 A site replaces an atom with one bond, or a ligand on a metal: if the atom has no bond, and its
 nearest atom is a metal at most 3.0 Å away, that metal is the site's atom. Of equally near atoms, the
 first listed is taken. A metal is any element but H, B, C, N, O, Si, P, S, As, Se, Te, the halogens
 and the noble gases. This only finds the site's atom, and makes no bond for any other rule.
 
-A group's charge can't be above the sum of its atomic numbers, nor the skeleton's above that sum for
-the atoms that no site replaces. Both commands then exit with 1, and give the line. An equal charge
-is allowed, as for a proton.
+## The template
 
-Combinations of the swaps are found for you. One that doesn't fit the coordinates is obeyed, with a
-warning. A swap fits only if one pairing of the skeleton's atoms moves the sites as it says, and
-keeps every distance between two atoms to within 0.15 Å. The pairing is one to one, between atoms of
-one element that are bonded to the same elements. Hydrogens that aren't sites are left out.
-
-A swap never changes a group's hand. **If you have chiral groups, declare only rotations,** since a
-mirror would count diastereomers as duplicates.
-
-`list` and `write` warn of a group, by its name and line, if either holds:
-
-- Two of its atoms are nearer than 0.3 times the sum of their van der Waals radii. Under 0.5 Å, the
-  group is refused.
-- One of its atoms isn't joined to X by a chain of bonds. A bond is shorter than 0.6 times that sum,
-  and X is taken for a carbon, which is always bonded to the atom nearest to it.
-
-A group gets one warning, which names the pair if both hold. It's still used, since a counter-ion may
-be meant. **This won't catch every typo,** such as one that leaves a bond at a wrong angle.
+A template is an input for your calculation program, with `{{coordinates}}` on a line of its own. It
+can also have `{{name}}`, `{{formula}}`, `{{charge}}`, `{{multiplicity}}` (the lowest that's
+possible) and `{{atom_count}}`. Each of these is filled in for each molecule.
 
 ## Choosing part of a family
 
@@ -113,10 +125,6 @@ The arrangements that aren't chosen are skipped, so a small part of a huge famil
 seven billion are listed in well under a second. Each chosen one is still tried against every
 combination of the swaps.
 
-Both commands exit with 1, and create nothing, if no arrangement is chosen or a limit has a mistake:
-an unknown name, a name that's twice in one list, an empty list, a bound that isn't a whole number
-from 0 up, or LEAST above MOST.
-
 ## Adding reference molecules
 
 An `also` line adds one molecule, whatever `takes` and `count` say. It gives the name as `list`
@@ -143,15 +151,6 @@ it's crowded. The 255-byte limit on file names covers it too.
 **You never get the same molecule twice.** If the limits or an earlier `also` line already give it,
 under that name or one that the swaps relate to it, the line adds nothing. A warning then gives the
 name that the molecule is listed under.
-
-Both commands exit with 1, and create nothing, if the line hasn't exactly one name, or the name has
-an unknown group, or too few or too many groups. Limits that choose nothing are refused even if
-there are `also` lines.
-
-## The template
-
-Any text, with `{{coordinates}}` on a line of its own. It can also have `{{name}}`, `{{formula}}`,
-`{{charge}}`, `{{multiplicity}}` (the lowest that's possible) and `{{atom_count}}`.
 
 ## Crowding
 
@@ -202,13 +201,15 @@ other conditions are checked as it runs, and a check that fails stops it.
 
 ### Which molecules there are
 
+An *output* is a molecule that `list` prints and `write` makes a file for.
+
 Two arrangements are *related* if your swaps, alone or combined, turn one into the other. **The
 proofs take your swaps on trust.** A wrong swap can drop real isomers, so heed the warning about
 it. In any pairing that the search finds, every two atoms are proved to pass the test of distance.
 That test itself, which atoms may be paired, and that a swap is warned of just if it has no pairing
 are only tested, against a model that tries them all.
 
-Proved:
+These things are proved:
 - The program uses your swaps and every combination of them, and no other swap.
 - Of each set of related arrangements, the limits give exactly one output if any is chosen, and
   otherwise none. It's the first chosen one, so it meets every limit.
@@ -226,7 +227,7 @@ Proved:
 - `write` refuses a family for long names just if a file's name would be over 255 bytes, with either
   extension. It never starts to save such a family.
 
-Only tested:
+These things are only tested:
 - Turning `takes` and `count` into limits, and an `also` line's name into its groups.
 - Every warning and message, including the lines that print the totals, and the refusal when nothing
   is chosen.
@@ -236,7 +237,7 @@ Only tested:
 
 ### What's in a file
 
-Proved:
+These things are proved:
 - A molecule has exactly the elements of the skeleton's remaining atoms and of its groups, in order.
 - Its file has one entry for each of those atoms, which begins with that element's symbol. Around
   them, an input has only the rest of its template, filled in for that molecule, and a set-aside
@@ -246,7 +247,7 @@ Proved:
 - The charge is the skeleton's plus the groups', and the multiplicity is the lowest that the number
   of electrons allows.
 
-Only tested:
+These things are only tested:
 - That `{{coordinates}}` has its line to itself.
 - Where the atoms are: that a group keeps its shape and its hand, and points along its bond.
 - That a file's coordinates are the ones that were checked for crowding, rounded to six places.
@@ -272,11 +273,11 @@ this is proved of the molecule before its coordinates are rounded:
 - The search for twists finds a combination with the most room at its tightest spot, in whole
   percents and up to the 20% to spare. So it never gives up that room for flatness or a hydrogen
   bond.
-- No combination with 20% to spare beats that one by the three counts under "Twists". Unless the
-  molecule is set aside, nor does any that leaves at least as much room between every two groups,
-  and between each group and the skeleton.
+- Unless the molecule is set aside, no combination beats that one by the three counts under "Twists"
+  while leaving at least as much room between every two groups, and between each group and the
+  skeleton. So none with 20% to spare beats it.
 
-Only tested:
+These things are only tested:
 - The radii, the twists' angles, turning a group, telling whether it's linear, measuring a distance,
   and how much room a pair has to spare or lacks.
 - That the pair that's picked is the furthest inside its limit.
@@ -290,11 +291,70 @@ Only tested:
 
 ### Saving
 
-Proved: the program changes files only by having Stet's library save a new folder, and never lets
-it replace a folder that has anything in it, or skip syncing.
+It's proved that the program changes files only by having Stet's library save a new folder, and
+never lets it replace a folder that has anything in it, or skip syncing.
 
-Only tested: that the contents described above reach the disk unchanged, and that the folder appears
-whole or not at all, under crashes, disk faults and two runs at once.
+It's only tested that the contents described above reach the disk unchanged, and that the folder
+appears whole or not at all, under crashes, disk faults and two runs at once.
 
 That an empty folder keeps its group and ACL, or is refused, is only tested too.
 test/check_rights.py tries 800 mixes of groups, modes and ACLs on a real Linux disk.
+
+## Warnings
+
+A swap that doesn't fit the coordinates is obeyed, with a warning. A swap fits only if one pairing
+of the skeleton's atoms moves the sites as it says, and keeps every distance between two atoms to
+within 0.15 Å. The pairing is one to one, between atoms of one element that are bonded to the same
+elements. Hydrogens that aren't sites are left out.
+
+`list` and `write` warn of a group, by its name and line, if either holds:
+
+- Two of its atoms are nearer than 0.3 times the sum of their van der Waals radii. Under 0.5 Å, the
+  group is refused.
+- One of its atoms isn't joined to X by a chain of bonds. A bond is shorter than 0.6 times that sum,
+  and X is taken for a carbon, which is always bonded to the atom nearest to it.
+
+A group gets one warning, which names the pair if both hold. It's still used, since a counter-ion may
+be meant. **This won't catch every typo,** such as one that leaves a bond at a wrong angle.
+
+## Refusals
+
+The program exits with 0 even if molecules were set aside. It exits with 1 for a mistake in a file,
+2 for a wrong option or a file that can't be read, and 3 if the output can't be written.
+
+Both commands exit with 1, and create nothing, in these cases among others:
+
+- The limits choose no arrangement, even if there are `also` lines.
+- A limit has an unknown name, a name that's twice in one list, an empty list, a bound that isn't a
+  whole number from 0 up, or LEAST above MOST.
+- An `also` line hasn't exactly one name, or the name has an unknown group, or too few or too many
+  groups.
+- A group's charge is above the sum of its atomic numbers, or the skeleton's is above that sum for
+  the atoms that no site replaces. The message gives the line. An equal charge is allowed, as for a
+  proton.
+
+`write` also exits with 1 if any molecule's file name would be over 255 bytes, with the input's
+extension or with `.xyz`. It does so before it builds or creates anything. Shorten the groups' names.
+
+## The output folder
+
+The folder can't be `.` or a link. An empty one is replaced by a new one. If that would change its
+group or its ACL, `write` exits with 3 and leaves it as it was. Name a new folder inside it instead.
+
+A new folder's group and ACL depend on the folder above it. That's why package.stet lets the program
+read the folder above the output, where it reads only that folder's own rights. Stet can't trace
+this path, so the build's warning about it is expected.
+
+## Known limits
+
+- A `#` starts a comment even inside a word, so `group C#C charge -1` is a neutral group called C.
+- An odd `twists` has no 180, so the order of the skeleton's atoms can decide which way a hydroxyl
+  points. With any `twists`, that order also decides what's flat on a skeleton such as ferrocene.
+- A group has one bond length at every site. A ligand that binds side-on, such as ethylene, is
+  turned end-on.
+- Some long bonds, such as P-Br, aren't taken for bonds, and so can't be sites.
+- Nothing warns of a short bond in the skeleton, or of a radical when the template lacks
+  `{{multiplicity}}`.
+- An indented `{{coordinates}}` indents only the first atom.
+- `--out "$PWD"` leaves your shell in the old folder, which looks empty. Run `cd "$PWD"` to see the
+  files.
