@@ -32,6 +32,9 @@ None.
 14. Writing to a folder never opens it to anyone who couldn't open it before.
 
 ## Other rules
+- Of several mistakes in a family file, just one is reported. Its layout and atoms' lines are checked
+  first, then the skeleton, sites, swaps, groups, `twists` and `clearance`, and then that it has a
+  site and a group. The skeleton's charge, `takes`, `count` and `also` come last, in the file's order.
 - A limit has to spell a name as its `group` or `site` line does, in the same case. `at` starts a
   list of sites only before a `(`, so a group may be called `at`.
 - An `also` line has to spell its groups in the same case too. If it has both an unknown group and
@@ -55,8 +58,9 @@ None.
   that holds it, even if that one is a hydrogen.
 - A group is bonded by its atom nearest to X, which has to be 0.5 to 3.5 Å away. That atom counts as
   bonded to the site's, even if it's a hydrogen that's also on one of its group's atoms.
-- If a group puts both an H and a C on a site's N, and the H is nearer, the C doesn't count as
-  bonded to that N. So it has the full limit against the N's other neighbors.
+- A group's other atoms don't count as bonded to the site's atom, however near they are, except for
+  hydrogens on a site's N or O. So if a group puts both an H and a C on a site's N, the C has the
+  full limit against that N's other neighbors.
 - A message about a group numbers its atoms from 1, leaving out X. Of several pairs that are too
   near, the warning names the one whose later atom is listed first.
 - At a twist of 0, the atom that a group is measured by is opposite the first neighbor of the site's

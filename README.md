@@ -146,7 +146,7 @@ adds one to both totals. This adds phenol and chlorobenzene to the dichloropheno
     7 distinct of 11 arrangements
 
 Each has the file and twists that its name would get if the limits chose it, and is set aside if
-it's crowded. The 255-byte limit on file names covers it too.
+it's crowded.
 
 **You never get the same molecule twice.** If the limits or an earlier `also` line already give it,
 under that name or one that the swaps relate to it, the line adds nothing. A warning then gives the
@@ -333,8 +333,9 @@ Both commands exit with 1, and create nothing, in these cases among others:
   the atoms that no site replaces. The message gives the line. An equal charge is allowed, as for a
   proton.
 
-`write` also exits with 1 if any molecule's file name would be over 255 bytes, with the input's
-extension or with `.xyz`. It does so before it builds or creates anything. Shorten the groups' names.
+`write` also exits with 1 if a chosen or added molecule's file name would be over 255 bytes, with
+the input's extension or with `.xyz`. It does so before it builds or creates anything. Shorten the
+groups' names.
 
 ## The output folder
 
