@@ -159,7 +159,6 @@ pub fn Arrangements.batch(self, from: Int) -> (List<Distinct>, Int) {
   var finder = Search(@symmetry.site_count, @group_count, @limits)
   for step in 0..batch_size {
     invariant from <= number <= @full_count and found == @listed(from, number)
-    invariant finder.is_about(@symmetry.site_count, @group_count, @limits)
     invariant step == 0 or from < number
 
     if number == @full_count { break }

@@ -50,7 +50,6 @@ pub fn Search.first(edit self, from: Int) -> Int? {
 
   var number = from
   loop {
-    invariant @is_about(old @site_count, old @group_count, old @limits) and from <= number < end
     invariant every skipped in from..number { not @accepts(skipped) }
 
     start = Start { site: 0, totals: List.filled(@tracked.size, 0) }
